@@ -1,0 +1,33 @@
+# Notes
+
+## Open questions about the spec
+The spec is a short brief. These are the readings that the program takes.
+
+- **How long is a tick?** The longest time that divides both a microsecond and the passing of one
+  sector, so that nothing is ever rounded. At 300 rpm with 16 sectors that's 1 us, and at 360 rpm
+  with 26 it's 1/39 us. So ticks of different drives can't be compared, and each report gives the
+  tick's length.
+- **Can the head step while the computer is processing?** No. The link to the next sector is in the
+  sector just read, so the computer processes first, then steps, and then waits for the sector.
+- **When does a load begin and end?** It begins with the head on the directory track and sector 0
+  just arriving, includes the search of the directory, and ends when the file's last sector has been
+  processed.
+- **What makes a directory track the best?** The least total time to load each file once.
+- **Does "reachable soonest" look at other tracks?** Yes, at the whole disk. A file leaves a track
+  that still has room if another track's sector arrives sooner.
+
+## Rules that must always hold
+1. Each sector belongs to at most one file, and no file is put on the label or the directory track.
+2. Every file reads back exactly, by following its chain.
+3. A file's next sector is the free one reachable soonest after its processing delay.
+4. The predicted load times equal those of the simulated drive, to the tick.
+5. No other directory track would load the files sooner in total.
+6. Files that fit are never refused, and a format that fails never leaves a half-written disk.
+7. A damaged disk is reported, and never crashes or hangs the program.
+
+## Other rules
+- A sector that begins at the very tick when the head is ready is caught.
+- Of free sectors that arrive together, the one that takes the fewest steps wins, and then the one on
+  the lower track.
+- Of directory tracks that are equally good, the one nearest the middle wins, and then the lower.
+- Files are laid out in the order given, so the earlier ones get the better places.
