@@ -1,0 +1,71 @@
+// A drive's speeds in exact ticks, and the formula that predicts how long it takes to get from one
+// sector to another.
+import ./geometry { Address, Sector, SectorCount, Steps, max_sectors, steps_between }
+
+const micros_per_minute = 60_000_000
+
+// These limits are far beyond any floppy drive, and keep the ticks of a whole disk within an Int.
+pub const max_rpm = 3600
+pub const max_step_micros = 1_000_000
+pub const max_delay_micros = 60_000_000
+
+pub type Rpm = Int where 1 <= it <= max_rpm, "has to be from 1 to 3600"
+pub type StepMicros = Int where 0 <= it <= max_step_micros
+pub type DelayMicros = Int where 0 <= it <= max_delay_micros
+
+const max_ticks_per_micro = max_rpm * max_sectors
+
+type TicksPerMicro = Int where 1 <= it <= max_ticks_per_micro
+type SectorTicks = Int where 1 <= it <= micros_per_minute
+type StepTicks = Int where 0 <= it <= max_step_micros * max_ticks_per_micro
+pub type DelayTicks = Int where 0 <= it <= max_delay_micros * max_ticks_per_micro
+
+pub data Timing {
+  sectors: SectorCount,
+  ticks_per_micro: TicksPerMicro,
+  sector_ticks: SectorTicks,
+  step_ticks: StepTicks,
+}
+
+// Picks the longest tick that divides both a microsecond and the passing of one sector.
+pub fn Timing.new(rpm: Rpm, sectors: SectorCount, step: StepMicros) -> Timing {
+  // Nothing is rounded: `rpm` revolutions take exactly a minute.
+  claim result.sector_ticks * sectors * rpm == 60_000_000 * result.ticks_per_micro
+  claim result.step_ticks == step * result.ticks_per_micro and result.sectors == sectors
+
+  sectors_per_minute = rpm * sectors
+  common = sectors_per_minute.gcd(micros_per_minute)
+  ticks_per_micro = sectors_per_minute / common
+  Timing {
+    sectors,
+    ticks_per_micro,
+    sector_ticks: micros_per_minute / common,
+    step_ticks: step * ticks_per_micro,
+  }
+}
+
+pub fn Timing.revolution_ticks(self) -> Int { @sector_ticks * @sectors }
+
+pub fn Timing.ticks(self, delay: DelayMicros) -> DelayTicks { delay * @ticks_per_micro }
+
+// Returns how many sectors go by, in whole or in part, while the computer processes a sector and
+// then steps the head.
+pub fn Timing.missed_sectors(self, delay: DelayTicks, steps: Steps) -> Size {
+  (delay + steps * @step_ticks).ceil_div(@sector_ticks)
+}
+
+// Returns the sector that's about to arrive once `missed` others have followed `last`.
+pub fn Timing.sector_after(self, last: Sector, missed: Size) -> Sector {
+  (last + 1 + missed) % @sectors
+}
+
+// Returns how many sectors go by between the end of `last` and the start of `next`.
+pub fn Timing.gap(self, delay: DelayTicks, last: Address, next: Address) -> Int {
+  missed = @missed_sectors(delay, steps_between(last.track, next.track))
+  missed + (next.sector - @sector_after(last.sector, missed)).floor_mod(@sectors)
+}
+
+// Returns the time from the end of `last` to the end of `next`.
+pub fn Timing.hop_ticks(self, delay: DelayTicks, last: Address, next: Address) -> Int {
+  (@gap(delay, last, next) + 1) * @sector_ticks
+}
