@@ -11,20 +11,29 @@ test "a read, worked by hand" {
   expect drive.clock == 262_500 and drive.track == 18
 }
 
+test "a route, worked by hand" {
+  speeds = Timing.new(300, 16, 6000)
+  route = [
+    Stop { address: Address { track: 20, sector: 0 }, delay: 30_000 },
+    Stop { address: Address { track: 18, sector: 5 }, delay: 700 },
+  ]
+
+  expect run(speeds, 20, route) == 75_700
+  expect run(speeds, 20, []) == 0
+}
+
 test "the drive takes the predicted time over any route" (
   rpm: Rpm,
   sectors: geometry.SectorCount,
   step: StepMicros,
-  route: List<(DelayMicros, Address)>,
+  start: Track,
+  visits: List<(Address, DelayMicros)>,
 ) {
   speeds = Timing.new(rpm, sectors, step)
-  var last = Address { track: 0, sector: sectors - 1 }, drive = Drive.new(speeds, 0)
-  for (delay, anywhere) in route {
-    next = Address { ..anywhere, sector: anywhere.sector % sectors }
-    predicted = drive.clock + speeds.hop_ticks(speeds.ticks(delay), last, next)
-    drive.wait(speeds.ticks(delay))
-    drive.read(next)
-    expect drive.clock == predicted
-    last = next
-  }
+  route = visits.map(((address, delay)) => Stop {
+    address: Address { ..address, sector: address.sector % sectors },
+    delay: speeds.ticks(delay),
+  })
+
+  expect run(speeds, start, route) == speeds.predict(start, route)
 }

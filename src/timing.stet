@@ -1,6 +1,6 @@
 // A drive's speeds in exact ticks, and the formula that predicts how long it takes to get from one
 // sector to another.
-import ./geometry { Address, Sector, SectorCount, Steps, max_sectors, steps_between }
+import ./geometry { Address, Sector, SectorCount, Steps, Track, max_sectors, steps_between }
 
 const micros_per_minute = 60_000_000
 
@@ -68,4 +68,39 @@ pub fn Timing.gap(self, delay: DelayTicks, last: Address, next: Address) -> Int 
 // Returns the time from the end of `last` to the end of `next`.
 pub fn Timing.hop_ticks(self, delay: DelayTicks, last: Address, next: Address) -> Int {
   (@gap(delay, last, next) + 1) * @sector_ticks
+}
+
+// A sector to read, and how long the computer then takes to process it.
+pub data Stop { address: Address, delay: DelayTicks }
+
+// A load begins with sector 0 arriving, as if the sector before it had just been read.
+pub fn Timing.start(self, track: Track) -> Stop {
+  Stop { address: Address { track, sector: @sectors - 1 }, delay: 0 }
+}
+
+// Predicts the time to read and process each of the sectors in turn, starting on `track`.
+pub fn Timing.predict(self, track: Track, route: [Stop]) -> Int {
+  claim result == @read_ticks(track, route) + @last_stop(track, route).delay
+
+  var ticks = 0, last = @start(track)
+  for done, stop in route {
+    invariant ticks == @read_ticks(track, route[..done]) and last == @last_stop(track, route[..done])
+
+    ticks += @hop_ticks(last.delay, last.address, stop.address)
+    last = stop
+  }
+
+  ticks + last.delay
+}
+
+pub spec fn Timing.last_stop(self, track: Track, route: [Stop]) -> Stop {
+  route.last() else @start(track)
+}
+
+// The predicted time at which the route's last sector has been read, but not yet processed.
+pub spec fn Timing.read_ticks(self, track: Track, route: [Stop]) -> Int {
+  stop = route.last() else return 0
+  before = route[..route.size - 1]
+  last = @last_stop(track, before)
+  @read_ticks(track, before) + @hop_ticks(last.delay, last.address, stop.address)
 }
