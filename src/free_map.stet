@@ -1,0 +1,87 @@
+// Which sectors are still free, and which of them the head can reach soonest.
+import ./geometry { Address, Geometry, Sector, SectorCount, Track, max_tracks, steps_between }
+import ./timing { Stop, Timing }
+
+// Each track has a word, in which a free sector's bit is set.
+pub type FreeMap { pub readonly geometry: Geometry, words: [u64; max_tracks] }
+  claim every word in @words { word & ~whole_track(@geometry.sectors) == 0 }
+
+// Returns the map of an empty disk.
+pub fn FreeMap.new(geometry: Geometry) -> FreeMap {
+  claim result.geometry == geometry
+  claim every address: Address { result.is_free(address) == geometry.has(address) }
+
+  FreeMap { geometry, words: [whole_track(geometry.sectors); max_tracks] }
+}
+
+pub fn FreeMap.is_free(self, address: Address) -> Bool {
+  @geometry.has(address) and is_set(@words[address.track], address.sector)
+}
+
+pub fn FreeMap.occupy(edit self, address: Address) {
+  claim @geometry == old @geometry
+  claim every other: Address {
+    @is_free(other) == ((old self).is_free(other) and other != address)
+  }
+
+  @words[address.track] = without(@words[address.track], address.sector)
+}
+
+// A sector, and how many others go by before it arrives.
+data Candidate { address: Address, gap: Int }
+
+// Returns the free sector that arrives first once `last` has been read and processed, or none if
+// the disk is full. Of those that arrive together, it's the nearest, and then the lowest.
+pub fn FreeMap.soonest(self, timing: Timing, last: Stop) -> Address? {
+  require timing.sectors == @geometry.sectors, last.address.track < @geometry.tracks
+  tested claim if result is some(chosen) {
+    @is_free(chosen) and every track in 0..@geometry.tracks {
+      every sector in 0..@geometry.sectors {
+        not @is_free(Address { track, sector })
+          or timing.gap(last.delay, last.address, chosen)
+            <= timing.gap(last.delay, last.address, Address { track, sector })
+      }
+    }
+  }
+
+  here = last.address.track
+  var best: Candidate? = none
+  for steps in 0..max(here + 1, @geometry.tracks - here) {
+    // The search spreads outward, and ends when the stepping alone would take too long.
+    missed = timing.missed_sectors(last.delay, steps)
+    if best is some(found) and found.gap <= missed { break }
+
+    arriving = timing.sector_after(last.address.sector, missed)
+    best = sooner(best, @first_on_track(here - steps, missed, arriving))
+    best = sooner(best, @first_on_track(here + steps, missed, arriving))
+  }
+
+  best?.address
+}
+
+// Returns the track's first free sector from `arriving` on, or none if it's full or off the disk.
+fn FreeMap.first_on_track(self, track: Int, missed: Size, arriving: Sector) -> Candidate? {
+  if not 0 <= track < @geometry.tracks { return none }
+  sector = try first_set(@words[track], arriving)
+  wait = if sector >= arriving { sector - arriving } else { sector + @geometry.sectors - arriving }
+  Candidate { address: Address { track, sector }, gap: missed + wait }
+}
+
+// The first wins a tie.
+fn sooner(first: Candidate?, second: Candidate?) -> Candidate? {
+  challenger = second else return first
+  if first is some(holder) and holder.gap <= challenger.gap { first } else { second }
+}
+
+fn is_set(word: u64, sector: Sector) -> Bool { (word >> sector) & 1 == 1 }
+
+fn whole_track(sectors: SectorCount) -> u64 { ~u64(0) >> (64 - sectors) }
+
+fn without(word: u64, sector: Sector) -> u64 { word & ~(u64(1) << sector) }
+
+// Returns the first bit that's set from `start` on, going around to bit 0 if it has to.
+fn first_set(word: u64, start: Sector) -> Sector? {
+  if word == 0 { return none }
+  ahead = word >> start
+  if ahead != 0 { start + ahead.trailing_zeros() } else { word.trailing_zeros() }
+}
