@@ -1,0 +1,69 @@
+// What's to go on a disk, and how much room it takes.
+import ./geometry { Address, Geometry }
+import ./timing { DelayMicros, Rpm, StepMicros, Timing }
+
+pub const link_size = 2
+pub const entry_size = 30
+pub const max_name_size = 20
+
+// The label says what shape the disk is, and which track has its directory.
+pub const label_address = Address { track: 0, sector: 0 }
+
+pub type Name = Text where is_name(it)
+
+fn is_name(text: Str) -> Bool {
+  1 <= text.size <= max_name_size and text.bytes.all(byte => byte is ' '..='~')
+}
+
+// The disk, the drive and the computer that a layout is tuned for. `directory_delay` is how long
+// the computer takes to search one sector of the directory.
+pub data Setup { geometry: Geometry, rpm: Rpm, step: StepMicros, directory_delay: DelayMicros }
+
+// `delay` is how long the computer takes to process one sector of the file.
+pub data File { name: Name, size: Size, delay: DelayMicros }
+
+pub type Refusal =
+  | repeated_name(name: Name)
+  | too_many_files(count: Int, room: Int)
+  | too_many_sectors(count: Int, room: Int)
+
+pub Refusal is Shown {
+  fn text(self) -> Text {
+    match self {
+      :repeated_name(name) => "two files are named {name}"
+      :too_many_files(count, room) => "there are {count} files, and the directory holds {room}"
+      :too_many_sectors(count, room) => "the files need {count} sectors, and the disk holds {room}"
+    }
+  }
+}
+
+pub fn Setup.timing(self) -> Timing { Timing.new(@rpm, @geometry.sectors, @step) }
+
+// Returns the bytes of a sector that are left after its link.
+pub fn Setup.payload_size(self) -> Size { @geometry.sector_size - link_size }
+
+pub fn Setup.entries_per_sector(self) -> Size { @payload_size() / entry_size }
+
+pub fn Setup.sectors_for(self, size: Size) -> Size { size.ceil_div(@payload_size()) }
+
+// Even an empty directory has a sector.
+pub fn Setup.directory_sectors(self, file_count: Size) -> Size {
+  max(file_count.ceil_div(@entries_per_sector()), 1)
+}
+
+// Files can use everything but the label and the directory's track.
+pub fn Setup.file_sectors(self) -> Size { (@geometry.tracks - 1) * @geometry.sectors - 1 }
+
+// Fails unless the files can all go on one disk.
+pub fn Setup.check_fit(self, files: [File]) {
+  var names = Set<Text>()
+  for file in files {
+    if names.has(file.name) { fail Refusal.repeated_name(file.name) }
+    names.add(file.name)
+  }
+
+  max_files = @geometry.sectors * @entries_per_sector()
+  if files.size > max_files { fail Refusal.too_many_files(files.size, max_files) }
+  needed = files.sum(file => @sectors_for(file.size))
+  if needed > @file_sectors() { fail Refusal.too_many_sectors(needed, @file_sectors()) }
+}
