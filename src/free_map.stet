@@ -27,6 +27,15 @@ pub fn FreeMap.occupy(edit self, address: Address) {
   @words[address.track] = without(@words[address.track], address.sector)
 }
 
+pub fn FreeMap.occupy_track(edit self, track: Track) {
+  claim @geometry == old @geometry
+  claim every other: Address {
+    @is_free(other) == ((old self).is_free(other) and other.track != track)
+  }
+
+  @words[track] = 0
+}
+
 // A sector, and how many others go by before it arrives.
 data Candidate { address: Address, gap: Int }
 

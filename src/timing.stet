@@ -84,7 +84,8 @@ pub fn Timing.predict(self, track: Track, route: [Stop]) -> Int {
 
   var ticks = 0, last = @start(track)
   for done, stop in route {
-    invariant ticks == @read_ticks(track, route[..done]) and last == @last_stop(track, route[..done])
+    invariant ticks == @read_ticks(track, route[..done])
+      and last == @last_stop(track, route[..done])
 
     ticks += @hop_ticks(last.delay, last.address, stop.address)
     last = stop
