@@ -1,0 +1,31 @@
+// Chooses where the directory goes, by laying the whole disk out around every track in turn.
+import parallel
+import ./catalog { File, Setup }
+import ./geometry { Track }
+import ./layout { Layout, lay_out }
+
+// Returns the layout that loads each of the files once in the least time. Fails if they don't fit.
+pub fn tune(setup: Setup, files: [File]) -> Layout {
+  setup.check_fit(files)
+  lay_out(setup, files, best_directory_track(setup, files))
+}
+
+// Of tracks that are equally good, it's the one nearest the middle, and then the lower.
+fn best_directory_track(setup: Setup, files: [File]) -> Track {
+  // Track 0 has the label, so totals[0] is for track 1.
+  tracks = setup.geometry.tracks
+  totals = parallel.filled_by(tracks - 1, index => total_ticks(setup, files, index + 1))
+  var best = 1
+  for track in 2..tracks {
+    is_nearer = (track - tracks / 2).abs() < (best - tracks / 2).abs()
+    if totals[track - 1] < totals[best - 1] or totals[track - 1] == totals[best - 1] and is_nearer {
+      best = track
+    }
+  }
+
+  best
+}
+
+fn total_ticks(setup: Setup, files: [File], directory_track: Track) -> Int {
+  lay_out(setup, files, directory_track).predict(setup, files).sum()
+}
