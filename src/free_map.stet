@@ -1,4 +1,5 @@
 // Which sectors are still free, and which of them the head can reach soonest.
+import ./catalog { label_address }
 import ./geometry { Address, Geometry, Sector, SectorCount, Track, max_tracks, steps_between }
 import ./timing { Stop, Timing }
 
@@ -6,12 +7,31 @@ import ./timing { Stop, Timing }
 pub type FreeMap { pub readonly geometry: Geometry, words: [u64; max_tracks] }
   claim every word in @words { word & ~whole_track(@geometry.sectors) == 0 }
 
-// Returns the map of an empty disk.
-pub fn FreeMap.new(geometry: Geometry) -> FreeMap {
+// Returns the sectors that the directory may use, which are those of its own track.
+pub fn FreeMap.for_directory(geometry: Geometry, directory_track: Track) -> FreeMap {
   claim result.geometry == geometry
-  claim every address: Address { result.is_free(address) == geometry.has(address) }
+  claim every address: Address {
+    result.is_free(address) == (geometry.has(address) and address.track == directory_track)
+  }
 
-  FreeMap { geometry, words: [whole_track(geometry.sectors); max_tracks] }
+  var words = [u64(0); max_tracks]
+  words[directory_track] = whole_track(geometry.sectors)
+  FreeMap { geometry, words }
+}
+
+// Returns the sectors that files may use, which are all the others but the label.
+pub fn FreeMap.for_files(geometry: Geometry, directory_track: Track) -> FreeMap {
+  claim result.geometry == geometry
+  claim every address: Address {
+    result.is_free(address)
+      == (geometry.has(address) and address.track != directory_track and address != label_address)
+  }
+
+  var words = [whole_track(geometry.sectors); max_tracks]
+  words[directory_track] = 0
+  var map = FreeMap { geometry, words }
+  map.occupy(label_address)
+  map
 }
 
 pub fn FreeMap.is_free(self, address: Address) -> Bool {
@@ -25,15 +45,6 @@ pub fn FreeMap.occupy(edit self, address: Address) {
   }
 
   @words[address.track] = without(@words[address.track], address.sector)
-}
-
-pub fn FreeMap.occupy_track(edit self, track: Track) {
-  claim @geometry == old @geometry
-  claim every other: Address {
-    @is_free(other) == ((old self).is_free(other) and other.track != track)
-  }
-
-  @words[track] = 0
 }
 
 // A sector, and how many others go by before it arrives.

@@ -31,6 +31,8 @@ pub const end_of_chain: u8 = 255
 pub fn size_of(shape: Geometry) -> Size { shape.tracks * shape.sectors * shape.sector_size }
 
 pub fn offset_of(shape: Geometry, address: Address) -> Size {
+  claim if shape.has(address) { result + shape.sector_size <= size_of(shape) }
+
   (address.track * shape.sectors + address.sector) * shape.sector_size
 }
 

@@ -13,9 +13,7 @@ pub fn lay_out(setup: Setup, files: [File], directory_track: Track) -> Layout {
 
   speeds = setup.timing()
   directory = lay_out_directory(setup, files.size, directory_track)
-  var free = FreeMap.new(setup.geometry), chains = List<List<Address>>()
-  free.occupy(label_address)
-  free.occupy_track(directory_track)
+  var free = FreeMap.for_files(setup.geometry, directory_track), chains = List<List<Address>>()
   for index, file in files {
     // A file's first sector follows the sector of the directory that has its entry.
     entry = Stop {
@@ -32,11 +30,7 @@ pub fn lay_out(setup: Setup, files: [File], directory_track: Track) -> Layout {
 
 // The directory is a chain like any other, except that it stays on its track.
 fn lay_out_directory(setup: Setup, file_count: Size, track: Track) -> List<Address> {
-  var free = FreeMap.new(setup.geometry)
-  for other in 0..setup.geometry.tracks {
-    if other != track { free.occupy_track(other) }
-  }
-
+  var free = FreeMap.for_directory(setup.geometry, track)
   speeds = setup.timing()
   count = setup.directory_sectors(file_count)
   allocate(edit free, speeds, speeds.start(track), count, speeds.ticks(setup.directory_delay))

@@ -63,3 +63,10 @@ pub fn SmallJob.files(self) -> List<File> {
 
   files
 }
+
+// Returns bytes for each file that differ from file to file, and from sector to sector.
+pub fn contents_of(files: [File]) -> List<List<u8>> {
+  List.filled_by(files.size, index => {
+    List.filled_by(files[index].size, position => u8((index * 37 + position) % 251 + 5))
+  })
+}

@@ -1,0 +1,122 @@
+// Reads a disk image by following its links, as the hobby computer would. The format is described
+// in image.stet.
+import cursor { Cursor }
+import ./catalog { File, Name, Setup, entry_size, label_address, link_size, max_name_size }
+import ./free_map { FreeMap }
+import ./geometry { Address, Geometry, SectorCount, SectorSize, Track, TrackCount }
+import ./image { end_of_chain }
+import ./layout { Layout }
+import ./timing { DelayMicros, Rpm, StepMicros }
+
+// All that's on a disk. `contents` has the bytes of each of the files.
+pub data Disk { setup: Setup, files: List<File>, contents: List<List<u8>>, layout: Layout }
+
+pub table Damage | message: Str {
+  no_label       | "it doesn't begin with this program's label"
+  bad_label      | "its label has a number that's out of range"
+  wrong_size     | "it isn't the size that its label says"
+  bad_entry      | "an entry in its directory has an impossible name or delay"
+  repeated_name  | "two of its files have the same name"
+  stray_link     | "a link leads off the disk, or to a sector that's reserved or already in a chain"
+  short_chain    | "a chain ends too early"
+  long_chain     | "a chain goes on past its last sector"
+}
+
+data Label { setup: Setup, directory_track: Track, file_count: u16 }
+data Link { track: u8, sector: u8 }
+data Chain { addresses: List<Address>, bytes: List<u8> }
+
+// Fails unless every chain is whole, so one damaged file makes the disk unreadable.
+pub fn read(bytes: [u8]) -> Disk fails Damage {
+  claim never panics
+  claim terminates
+
+  label = read_label(bytes) catch cursor.Error(_) { fail Damage.no_label }
+  setup = label.setup
+  if bytes.size != image.size_of(setup.geometry) { fail Damage.wrong_size }
+
+  directory = read_directory(bytes, label)
+  var free = FreeMap.for_files(setup.geometry, label.directory_track), names = Set<Text>()
+  var files = List<File>(), contents = List<List<u8>>(), chains = List<List<Address>>()
+  for entry in directory.bytes.chunks(entry_size) {
+    (file, first) = read_entry(entry) else fail Damage.bad_entry
+    if names.has(file.name) { fail Damage.repeated_name }
+    names.add(file.name)
+
+    var chain = follow(bytes, edit free, first, setup.sectors_for(file.size), setup.payload_size())
+    chain.bytes.truncate(file.size)
+    files.push(file)
+    contents.push(take chain.bytes)
+    chains.push(take chain.addresses)
+  }
+
+  plan = Layout { directory_track: label.directory_track, directory: directory.addresses, chains }
+  Disk { setup, files, contents, layout: plan }
+}
+
+fn read_label(bytes: [u8]) -> Label {
+  var fields = cursor.new(bytes.strip_prefix(image.signature) else fail Damage.no_label)
+  tracks = TrackCount.of(fields.u8()) else fail Damage.bad_label
+  sectors = SectorCount.of(fields.u8()) else fail Damage.bad_label
+  sector_size = SectorSize.of(fields.le16()) else fail Damage.bad_label
+  rpm = Rpm.of(fields.le16()) else fail Damage.bad_label
+  step = StepMicros.of(fields.le32()) else fail Damage.bad_label
+  directory_delay = DelayMicros.of(fields.le32()) else fail Damage.bad_label
+  directory_track = Int(fields.u8())
+  if not label_address.track < directory_track < tracks { fail Damage.bad_label }
+
+  shape = Geometry { tracks, sectors, sector_size }
+  setup = Setup { geometry: shape, rpm, step, directory_delay }
+  Label { setup, directory_track, file_count: fields.le16() }
+}
+
+// Returns the directory's sectors, and its entries with nothing between them.
+fn read_directory(bytes: [u8], label: Label) -> Chain {
+  setup = label.setup
+  var free = FreeMap.for_directory(setup.geometry, label.directory_track)
+  first = Link { track: u8(label.directory_track), sector: 0 }
+  count = setup.directory_sectors(label.file_count)
+  var chain = follow(bytes, edit free, first, count, setup.entries_per_sector() * entry_size)
+  chain.bytes.truncate(Int(label.file_count) * entry_size)
+  chain
+}
+
+fn read_entry(entry: [u8]) -> (File, Link)? {
+  padded_name = try entry.slice(0, max_name_size)
+  name = try Name.of(try padded_name[..padded_name.find_or_end(0)].utf8())
+  size = try entry.le32(max_name_size)
+  delay = try DelayMicros.of(try entry.le32(max_name_size + 4))
+  [track, sector] = entry.last_items(link_size) else return none
+  (File { name, size, delay }, Link { track, sector })
+}
+
+// Reads a chain of exactly `count` sectors, and takes `per_sector` bytes from each. Every sector
+// has to be free, and is then occupied, which is what catches a loop or two chains that cross.
+fn follow(bytes: [u8], edit free: FreeMap, first: Link, count: Size, per_sector: Size) -> Chain {
+  require bytes.size == image.size_of(free.geometry)
+  require link_size + per_sector <= free.geometry.sector_size
+  claim free.geometry == old free.geometry
+
+  end = Link { track: end_of_chain, sector: end_of_chain }
+  var chain = Chain { addresses: [], bytes: [] }, link = first
+  for _ in 0..count {
+    invariant free.geometry == old free.geometry
+
+    if link == end { fail Damage.short_chain }
+    if link.track >= free.geometry.tracks or link.sector >= free.geometry.sectors {
+      fail Damage.stray_link
+    }
+
+    address = Address { track: link.track, sector: link.sector }
+    if not free.is_free(address) { fail Damage.stray_link }
+    free.occupy(address)
+
+    offset = image.offset_of(free.geometry, address)
+    chain.addresses.push(address)
+    chain.bytes.extend(bytes[offset + link_size..offset + link_size + per_sector])
+    link = Link { track: bytes[offset], sector: bytes[offset + 1] }
+  }
+
+  if link != end { fail Damage.long_chain }
+  chain
+}

@@ -1,0 +1,82 @@
+import ./samples { SmallJob, contents_of }
+
+test "all that's written reads back exactly" (job: SmallJob) {
+  (setup, files) = (job.setup(), job.files())
+  for track in 1..job.tracks {
+    plan = layout.lay_out(setup, files, track)
+    expect read(image.write(setup, files, contents_of(files), plan))
+      == Disk { setup, files, contents: contents_of(files), layout: plan }
+  }
+}
+
+test "every sector size, with files that end around a sector's edge" {
+  shape = Geometry { tracks: 9, sectors: 5, sector_size: each(128, 256, 512, 1024) }
+  setup = Setup { ..samples.common, geometry: shape }
+  payload = shape.sector_size - 2
+  files = [0, 1, payload - 1, payload, payload + 1, 3 * payload].map(size => {
+    File { name: "{size}".pad_end(20, '~'), size, delay: 60_000_000 }
+  })
+
+  disk = read(image.write(setup, files, contents_of(files), layout.lay_out(setup, files, 4)))
+  expect disk.files == files and disk.contents == contents_of(files)
+}
+
+// File "a" is in sectors 1 and 2 of track 0, "b" in sector 0 of track 2, and the directory in
+// sector 0 of track 1.
+fn sample() -> List<u8> {
+  setup = Setup { ..samples.common, geometry: Geometry { tracks: 3, sectors: 4, sector_size: 128 } }
+  files = [File { name: "a", size: 200, delay: 0 }, File { name: "b", size: 9, delay: 0 }]
+  plan = Layout {
+    directory_track: 1,
+    directory: [Address { track: 1, sector: 0 }],
+    chains: [
+      [Address { track: 0, sector: 1 }, Address { track: 0, sector: 2 }],
+      [Address { track: 2, sector: 0 }],
+    ],
+  }
+
+  image.write(setup, files, contents_of(files), plan)
+}
+
+const first_link = 128
+const last_link = 256
+const first_entry = 514
+const second_entry = 544
+
+fn damage_from(offset: Size, patch: [u8]) -> Damage? {
+  var bytes = sample()
+  bytes[offset..offset + patch.size].copy_from(patch)
+  _ = read(bytes) catch damage { return damage }
+  none
+}
+
+test damage_from {
+  0, []                      => none
+  0, "X"                     => :no_label
+  8, [1]                     => :bad_label  // One track.
+  9, [65]                    => :bad_label  // Too many sectors.
+  10, [129]                  => :bad_label  // An odd sector size.
+  12, [0, 0]                 => :bad_label  // A disk that doesn't spin.
+  22, [0]                    => :bad_label  // The directory on the label's track.
+  22, [3]                    => :bad_label  // The directory off the disk.
+  8, [4]                     => :wrong_size
+  23, [3]                    => :bad_entry  // A file that has no entry.
+  23, [255, 255]             => :short_chain
+  first_entry, [27]          => :bad_entry
+  first_entry + 27, [255]    => :bad_entry  // A delay of over an hour.
+  second_entry, "a"          => :repeated_name
+  first_link, [3, 0]         => :stray_link  // Off the disk.
+  first_link, [0, 4]         => :stray_link  // Off the track.
+  first_link, [0, 0]         => :stray_link  // To the label.
+  first_link, [1, 3]         => :stray_link  // To the directory's track.
+  first_link, [0, 1]         => :stray_link  // To itself.
+  second_entry + 28, [0, 2]  => :stray_link  // Into another file.
+  first_link, [255, 255]     => :short_chain
+  first_entry + 20, [255; 4] => :short_chain  // A size of 4 GB.
+  last_link, [2, 1]          => :long_chain
+}
+
+test "an image that's cut short anywhere is refused" {
+  bytes = sample()
+  for size in 0..bytes.size { expect read(bytes[..size]) fails :no_label | :wrong_size }
+}
