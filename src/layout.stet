@@ -1,5 +1,6 @@
 // Decides which sectors the directory and each file get, and predicts the load times.
 import ./catalog { File, Setup, label_address }
+import ./drive
 import ./free_map { FreeMap }
 import ./geometry { Address, Track }
 import ./timing { DelayTicks, Stop, Timing }
@@ -56,23 +57,28 @@ fn allocate(
   chain
 }
 
-// Returns the ticks that each file takes to load. That's the time to search the directory as far as
-// its entry, and then to read and process its own sectors.
+// Returns the sectors that are read to load a file: the directory as far as its entry, and then its
+// own chain.
+pub fn Layout.route(self, setup: Setup, files: [File], index: Size) -> List<Stop> {
+  speeds = setup.timing()
+  searched = @directory[..index / setup.entries_per_sector() + 1]
+  searched.map(address => Stop { address, delay: speeds.ticks(setup.directory_delay) })
+    + @chains[index].map(address => Stop { address, delay: speeds.ticks(files[index].delay) })
+}
+
+// Returns the ticks that each file takes to load, by the formula.
 pub fn Layout.predict(self, setup: Setup, files: [File]) -> List<Int> {
   speeds = setup.timing()
-  var times = List<Int>(), route = List<Stop>()
-  for index, file in files {
-    route.clear()
-    for address in @directory[..index / setup.entries_per_sector() + 1] {
-      route.push(Stop { address, delay: speeds.ticks(setup.directory_delay) })
-    }
+  List.filled_by(files.size, index => speeds.predict(@directory_track, @route(setup, files, index)))
+}
 
-    for address in @chains[index] {
-      route.push(Stop { address, delay: speeds.ticks(file.delay) })
-    }
+// Returns the ticks that each file takes to load on the simulated drive.
+pub fn Layout.simulate(self, setup: Setup, files: [File]) -> List<Int> {
+  claim result == @predict(setup, files)
 
-    times.push(speeds.predict(@directory_track, route))
-  }
-
-  times
+  speeds = setup.timing()
+  List.filled_by(
+    files.size,
+    index => drive.run(speeds, @directory_track, @route(setup, files, index)),
+  )
 }

@@ -29,6 +29,7 @@ test "the layout and its times are the model's" (job: SmallJob) {
 
     units_per_tick = model.units_per_micro(setup) / setup.timing().ticks_per_micro
     expect layout.predict(setup, files).map(ticks => ticks * units_per_tick) == expected.units
+    expect layout.simulate(setup, files) == layout.predict(setup, files)
   }
 }
 

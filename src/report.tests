@@ -1,0 +1,36 @@
+import ./catalog { File }
+import ./geometry
+import ./layout
+import ./samples { common, contents_of }
+
+fn disk_of(setup: Setup, files: [File], directory_track: geometry.Track) -> Disk {
+  plan = layout.lay_out(setup, files, directory_track)
+  Disk { setup, files, contents: contents_of(files), layout: plan }
+}
+
+const two_files: List<File> = [
+  File { name: "game", size: 1500, delay: 30_000 },
+  File { name: "read me", size: 300, delay: 10_000 },
+]
+
+test "the summary gives the length of a tick" {
+  shape = geometry.Geometry { tracks: 77, sectors: 26, sector_size: 128 }
+  expect summary(disk_of(Setup { ..common, geometry: shape, rpm: 360 }, two_files, 38)) == """
+    Disk       77 tracks of 26 sectors of 128 bytes, with 1960 free for files
+    Drive      360 rpm, and 6ms to step one track
+    Ticks      of 1/39 us: 250000 for a sector, 6500000 for a revolution, 234000 for a step
+    Directory  on track 38, and 5ms to search a sector
+
+    """
+}
+
+test "the table has each file's spacing and times" {
+  expect load_times(disk_of(common, two_files, 20)) == """
+    Load times, in ticks
+    File     Bytes  Sectors  Delay  Gap  Offset  Predicted  Simulated  Seconds
+    game      1500        6   30ms    3       3     317500     317500    0.318
+    read me    300        2   10ms    1       2      72500      72500    0.073
+    Total     1800        8                         390000     390000    0.390
+
+    """
+}
