@@ -12,6 +12,7 @@ import ./timing { DelayMicros, Rpm, StepMicros }
 pub data Disk { setup: Setup, files: List<File>, contents: List<List<u8>>, layout: Layout }
 
 pub table Damage | message: Str {
+  too_large      | "it's larger than any disk"
   no_label       | "it doesn't begin with this program's label"
   bad_label      | "its label has a number that's out of range"
   wrong_size     | "it isn't the size that its label says"

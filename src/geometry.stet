@@ -6,6 +6,8 @@ pub const max_tracks = 255
 // A track's free sectors are the bits of one 64-bit word.
 pub const max_sectors = 64
 
+pub const max_sector_size = 1024
+
 // A disk needs one track for its label, and another for its directory.
 pub type TrackCount = Int where 2 <= it <= max_tracks, "has to be from 2 to 255"
 pub type SectorCount = Int where 1 <= it <= max_sectors, "has to be from 1 to 64"

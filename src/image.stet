@@ -27,6 +27,7 @@ import ./layout { Layout }
 
 pub const signature = "FLOPTUN1"
 pub const end_of_chain: u8 = 255
+pub const max_size = geometry.max_tracks * geometry.max_sectors * geometry.max_sector_size
 
 pub fn size_of(shape: Geometry) -> Size { shape.tracks * shape.sectors * shape.sector_size }
 

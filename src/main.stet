@@ -3,15 +3,19 @@ import cli
 import io
 import system
 import ./catalog { File, Name, Refusal, Setup, max_name_size }
+import ./disk { Damage }
 import ./formatter
 import ./geometry { Geometry, SectorCount, SectorSize, TrackCount }
+import ./image
 import ./report
 import ./timing { Rpm, max_delay_micros, max_step_micros }
 
 // Formats a simulated floppy disk, spacing each file's sectors so that the next one arrives just as
 // a slow computer is ready for it.
 type Command =
-  | format(disk: cli.File, Format)  // write a tuned disk image, and describe it
+  | format(disk: cli.File, Format)    // write a tuned disk image, and describe it
+  | show(disk: cli.File)              // draw a disk's tracks, and time its files
+  | read(disk: cli.File, name: Text)  // print a file, by following its chain
 
 Command is cli.Cli
 
@@ -44,6 +48,8 @@ BadInput is Shown {
   }
 }
 
+data NoSuchFile { name: Text }
+
 fn Format.setup(self) -> Setup {
   Setup {
     geometry: Geometry { tracks: @tracks, sectors: @sectors, sector_size: @sector_size },
@@ -73,12 +79,30 @@ fn format(disk_path: Path, options: Format) {
 
   formatted = formatter.format(setup, files, contents)
   io.save(disk_path, formatted.bytes)
-  io.with_stdout(add => add(report.describe(formatted.disk)))
+  print(report.describe(formatted.disk))
 }
+
+fn open(disk_path: Path) -> disk.Disk {
+  bytes = io.read(disk_path, max_bytes: image.max_size) catch io.Error { reason: :too_large, .. } {
+    fail Damage.too_large
+  }
+
+  disk.read(bytes)
+}
+
+fn print_file(disk_path: Path, name: Str) {
+  opened = open(disk_path)
+  index = opened.files.find_where(file => file.name == name) else fail NoSuchFile { name }
+  print(opened.contents[index])
+}
+
+fn print(bytes: [u8]) { io.with_stdout(add => add(bytes)) }
 
 fn run(command: Command) {
   match command {
     :format(disk_file, options) => format(disk_file.path(), options)
+    :show(disk_file) => print(report.describe(open(disk_file.path())))
+    :read(disk_file, name) => print_file(disk_file.path(), name)
   }
 }
 
@@ -92,6 +116,8 @@ fn main() -> u8 {
     return match failure {
       Refusal(refusal) => complain(1, refusal.text())
       BadInput(input) => complain(1, input.text())
+      NoSuchFile(missing) => complain(1, "the disk has no file named {missing.name}")
+      Damage(damage) => complain(1, "the disk can't be read: {damage.message}")
       io.Error(error) => complain(2, "{error.unquoted()}")
     }
   }

@@ -3,7 +3,6 @@ import server/scenarios {
   CommandResult, check_all_or_nothing, check_concurrent, read_file, read_file_bytes, run_command,
   start_command, write_file,
 }
-import ./disk
 
 fn with_tool(scene: fn()) {
   scenarios.run(main, autostart: false, files: [("notes", "hello\n"), ("empty", "")], () => {
@@ -90,6 +89,25 @@ test "a number that's out of range is refused" with scenarios {
   })
 }
 
+test "show prints what format did, and read prints each file" with scenarios {
+  with_tool(() => {
+    formatted = run_command("format d.img {small} -f game 30ms -f notes 1ms -f empty 1ms")
+    expect formatted.exit_code == 0 and run_command("show d.img") == formatted
+    expect run_command("read d.img game") == CommandResult { stdout: "0123456789".repeat(150) }
+    expect run_command("read d.img notes") == CommandResult { stdout: "hello\n" }
+    expect run_command("read d.img empty") == CommandResult {}
+    expect run_command("read d.img Game") == refused(1, "the disk has no file named Game")
+  })
+}
+
+test "show and read refuse what isn't a disk" with scenarios {
+  with_tool(() => {
+    expect run_command(each("show game", "read game notes"))
+      == refused(1, "the disk can't be read: it doesn't begin with this program's label")
+    expect run_command("show absent") == refused(2, "absent: no such file or folder")
+  })
+}
+
 test "whatever fails, the disk is the old one or the new one" with scenarios {
   with_tool(() => {
     expect run_command("format d.img {small} -f notes 1ms").exit_code == 0
@@ -100,6 +118,7 @@ test "whatever fails, the disk is the old one or the new one" with scenarios {
 table Concurrent | arguments: Str {
   format_game    | "format d.img --tracks 4 -f game 30ms"
   format_notes   | "format d.img --tracks 3 -f notes 5ms"
+  show           | "show d.img"
 }
 
 test "two commands at once act as if one ran after the other" (

@@ -1,10 +1,13 @@
-// Describes a disk in text: the drive, and how long each file takes to load.
+// Describes a disk in text: the drive, its tracks, and how long each file takes to load.
 import unicode
 import ./catalog { Setup }
+import ./diagram
 import ./disk { Disk }
 import ./timing { Timing }
 
-pub fn describe(disk: Disk) -> Text { [summary(disk), load_times(disk)].join("\n") }
+pub fn describe(disk: Disk) -> Text {
+  [summary(disk), diagram.draw(disk.setup.geometry, disk.layout), load_times(disk)].join("\n")
+}
 
 fn summary(disk: Disk) -> Text {
   Setup { geometry, rpm, step, directory_delay } = disk.setup
@@ -28,11 +31,12 @@ fn load_times(disk: Disk) -> Text {
   simulated = disk.layout.simulate(disk.setup, disk.files)
 
   var rows: List<List<Text>> = [
-    ["File", "Bytes", "Sectors", "Delay", "Gap", "Offset", "Predicted", "Simulated", "Seconds"],
+    ["", "File", "Bytes", "Sectors", "Delay", "Gap", "Offset", "Predicted", "Simulated", "Seconds"],
   ]
 
   for index, file in disk.files {
     rows.push([
+      diagram.key_of(index),
       file.name,
       "{file.size}",
       "{disk.layout.chains[index].size}",
@@ -46,6 +50,7 @@ fn load_times(disk: Disk) -> Text {
   }
 
   rows.push([
+    "",
     "Total",
     "{disk.files.sum(file => file.size)}",
     "{disk.layout.chains.sum(chain => chain.size)}",
@@ -57,7 +62,8 @@ fn load_times(disk: Disk) -> Text {
     seconds(speeds, simulated.sum()),
   ])
 
-  alignments = [unicode.Align.left] + List.filled(rows[0].size - 1, unicode.Align.right)
+  alignments =
+    List.filled(2, unicode.Align.left) + List.filled(rows[0].size - 2, unicode.Align.right)
   "Load times, in ticks\n" + unicode.format_table(rows, alignments)
 }
 

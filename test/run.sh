@@ -23,6 +23,15 @@ expect_exit 0 "$PROGRAM" format disk.img --file numbers 30ms
 expect_text out 'Load times'
 test "$(wc -c < disk.img)" -eq 163840
 
+mv out formatted
+expect_exit 0 "$PROGRAM" show disk.img
+cmp out formatted
+expect_exit 0 "$PROGRAM" read disk.img numbers
+cmp out numbers
+
+expect_exit 1 "$PROGRAM" show /dev/zero
+expect_text err 'larger than any disk'
+
 expect_exit 2 "$PROGRAM" format disk.img --file missing 30ms
 expect_text err 'no such file or folder'
 

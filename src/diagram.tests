@@ -1,0 +1,44 @@
+import ./catalog { File, Setup }
+import ./samples { SmallJob, common }
+
+test key_of {
+  0   => "A"
+  25  => "Z"
+  26  => "AA"
+  701 => "ZZ"
+  702 => "AAA"
+}
+
+test "a small disk" {
+  // A sector takes 25ms, so A skips two and B skips one.
+  setup = Setup { ..common, geometry: Geometry { tracks: 3, sectors: 8, sector_size: 128 } }
+  files = [
+    File { name: "a", size: 600, delay: 45_000 },
+    File { name: "b", size: 300, delay: 20_000 },
+  ]
+  expect draw(setup.geometry, layout.lay_out(setup, files, 2)) == """
+    A2 is file A's second sector, # the directory, * the label and . a free sector
+    Track |  0  1  2  3  4  5  6  7
+        0 |  *  . B1  . B2  . B3  .
+        1 | A3  . A1 A4  . A2 A5  .
+        2 | #1  .  .  .  .  .  .  .
+
+    """
+}
+
+test "every sector of a file is drawn where it is, and no other has a file's key" (job: SmallJob) {
+  plan = layout.lay_out(job.setup(), job.files(), 1)
+  rows = draw(job.setup().geometry, plan).lines()[2..].map(line => {
+    line.words().map(word => "{word}").last_items(job.sectors).map(cell => cell)
+  })
+
+  expect rows.size == job.tracks
+  for index, chain in plan.chains {
+    for position, address in chain {
+      expect rows[address.track][address.sector] == "{key_of(index)}{position + 1}"
+    }
+  }
+
+  expect rows.sum(row => row.count(cell => cell[0].is_letter()))
+    == plan.chains.sum(chain => chain.size)
+}
