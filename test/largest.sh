@@ -1,0 +1,28 @@
+#!/bin/sh
+# Fills the largest disk that the format allows, at the limits of each time, and reads it back.
+set -e
+
+# Formats a disk of 255 tracks of 64 sectors of 1,024 bytes, and checks that it came out full.
+format_full() {
+  "$PROGRAM" format disk.img --tracks 255 --sectors 64 --sector-size 1024 "$@" > report
+  grep -q 'with 0 free for files' report
+  "$PROGRAM" show disk.img | cmp - report
+}
+
+# One file has all 16,255 sectors. The second drive has the shortest tick and the longest waits.
+seq 1 3000000 | head -c $((16255 * 1022)) > whole
+for drive in '--step 0s -f whole 30ms' '--rpm 3599 --step 1s --directory-delay 60s -f whole 60s'; do
+  format_full $drive
+  "$PROGRAM" read disk.img whole | cmp - whole
+done
+
+# The directory's 2,176 entries are all used: 2,175 files of 7 sectors, and one of the rest.
+head -c $((2175 * 7 * 1022)) whole | split -b $((7 * 1022)) -a 4 -d - part
+tail -c $((1030 * 1022)) whole > rest
+files=$(ls part* | awk '{ print "-f", $1, NR * 37 "us" }')
+for drive in '--step 1us' '--step 6ms' '--rpm 3599 --step 1s --directory-delay 60s'; do
+  format_full $drive $files -f rest 60s
+  for name in part0000 part2174 rest; do
+    "$PROGRAM" read disk.img $name | cmp - $name
+  done
+done
