@@ -4,6 +4,7 @@ import ./catalog { Setup }
 import ./diagram
 import ./disk { Disk }
 import ./timing { Timing }
+import ./untuned
 
 pub fn describe(disk: Disk) -> Text {
   [summary(disk), diagram.draw(disk.setup.geometry, disk.layout), load_times(disk)].join("\n")
@@ -29,9 +30,14 @@ fn load_times(disk: Disk) -> Text {
   speeds = disk.setup.timing()
   predicted = disk.layout.predict(disk.setup, disk.files)
   simulated = disk.layout.simulate(disk.setup, disk.files)
+  plain_layout = untuned.lay_out(disk.setup, disk.files, disk.layout.directory_track)
+  consecutive = plain_layout.simulate(disk.setup, disk.files)
 
   var rows: List<List<Text>> = [
-    ["", "File", "Bytes", "Sectors", "Delay", "Gap", "Offset", "Predicted", "Simulated", "Seconds"],
+    [
+      "", "File", "Bytes", "Sectors", "Delay", "Gap", "Offset", "Predicted", "Simulated", "Seconds",
+      "Untuned",
+    ],
   ]
 
   for index, file in disk.files {
@@ -46,6 +52,7 @@ fn load_times(disk: Disk) -> Text {
       "{predicted[index]}",
       "{simulated[index]}",
       seconds(speeds, simulated[index]),
+      seconds(speeds, consecutive[index]),
     ])
   }
 
@@ -60,11 +67,13 @@ fn load_times(disk: Disk) -> Text {
     "{predicted.sum()}",
     "{simulated.sum()}",
     seconds(speeds, simulated.sum()),
+    seconds(speeds, consecutive.sum()),
   ])
 
   alignments =
     List.filled(2, unicode.Align.left) + List.filled(rows[0].size - 2, unicode.Align.right)
-  "Load times, in ticks\n" + unicode.format_table(rows, alignments)
+  "Load times in ticks and in seconds, and the seconds that consecutive sectors would take\n"
+    + unicode.format_table(rows, alignments)
 }
 
 // This is the only time that's rounded, to the nearest millisecond.

@@ -26,11 +26,11 @@ test "the summary gives the length of a tick" {
 
 test "the table has each file's spacing and times" {
   expect load_times(disk_of(common, two_files, 20)) == """
-    Load times, in ticks
-       File     Bytes  Sectors  Delay  Gap  Offset  Predicted  Simulated  Seconds
-    A  game      1500        6   30ms    3       3     317500     317500    0.318
-    B  read me    300        2   10ms    1       2      72500      72500    0.073
-       Total     1800        8                         390000     390000    0.390
+    Load times in ticks and in seconds, and the seconds that consecutive sectors would take
+       File     Bytes  Sectors  Delay  Gap  Offset  Predicted  Simulated  Seconds  Untuned
+    A  game      1500        6   30ms    3       3     317500     317500    0.318    1.305
+    B  read me    300        2   10ms    1       2      72500      72500    0.073    0.310
+       Total     1800        8                         390000     390000    0.390    1.615
 
     """
 }

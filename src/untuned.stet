@@ -1,0 +1,30 @@
+// The layout of a formatter that ignores timing, to show what the tuning saves.
+import ./catalog { File, Setup, label_address }
+import ./geometry { Address, Track }
+import ./layout { Layout }
+
+// Puts the files in consecutive sectors, from the track after the directory's to the last, and then
+// on from track 0. The directory's own sectors are consecutive too.
+pub fn lay_out(setup: Setup, files: [File], directory_track: Track) -> Layout {
+  shape = setup.geometry
+  var order = List<Address>()
+  for distance in 1..shape.tracks {
+    for sector in 0..shape.sectors {
+      address = Address { track: (directory_track + distance) % shape.tracks, sector }
+      if address != label_address { order.push(address) }
+    }
+  }
+
+  var chains = List<List<Address>>(), used = 0
+  for file in files {
+    count = setup.sectors_for(file.size)
+    chains.push(order[used..used + count])
+    used += count
+  }
+
+  directory = List.filled_by(setup.directory_sectors(files.size), sector => {
+    Address { track: directory_track, sector }
+  })
+
+  Layout { directory_track, directory, chains }
+}

@@ -1,0 +1,26 @@
+import ./samples { SmallJob, common }
+
+test "each consecutive sector costs a slow computer a revolution" {
+  // The first sector is missed too, since the search and a step come before it.
+  files = [File { name: "game", size: 6 * 254, delay: 30_000 }]
+  expect lay_out(common, files, 20).simulate(common, files) == [17 * 12_500 + 5 * 212_500 + 30_000]
+}
+
+test "files go on from the last track to the first, past the label" {
+  setup = Setup {
+    ..common,
+    geometry: geometry.Geometry { tracks: 3, sectors: 2, sector_size: 128 },
+  }
+
+  files = [File { name: "a", size: 1, delay: 0 }, File { name: "b", size: 252, delay: 0 }]
+  expect lay_out(setup, files, 1).chains.map(chain => chain.map(at => (at.track, at.sector)))
+    == [[(2, 0)], [(2, 1), (0, 1)]]
+}
+
+test "whatever fits on a tuned disk fits on an untuned one" (job: SmallJob) {
+  (setup, files) = (job.setup(), job.files())
+  for track in 1..job.tracks {
+    expect lay_out(setup, files, track).chains.map(chain => chain.size)
+      == files.map(file => file.size.ceil_div(126))
+  }
+}
