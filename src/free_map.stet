@@ -47,6 +47,15 @@ pub fn FreeMap.occupy(edit self, address: Address) {
   @words[address.track] = without(@words[address.track], address.sector)
 }
 
+// Whether `chosen` is free, and no free sector arrives before it does.
+pub spec fn FreeMap.is_soonest(self, timing: Timing, last: Stop, chosen: Address) -> Bool {
+  @is_free(chosen) and every other: Address {
+    if @is_free(other) {
+      timing.gap(last.delay, last.address, chosen) <= timing.gap(last.delay, last.address, other)
+    }
+  }
+}
+
 // A sector, and how many others go by before it arrives.
 data Candidate { address: Address, gap: Int }
 
@@ -54,19 +63,24 @@ data Candidate { address: Address, gap: Int }
 // the disk is full. Of those that arrive together, it's the nearest, and then the lowest.
 pub fn FreeMap.soonest(self, timing: Timing, last: Stop) -> Address? {
   require timing.sectors == @geometry.sectors, last.address.track < @geometry.tracks
-  tested claim if result is some(chosen) {
-    @is_free(chosen) and every track in 0..@geometry.tracks {
-      every sector in 0..@geometry.sectors {
-        not @is_free(Address { track, sector })
-          or timing.gap(last.delay, last.address, chosen)
-            <= timing.gap(last.delay, last.address, Address { track, sector })
-      }
-    }
+  claim if result is some(chosen) { @is_soonest(timing, last, chosen) }
+  claim if result is none {
+    every address: Address { not @is_free(address) }
   }
 
   here = last.address.track
   var best: Candidate? = none
   for steps in 0..max(here + 1, @geometry.tracks - here) {
+    invariant if best is some(found) {
+      @is_free(found.address) and found.gap == timing.gap(last.delay, last.address, found.address)
+    }
+
+    invariant every other: Address {
+      if @is_free(other) and steps_between(here, other.track) < steps {
+        best is some(found) and found.gap <= timing.gap(last.delay, last.address, other)
+      }
+    }
+
     // The search spreads outward, and ends when the stepping alone would take too long.
     missed = timing.missed_sectors(last.delay, steps)
     if best is some(found) and found.gap <= missed { break }
@@ -81,6 +95,20 @@ pub fn FreeMap.soonest(self, timing: Timing, last: Stop) -> Address? {
 
 // Returns the track's first free sector from `arriving` on, or none if it's full or off the disk.
 fn FreeMap.first_on_track(self, track: Int, missed: Size, arriving: Sector) -> Candidate? {
+  require arriving < @geometry.sectors
+  claim if result is some(found) {
+    @is_free(found.address)
+      and found.address.track == track
+      and found.gap == missed + (found.address.sector - arriving).floor_mod(@geometry.sectors)
+  }
+
+  claim every other: Address {
+    if @is_free(other) and other.track == track {
+      result is some(found)
+        and found.gap <= missed + (other.sector - arriving).floor_mod(@geometry.sectors)
+    }
+  }
+
   if not 0 <= track < @geometry.tracks { return none }
   sector = try first_set(@words[track], arriving)
   wait = if sector >= arriving { sector - arriving } else { sector + @geometry.sectors - arriving }
@@ -101,6 +129,14 @@ fn without(word: u64, sector: Sector) -> u64 { word & ~(u64(1) << sector) }
 
 // Returns the first bit that's set from `start` on, going around to bit 0 if it has to.
 fn first_set(word: u64, start: Sector) -> Sector? {
+  claim if result is some(first) { is_set(word, first) }
+  claim every bit in 0..64 {
+    if is_set(word, bit) {
+      result is some(first)
+        and if bit >= start { start <= first <= bit } else { first >= start or first <= bit }
+    }
+  }
+
   if word == 0 { return none }
   ahead = word >> start
   if ahead != 0 { start + ahead.trailing_zeros() } else { word.trailing_zeros() }

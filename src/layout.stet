@@ -74,7 +74,7 @@ pub fn Layout.predict(self, setup: Setup, files: [File]) -> List<Int> {
 
 // Returns the ticks that each file takes to load on the simulated drive.
 pub fn Layout.simulate(self, setup: Setup, files: [File]) -> List<Int> {
-  claim result == @predict(setup, files)
+  claim if @predict(setup, files) returns predicted { result == predicted }
 
   speeds = setup.timing()
   List.filled_by(

@@ -61,6 +61,11 @@ pub fn Timing.sector_after(self, last: Sector, missed: Size) -> Sector {
 
 // Returns how many sectors go by between the end of `last` and the start of `next`.
 pub fn Timing.gap(self, delay: DelayTicks, last: Address, next: Address) -> Int {
+  // The head is ready in time, it wouldn't have been a revolution earlier, and it meets `next`.
+  spec ready = delay + (last.track - next.track).abs() * @step_ticks
+  claim (result - @sectors) * @sector_ticks < ready <= result * @sector_ticks
+  claim if next.sector < @sectors { (last.sector + 1 + result) % @sectors == next.sector }
+
   missed = @missed_sectors(delay, steps_between(last.track, next.track))
   missed + (next.sector - @sector_after(last.sector, missed)).floor_mod(@sectors)
 }
