@@ -15,6 +15,9 @@ pub fn format(setup: Setup, files: [File], contents: [List<u8>]) -> Formatted {
   }
 
   claim if succeeds { disk.read(result.bytes) == result.disk }
+  claim if succeeds {
+    result.disk.setup == setup and result.disk.layout == tuner.tune(setup, files)
+  }
 
   plan = tuner.tune(setup, files)
   bytes = image.write(setup, files, contents, plan)

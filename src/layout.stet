@@ -11,11 +11,44 @@ pub data Layout { directory_track: Track, directory: List<Address>, chains: List
 // Lays out files that have passed `check_fit`, in order, around a directory on the given track.
 pub fn lay_out(setup: Setup, files: [File], directory_track: Track) -> Layout {
   require label_address.track < directory_track < setup.geometry.tracks
+  claim result.directory_track == directory_track and result.chains.size == files.size
+  claim every index, chain in result.chains { chain.size == setup.sectors_for(files[index].size) }
+  claim every address in result.directory { address.track == directory_track }
+
+  // No sector is in two files, or twice in one, and none is the label or on the directory's track.
+  claim every index, chain in result.chains {
+    every position, address in chain {
+      is_unused(setup, directory_track, result.chains[..index], address)
+        and not chain[..position].has(address)
+    }
+  }
+
+  // When each sector was chosen, no sector that was still unused would have arrived sooner.
+  claim every index in 0..files.size {
+    is_tuned(setup, directory_track, result.directory, files, result.chains, index)
+  }
 
   speeds = setup.timing()
   directory = lay_out_directory(setup, files.size, directory_track)
   var free = FreeMap.for_files(setup.geometry, directory_track), chains = List<List<Address>>()
   for index, file in files {
+    invariant chains.size == index and free.geometry == setup.geometry
+    invariant every address: Address {
+      free.is_free(address) == is_unused(setup, directory_track, chains, address)
+    }
+
+    invariant every done, chain in chains { chain.size == setup.sectors_for(files[done].size) }
+    invariant every done, chain in chains {
+      every position, address in chain {
+        is_unused(setup, directory_track, chains[..done], address)
+          and not chain[..position].has(address)
+      }
+    }
+
+    invariant every done in 0..index {
+      is_tuned(setup, directory_track, directory, files, chains, done)
+    }
+
     // A file's first sector follows the sector of the directory that has its entry.
     entry = Stop {
       address: directory[index / setup.entries_per_sector()],
@@ -31,6 +64,8 @@ pub fn lay_out(setup: Setup, files: [File], directory_track: Track) -> Layout {
 
 // The directory is a chain like any other, except that it stays on its track.
 fn lay_out_directory(setup: Setup, file_count: Size, track: Track) -> List<Address> {
+  claim every address in result { address.track == track }
+
   var free = FreeMap.for_directory(setup.geometry, track)
   speeds = setup.timing()
   count = setup.directory_sectors(file_count)
@@ -46,8 +81,39 @@ fn allocate(
   count: Size,
   delay: DelayTicks,
 ) -> List<Address> {
+  claim result.size == count and free.geometry == old free.geometry
+  claim every address: Address {
+    free.is_free(address) == ((old free).is_free(address) and not result.has(address))
+  }
+
+  claim every position, address in result {
+    (old free).is_free(address) and not result[..position].has(address)
+  }
+
+  claim every position in 0..count {
+    every other: Address {
+      if (old free).is_free(other) { is_no_later(speeds, start, delay, result, position, other) }
+    }
+  }
+
   var chain = List<Address>(), last = start
-  for _ in 0..count {
+  for done in 0..count {
+    invariant chain.size == done and free.geometry == old free.geometry
+    invariant last == stop_before(start, delay, chain, done)
+    invariant every address: Address {
+      free.is_free(address) == ((old free).is_free(address) and not chain.has(address))
+    }
+
+    invariant every position, address in chain {
+      (old free).is_free(address) and not chain[..position].has(address)
+    }
+
+    invariant every position in 0..done {
+      every other: Address {
+        if (old free).is_free(other) { is_no_later(speeds, start, delay, chain, position, other) }
+      }
+    }
+
     address = free.soonest(speeds, last) else panic("check_fit leaves room for every chain")
     free.occupy(address)
     chain.push(address)
@@ -81,4 +147,61 @@ pub fn Layout.simulate(self, setup: Setup, files: [File]) -> List<Int> {
     files.size,
     index => drive.run(speeds, @directory_track, @route(setup, files, index)),
   )
+}
+
+// The claims above are written in these terms.
+
+// Whether a file may have the sector, once the earlier files have their chains.
+spec fn is_unused(
+  setup: Setup,
+  directory_track: Track,
+  earlier: [List<Address>],
+  address: Address,
+) -> Bool {
+  setup.geometry.has(address)
+    and address != label_address
+    and address.track != directory_track
+    and every chain in earlier { not chain.has(address) }
+}
+
+spec fn stop_before(start: Stop, delay: DelayTicks, chain: [Address], position: Int) -> Stop {
+  if 0 < position <= chain.size { Stop { address: chain[position - 1], delay } } else { start }
+}
+
+// Whether the chain's sector at this position arrives no later than `other` would have, unless the
+// chain had used that one already.
+spec fn is_no_later(
+  speeds: Timing,
+  start: Stop,
+  delay: DelayTicks,
+  chain: [Address],
+  position: Int,
+  other: Address,
+) -> Bool {
+  last = stop_before(start, delay, chain, position)
+  0 <= position < chain.size
+    and (chain[..position].has(other)
+      or speeds.gap(last.delay, last.address, chain[position])
+        <= speeds.gap(last.delay, last.address, other))
+}
+
+spec fn is_tuned(
+  setup: Setup,
+  directory_track: Track,
+  directory: [Address],
+  files: [File],
+  chains: [List<Address>],
+  index: Int,
+) -> Bool {
+  if not 0 <= index < min(files.size, chains.size) { return false }
+  speeds = setup.timing()
+  searched = directory.get(index / setup.entries_per_sector()) else return false
+  entry = Stop { address: searched, delay: speeds.ticks(setup.directory_delay) }
+  every position in 0..chains[index].size {
+    every other: Address {
+      if is_unused(setup, directory_track, chains[..index], other) {
+        is_no_later(speeds, entry, speeds.ticks(files[index].delay), chains[index], position, other)
+      }
+    }
+  }
 }

@@ -6,17 +6,29 @@ import ./layout { Layout, lay_out }
 
 // Returns the layout that loads each of the files once in the least time. Fails if they don't fit.
 pub fn tune(setup: Setup, files: [File]) -> Layout {
+  claim if succeeds {
+    result == lay_out(setup, files, best_directory_track(setup, files))
+  }
+
   setup.check_fit(files)
   lay_out(setup, files, best_directory_track(setup, files))
 }
 
 // Of tracks that are equally good, it's the one nearest the middle, and then the lower.
 fn best_directory_track(setup: Setup, files: [File]) -> Track {
+  claim 1 <= result < setup.geometry.tracks
+  claim every track in 1..setup.geometry.tracks {
+    total_ticks(setup, files, result) <= total_ticks(setup, files, track)
+  }
+
   // Track 0 has the label, so totals[0] is for track 1.
   tracks = setup.geometry.tracks
   totals = parallel.filled_by(tracks - 1, index => total_ticks(setup, files, index + 1))
   var best = 1
   for track in 2..tracks {
+    invariant 1 <= best < track
+      and every other in 1..track { totals[best - 1] <= totals[other - 1] }
+
     is_nearer = (track - tracks / 2).abs() < (best - tracks / 2).abs()
     if totals[track - 1] < totals[best - 1] or totals[track - 1] == totals[best - 1] and is_nearer {
       best = track
