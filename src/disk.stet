@@ -101,8 +101,6 @@ fn follow(bytes: [u8], edit free: FreeMap, first: Link, count: Size, per_sector:
   end = Link { track: end_of_chain, sector: end_of_chain }
   var chain = Chain { addresses: [], bytes: [] }, link = first
   for _ in 0..count {
-    invariant free.geometry == old free.geometry
-
     if link == end { fail Damage.short_chain }
     if link.track >= free.geometry.tracks or link.sector >= free.geometry.sectors {
       fail Damage.stray_link

@@ -11,22 +11,16 @@ pub fn run(timing: Timing, track: Track, route: [Stop]) -> Int {
 
   var drive = Drive.new(timing, track)
   for done, stop in route {
-    invariant drive.timing == timing
     invariant drive.track == timing.last_stop(track, route[..done]).address.track
     invariant drive.clock
       == timing.read_ticks(track, route[..done]) + timing.last_stop(track, route[..done]).delay
-    invariant is_end_of(
-      timing,
-      timing.read_ticks(track, route[..done]),
-      timing.last_stop(track, route[..done]).address.sector,
-    )
 
-    proof hop_is_predicted(
-      timing,
-      timing.read_ticks(track, route[..done]),
-      timing.last_stop(track, route[..done]),
-      stop.address,
-    )
+    // The formula needs no clock, because each read leaves the disk at a known angle.
+    spec last = timing.last_stop(track, route[..done])
+    spec last_read = timing.read_ticks(track, route[..done])
+    prove is_end_of(timing, last_read, last.address.sector)
+    proof hop_is_predicted(timing, last_read, last, stop.address)
+
     drive.read(stop.address)
     drive.wait(stop.delay)
   }
@@ -65,7 +59,6 @@ fn Drive.seek(edit self, track: Track) {
   claim @clock == old @clock + steps_between(old @track, track) * @timing.step_ticks
 
   while @track != track {
-    invariant @timing == old @timing
     invariant @clock + steps_between(@track, track) * @timing.step_ticks
       == old @clock + steps_between(old @track, track) * @timing.step_ticks
 

@@ -37,14 +37,6 @@ pub fn lay_out(setup: Setup, files: [File], directory_track: Track) -> Layout {
       free.is_free(address) == is_unused(setup, directory_track, chains, address)
     }
 
-    invariant every done, chain in chains { chain.size == setup.sectors_for(files[done].size) }
-    invariant every done, chain in chains {
-      every position, address in chain {
-        is_unused(setup, directory_track, chains[..done], address)
-          and not chain[..position].has(address)
-      }
-    }
-
     invariant every done in 0..index {
       is_tuned(setup, directory_track, directory, files, chains, done)
     }
@@ -102,10 +94,6 @@ fn allocate(
     invariant last == stop_before(start, delay, chain, done)
     invariant every address: Address {
       free.is_free(address) == ((old free).is_free(address) and not chain.has(address))
-    }
-
-    invariant every position, address in chain {
-      (old free).is_free(address) and not chain[..position].has(address)
     }
 
     invariant every position in 0..done {

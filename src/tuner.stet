@@ -26,9 +26,6 @@ fn best_directory_track(setup: Setup, files: [File]) -> Track {
   totals = parallel.filled_by(tracks - 1, index => total_ticks(setup, files, index + 1))
   var best = 1
   for track in 2..tracks {
-    invariant 1 <= best < track
-      and every other in 1..track { totals[best - 1] <= totals[other - 1] }
-
     is_nearer = (track - tracks / 2).abs() < (best - tracks / 2).abs()
     if totals[track - 1] < totals[best - 1] or totals[track - 1] == totals[best - 1] and is_nearer {
       best = track
