@@ -1,5 +1,6 @@
 import ./catalog { File }
 import ./geometry
+import ./image
 import ./layout
 import ./samples { common, contents_of }
 
@@ -33,4 +34,26 @@ test "the table has each file's spacing and times" {
        Total     1800        8                         390000     390000    0.390    1.615
 
     """
+}
+
+// Only the first bytes of a sector say anything about the disk, so the damage goes there.
+test "a disk with any one byte changed is refused or described" {
+  shape = geometry.Geometry { tracks: 3, sectors: 4, sector_size: 512 }
+  sound = disk_of(Setup { ..common, geometry: shape }, two_files, 1)
+  var bytes = image.write(sound.setup, sound.files, sound.contents, sound.layout)
+  var described = 0
+  for offset in 0..bytes.size {
+    if offset % 512 >= 64 { continue }
+    original = bytes[offset]
+    for value in [u8(0), 1, 2, 3, 255] {
+      bytes[offset] = value
+      found = disk.read(bytes) catch _ { continue }
+      expect describe(found).contains("Total")
+      described += 1
+    }
+
+    bytes[offset] = original
+  }
+
+  expect described > 0
 }
