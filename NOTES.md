@@ -31,3 +31,17 @@ The spec is a short brief. These are the readings that the program takes.
   the lower track.
 - Of directory tracks that are equally good, the one nearest the middle wins, and then the lower.
 - Files are laid out in the order given, so the earlier ones get the better places.
+- A file's first sector is the soonest after the directory sector that has its entry has been
+  searched. That search takes `--directory-delay`, which also spaces the directory's own chain.
+- Sector 0 of track 0 is the label, so the directory never goes on track 0. It has its whole track.
+- The format allows 2 to 255 tracks, and 1 to 64 sectors of 128, 256, 512 or 1,024 bytes on each.
+- Times are whole microseconds. A drive turns at 1 to 3,600 rpm, a step takes at most 1 s and a delay
+  at most 60 s, which keeps every count of ticks within 64 bits.
+- A file is named by the last part of its path, which has to be 1 to 20 printable ASCII characters,
+  and different from the others. Case matters.
+- An empty file has an entry and no sectors, and a disk may have no files.
+- `format` replaces whatever is at the disk's path, unless that's one of its input files.
+- One damaged chain or entry makes the whole disk unreadable. There's no checksum, so a changed byte
+  of a file isn't noticed.
+- The untuned times keep the same directory track, and put the files in consecutive sectors from the
+  next track on. Times in seconds are rounded to the nearest millisecond.
