@@ -51,7 +51,8 @@ src/image.stet, and NOTES.md has the limits and the finer rules.
 These hold for every drive and list of files, whenever a format finishes.
 - No sector is in two files or twice in one, and no file has the label or any of the directory's track.
 - Each sector of a file arrives no later than any other that was still free for files, counting the
-  delay, the stepping and the rotation.
+  delay, the stepping and the rotation. Turning the delay into ticks, and finding which sector of the
+  directory comes before a file's first, are only tested.
 - The predicted time of a load equals the simulated drive's. Both are given the same list of sectors
   to read, and making that list is only tested.
 - No other directory track, from track 1 on, gives these files a smaller predicted total when they're

@@ -66,6 +66,16 @@ test "files that can't go on the disk are refused, and the old disk is kept" wit
   })
 }
 
+test "a full directory is reported" with scenarios {
+  with_tool(() => {
+    names = ["a", "b", "c", "d", "e"]
+    for name in names { write_file("./{name}", "") }
+    listed = names.map(name => "-f {name} 1ms").join(" ")
+    expect run_command("format d.img --sectors 1 --sector-size 128 {listed}")
+      == refused(1, "there are 5 files, and the directory holds 4")
+  })
+}
+
 test "a number that's out of range is refused" with scenarios {
   option = each(
     "--rpm 0",
