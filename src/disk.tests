@@ -1,12 +1,22 @@
-import ./samples { SmallJob, contents_of }
+import ./samples { Shape, SmallJob, WideJob, contents_of }
+
+fn write_and_read(setup: Setup, files: [File], track: Track) {
+  (plan, contents) = (layout.lay_out(setup, files, track), contents_of(files))
+  expect read(image.write(setup, files, contents, plan))
+    == Disk { setup, files, contents, layout: plan }
+}
 
 test "all that's written reads back exactly" (job: SmallJob) {
-  (setup, files) = (job.setup(), job.files())
-  for track in 1..job.tracks {
-    plan = layout.lay_out(setup, files, track)
-    expect read(image.write(setup, files, contents_of(files), plan))
-      == Disk { setup, files, contents: contents_of(files), layout: plan }
-  }
+  for track in 1..job.tracks { write_and_read(job.setup(), job.files(), track) }
+}
+
+test "it reads back on any disk and drive" (job: WideJob) {
+  write_and_read(job.setup, job.files(), job.directory_track())
+}
+
+test "it reads back from a full disk with a full directory" {
+  shape = each(Shape.all)
+  write_and_read(shape.setup(), shape.files(), shape.tracks - 1)
 }
 
 test "every sector size, with files that end around a sector's edge" {

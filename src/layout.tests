@@ -1,5 +1,5 @@
 import ./model
-import ./samples { SmallJob, common }
+import ./samples { Shape, SmallJob, WideJob, common }
 
 fn at(track: Track, sector: geometry.Sector) -> Address { Address { track, sector } }
 
@@ -19,18 +19,41 @@ test "an empty file has no sectors, and takes only the search of the directory" 
   expect layout.chains == [[]] and layout.predict(common, files) == [12_500 + 5000]
 }
 
-test "the layout and its times are the model's" (job: SmallJob) {
-  (setup, files) = (job.setup(), job.files())
+fn compare_with_model(setup: Setup, files: [File], track: Track) {
   expect setup.check_fit(files) succeeds
-  for track in 1..job.tracks {
-    layout = lay_out(setup, files, track)
-    expected = model.lay_out(setup, files, track)
-    expect layout.directory == expected.directory and layout.chains == expected.chains
+  layout = lay_out(setup, files, track)
+  expected = model.lay_out(setup, files, track)
+  expect layout.directory == expected.directory and layout.chains == expected.chains
 
-    units_per_tick = model.units_per_micro(setup) / setup.timing().ticks_per_micro
-    expect layout.predict(setup, files).map(ticks => ticks * units_per_tick) == expected.units
-    expect layout.simulate(setup, files) == layout.predict(setup, files)
-  }
+  units_per_tick = model.units_per_micro(setup) / setup.timing().ticks_per_micro
+  expect layout.predict(setup, files).map(ticks => ticks * units_per_tick) == expected.units
+  expect layout.simulate(setup, files) == layout.predict(setup, files)
+}
+
+test "the layout and its times are the model's" (job: SmallJob) {
+  for track in 1..job.tracks { compare_with_model(job.setup(), job.files(), track) }
+}
+
+test "they're the model's on any disk and drive" (job: WideJob) {
+  compare_with_model(job.setup, job.files(), job.directory_track())
+}
+
+test "they're the model's on a full disk with a full directory" {
+  shape = each(Shape.all)
+  (setup, files) = (shape.setup(), shape.files())
+  expect files.sum(file => setup.sectors_for(file.size)) == setup.file_sectors()
+  compare_with_model(setup, files, each(1, shape.tracks / 2, shape.tracks - 1))
+}
+
+test "they're the model's on the largest disk" {
+  shape = geometry.Geometry { tracks: 255, sectors: 64, sector_size: 1024 }
+  files = [
+    File { name: "quick", size: 70 * 1022, delay: 0 },
+    File { name: "slow", size: 9 * 1022 + 1, delay: 60_000_000 },
+  ]
+
+  setup = Setup { geometry: shape, rpm: 3599, step: each(0, 1_000_000), directory_delay: 777 }
+  compare_with_model(setup, files, each(1, 254))
 }
 
 test "no sector is given out twice, and none that's reserved" (job: SmallJob) {

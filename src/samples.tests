@@ -1,6 +1,7 @@
 // Disks and files for the tests of several modules.
 import ./catalog { File, Setup }
-import ./geometry { Geometry }
+import ./geometry { Geometry, SectorSize, Track }
+import ./timing { DelayMicros }
 
 // A sector passes in 12,500 ticks of a microsecond, and holds 254 bytes of a file.
 pub const common = Setup {
@@ -62,6 +63,62 @@ pub fn SmallJob.files(self) -> List<File> {
   }
 
   files
+}
+
+// A job on any disk and drive that the format allows. `blanks` is how many empty files come first,
+// which moves the others' entries along the directory.
+pub data WideJob { setup: Setup, track: Track, blanks: Blanks, wishes: WideWishes }
+
+pub type Blanks = Int where 0 <= it <= 100
+pub type WideWishes = List<(WideSize, DelayMicros)> where it.size <= 8
+
+// A number of whole sectors, and some bytes more.
+pub data WideSize { sectors: u8, bytes: u8 }
+
+pub fn WideJob.directory_track(self) -> Track { 1 + @track % (@setup.geometry.tracks - 1) }
+
+// The model tries the whole disk for each sector, so the larger the disk, the less of it is filled.
+pub fn WideJob.files(self) -> List<File> {
+  Geometry { tracks, sectors, sector_size } = @setup.geometry
+  payload = sector_size - 2
+  wishes = List.filled(@blanks, (WideSize { sectors: 0, bytes: 0 }, DelayMicros(0))) + @wishes
+  var files = List<File>(), room = min((tracks - 1) * sectors - 1, 200_000 / (tracks * sectors))
+  for index, (wanted, delay) in wishes.last_items(payload / 30 * sectors) {
+    size = min(Int(wanted.sectors) * payload + wanted.bytes, room * payload)
+    room -= size.ceil_div(payload)
+    files.push(File { name: "f{index}", size, delay })
+  }
+
+  files
+}
+
+// Disks at the format's edges, and real ones, for tests that fill them.
+pub table Shape | tracks: Int | sectors: Int | sector_size: SectorSize | rpm: Int {
+  most_tracks   | 255         | 2            | 512                     | 300
+  most_sectors  | 5           | 64           | 1024                    | 3600
+  shortest_tick | 6           | 61           | 128                     | 3599
+  apple         | 35          | 16           | 256                     | 300
+  pc            | 40          | 9            | 512                     | 300
+  eight_inch    | 77          | 8            | 1024                    | 360
+}
+
+pub fn Shape.setup(self) -> Setup {
+  Setup {
+    ..common,
+    geometry: Geometry { tracks: @tracks, sectors: @sectors, sector_size: @sector_size },
+    rpm: @rpm,
+  }
+}
+
+// Returns files that take every sector of the disk, and every entry of its directory.
+pub fn Shape.files(self) -> List<File> {
+  payload = @sector_size - 2
+  count = payload / 30 * @sectors
+  room = (@tracks - 1) * @sectors - 1
+  List.filled_by(count, index => {
+    sectors = (index + 1) * room / count - index * room / count
+    File { name: "f{index}", size: max(sectors * payload - index % 3, 0), delay: index % 9 * 7001 }
+  })
 }
 
 // Returns bytes for each file that differ from file to file, and from sector to sector.

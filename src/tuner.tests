@@ -1,13 +1,22 @@
 import ./model
-import ./samples { SmallJob, common }
+import ./samples { Shape, SmallJob, common }
+
+fn best_in_model(setup: Setup, files: [File]) -> Int? {
+  tracks = setup.geometry.tracks
+  List.filled_by(tracks - 1, index => index + 1).min_by(track => {
+    (model.lay_out(setup, files, track).units.sum(), (track - tracks / 2).abs(), track)
+  })
+}
 
 test "the directory goes on the model's best track" (job: SmallJob) {
-  (setup, files) = (job.setup(), job.files())
-  expected = List.filled_by(job.tracks - 1, index => index + 1).min_by(track => {
-    (model.lay_out(setup, files, track).units.sum(), (track - job.tracks / 2).abs(), track)
-  })
+  expect tune(job.setup(), job.files()).directory_track == best_in_model(job.setup(), job.files())
+}
 
-  expect tune(setup, files).directory_track == expected
+test "it's the model's best track on larger disks too" {
+  shape = each(Shape.all)
+  (setup, files) = (shape.setup(), shape.files())
+  some_files = files.first_items(max(files.size / shape.tracks, 1) * 2)
+  expect tune(setup, some_files).directory_track == best_in_model(setup, some_files)
 }
 
 test "an empty disk has its directory in the middle" {
