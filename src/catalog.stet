@@ -37,7 +37,30 @@ pub Refusal is Shown {
   }
 }
 
-pub fn Setup.timing(self) -> Timing { Timing.new(@rpm, @geometry.sectors, @step) }
+pub fn Setup.timing(self) -> Timing {
+  // A delay or a step is the same part of a revolution in ticks as it is in real time.
+  spec minute = @rpm * @geometry.sectors * result.sector_ticks
+  claim every delay: DelayMicros { result.ticks(delay) * 60_000_000 == delay * minute }
+  claim result.step_ticks * 60_000_000 == @step * minute
+  claim result.sectors == @geometry.sectors
+
+  Timing.new(@rpm, @geometry.sectors, @step)
+}
+
+// A gap is right in real time, with no mention of ticks: the computer is never late for the next
+// sector, and it couldn't have caught that sector a revolution earlier.
+pub proof fn gap_is_right_in_real_time(
+  setup: Setup,
+  delay: DelayMicros,
+  last: Address,
+  next: Address,
+) {
+  spec gap = setup.timing().gap(setup.timing().ticks(delay), last, next)
+  spec busy_micros = delay + (last.track - next.track).abs() * setup.step
+  spec sectors_per_minute = setup.rpm * setup.geometry.sectors
+  claim busy_micros * sectors_per_minute <= gap * 60_000_000
+  claim busy_micros * sectors_per_minute > (gap - setup.geometry.sectors) * 60_000_000
+}
 
 // Returns the bytes of a sector that are left after its link.
 pub fn Setup.payload_size(self) -> Size { @geometry.sector_size - link_size }

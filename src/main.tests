@@ -47,6 +47,15 @@ test "each option reaches the disk" with scenarios {
   })
 }
 
+test "a delay is kept to the microsecond, and a finer one is refused" with scenarios {
+  with_tool(() => {
+    expect run_command("format d.img -f game 1.001ms -f notes 1m -f empty 1us").exit_code == 0
+    saved = disk.read(read_file_bytes("d.img") else panic("format saves the disk"))
+    expect saved.files.map(file => file.delay) == [1001, 60_000_000, 1]
+    expect run_command("format d.img -f game 1.0005ms").exit_code == 2
+  })
+}
+
 test "files that can't go on the disk are refused, and the old disk is kept" with scenarios {
   with_tool(() => {
     write_file("d.img", "old")
