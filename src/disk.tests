@@ -14,6 +14,11 @@ test "it reads back on any disk and drive" (job: WideJob) {
   write_and_read(job.setup, job.files(), job.directory_track())
 }
 
+test "it reads back on disks of evenly drawn shapes" (seed: u64) {
+  job = WideJob.drawn(seed)
+  write_and_read(job.setup, job.files(), job.directory_track())
+}
+
 test "it reads back from a full disk with a full directory" {
   shape = each(Shape.all)
   write_and_read(shape.setup(), shape.files(), shape.tracks - 1)

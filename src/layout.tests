@@ -38,6 +38,11 @@ test "they're the model's on any disk and drive" (job: WideJob) {
   compare_with_model(job.setup, job.files(), job.directory_track())
 }
 
+test "they're the model's on disks of evenly drawn shapes" (seed: u64) {
+  job = WideJob.drawn(seed)
+  compare_with_model(job.setup, job.files(), job.directory_track())
+}
+
 test "they're the model's on a full disk with a full directory" {
   shape = each(Shape.all)
   (setup, files) = (shape.setup(), shape.files())

@@ -1,4 +1,5 @@
 // Disks and files for the tests of several modules.
+import random
 import ./catalog { File, Setup }
 import ./geometry { Geometry, SectorSize, Track }
 import ./timing { DelayMicros }
@@ -74,6 +75,30 @@ pub type WideWishes = List<(WideSize, DelayMicros)> where it.size <= 8
 
 // A number of whole sectors, and some bytes more.
 pub data WideSize { sectors: u8, bytes: u8 }
+
+// Generated values lean toward small numbers, so this draws the shape evenly. Each time is drawn
+// within a revolution or two, where it matters most.
+pub fn WideJob.drawn(seed: u64) -> WideJob {
+  var rng = random.new(seed)
+  shape = Geometry {
+    tracks: 2 + rng.below(254),
+    sectors: 1 + rng.below(64),
+    sector_size: 128 << rng.below(4),
+  }
+
+  rpm = 120 + rng.below(3481)
+  turn = 60_000_000 / rpm
+  step = rng.below(turn / 8)
+  setup = Setup { geometry: shape, rpm, step, directory_delay: rng.below(2 * turn) }
+  wishes = List.filled_by(8, _ => {
+    (
+      WideSize { sectors: u8(rng.below(20)), bytes: u8(rng.below(256)) },
+      DelayMicros(rng.below(2 * turn)),
+    )
+  })
+
+  WideJob { setup, track: rng.below(255), blanks: rng.below(101), wishes }
+}
 
 pub fn WideJob.directory_track(self) -> Track { 1 + @track % (@setup.geometry.tracks - 1) }
 
