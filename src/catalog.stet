@@ -65,12 +65,26 @@ pub proof fn gap_is_right_in_real_time(
 // Returns the bytes of a sector that are left after its link.
 pub fn Setup.payload_size(self) -> Size { @geometry.sector_size - link_size }
 
-pub fn Setup.entries_per_sector(self) -> Size { @payload_size() / entry_size }
+pub fn Setup.entries_per_sector(self) -> Size {
+  // As many fit as can, after the link.
+  claim 2 + result * 30 <= @geometry.sector_size < 2 + (result + 1) * 30
 
-pub fn Setup.sectors_for(self, size: Size) -> Size { size.ceil_div(@payload_size()) }
+  @payload_size() / entry_size
+}
+
+pub fn Setup.sectors_for(self, size: Size) -> Size {
+  // They hold the bytes, and one fewer wouldn't.
+  claim (result - 1) * (@geometry.sector_size - 2) < size <= result * (@geometry.sector_size - 2)
+
+  size.ceil_div(@payload_size())
+}
 
 // Even an empty directory has a sector.
 pub fn Setup.directory_sectors(self, file_count: Size) -> Size {
+  // They hold the entries, and one fewer wouldn't.
+  claim result >= 1 and file_count <= result * @entries_per_sector()
+  claim result == 1 or file_count > (result - 1) * @entries_per_sector()
+
   max(file_count.ceil_div(@entries_per_sector()), 1)
 }
 

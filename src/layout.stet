@@ -13,7 +13,8 @@ pub fn lay_out(setup: Setup, files: [File], directory_track: Track) -> Layout {
   require label_address.track < directory_track < setup.geometry.tracks
   claim result.directory_track == directory_track and result.chains.size == files.size
   claim every index, chain in result.chains { chain.size == setup.sectors_for(files[index].size) }
-  claim every address in result.directory { address.track == directory_track }
+  claim is_directory(setup, files.size, directory_track, result.directory)
+  claim is_directory_tuned(setup, directory_track, result.directory)
 
   // No sector is in two files, or twice in one, and none is the label or on the directory's track.
   claim every index, chain in result.chains {
@@ -56,12 +57,22 @@ pub fn lay_out(setup: Setup, files: [File], directory_track: Track) -> Layout {
 
 // The directory is a chain like any other, except that it stays on its track.
 fn lay_out_directory(setup: Setup, file_count: Size, track: Track) -> List<Address> {
-  claim every address in result { address.track == track }
+  require track < setup.geometry.tracks
+  claim is_directory(setup, file_count, track, result)
+  claim is_directory_tuned(setup, track, result)
 
   var free = FreeMap.for_directory(setup.geometry, track)
   speeds = setup.timing()
   count = setup.directory_sectors(file_count)
-  allocate(edit free, speeds, speeds.start(track), count, speeds.ticks(setup.directory_delay))
+  delay = speeds.ticks(setup.directory_delay)
+  chain = allocate(edit free, speeds, speeds.start(track), count, delay)
+
+  // Sector 0 comes first, since it's arriving as the load begins.
+  spec zero = Address { track, sector: 0 }
+  prove speeds.gap(0, speeds.start(track).address, zero) == 0
+  prove is_no_later(speeds, speeds.start(track), delay, chain, 0, zero)
+  prove speeds.gap(0, speeds.start(track).address, chain[0]) == chain[0].sector
+  chain
 }
 
 // Takes a chain of `count` sectors to be read after `start`, each of which takes `delay` to
@@ -138,6 +149,29 @@ pub fn Layout.simulate(self, setup: Setup, files: [File]) -> List<Int> {
 }
 
 // The claims above are written in these terms.
+
+// Whether the chain begins at sector 0 of the track, where a reader looks for it, stays on that
+// track, has no sector twice, and is just long enough for the entries.
+pub spec fn is_directory(setup: Setup, file_count: Size, track: Track, chain: [Address]) -> Bool {
+  chain.size == setup.directory_sectors(file_count)
+    and chain.first() == Address { track, sector: 0 }
+    and every position, address in chain {
+      setup.geometry.has(address) and address.track == track and not chain[..position].has(address)
+    }
+}
+
+// Whether each sector of the directory is the soonest that was left on its track.
+spec fn is_directory_tuned(setup: Setup, track: Track, chain: [Address]) -> Bool {
+  speeds = setup.timing()
+  delay = speeds.ticks(setup.directory_delay)
+  every position in 0..chain.size {
+    every other: Address {
+      if setup.geometry.has(other) and other.track == track {
+        is_no_later(speeds, speeds.start(track), delay, chain, position, other)
+      }
+    }
+  }
+}
 
 // Whether a file may have the sector, once the earlier files have their chains.
 spec fn is_unused(
