@@ -125,6 +125,23 @@ fn allocate(
 // Returns the sectors that are read to load a file: the directory as far as its entry, and then its
 // own chain.
 pub fn Layout.route(self, setup: Setup, files: [File], index: Size) -> List<Stop> {
+  require index < files.size, index < @chains.size
+
+  // The search stops at the sector that has the entry.
+  spec search_size = result.size - @chains[index].size
+  spec per_sector = setup.entries_per_sector()
+  claim (search_size - 1) * per_sector <= index < search_size * per_sector
+  claim search_size <= @directory.size
+  claim every position, stop in result {
+    if position < search_size {
+      stop.address == @directory[position]
+        and stop.delay == setup.timing().ticks(setup.directory_delay)
+    } else {
+      stop.address == @chains[index][position - search_size]
+        and stop.delay == setup.timing().ticks(files[index].delay)
+    }
+  }
+
   speeds = setup.timing()
   searched = @directory[..index / setup.entries_per_sector() + 1]
   searched.map(address => Stop { address, delay: speeds.ticks(setup.directory_delay) })
@@ -133,6 +150,11 @@ pub fn Layout.route(self, setup: Setup, files: [File], index: Size) -> List<Stop
 
 // Returns the ticks that each file takes to load, by the formula.
 pub fn Layout.predict(self, setup: Setup, files: [File]) -> List<Int> {
+  claim result.size == files.size
+  claim every index, ticks in result {
+    ticks == setup.timing().predict(@directory_track, @route(setup, files, index))
+  }
+
   speeds = setup.timing()
   List.filled_by(files.size, index => speeds.predict(@directory_track, @route(setup, files, index)))
 }
