@@ -91,16 +91,39 @@ pub fn Setup.directory_sectors(self, file_count: Size) -> Size {
 // Files can use everything but the label and the directory's track.
 pub fn Setup.file_sectors(self) -> Size { (@geometry.tracks - 1) * @geometry.sectors - 1 }
 
+// Whether the files have different names, the directory's track can hold their entries, and the
+// other tracks can hold their bytes and the label.
+pub spec fn Setup.fits(self, files: [File]) -> Bool {
+  files.all_distinct(file => file.name)
+    and files.size <= @geometry.sectors * @entries_per_sector()
+    and @sectors_needed(files) + 1 <= (@geometry.tracks - 1) * @geometry.sectors
+}
+
+pub spec fn Setup.sectors_needed(self, files: [File]) -> Int {
+  files.sum(file => @sectors_for(file.size))
+}
+
 // Fails unless the files can all go on one disk.
 pub fn Setup.check_fit(self, files: [File]) {
+  claim succeeds == @fits(files)
+  claim never panics
+
   var names = Set<Text>()
-  for file in files {
+  for index, file in files {
+    invariant every name: Text {
+      names.has(name) == any earlier in 0..index { files[earlier].name == name }
+    }
+
     if names.has(file.name) { fail Refusal.repeated_name(file.name) }
     names.add(file.name)
   }
 
   max_files = @geometry.sectors * @entries_per_sector()
   if files.size > max_files { fail Refusal.too_many_files(files.size, max_files) }
+  prove every done in 0..=files.size {
+    files[..done].sum(file => @sectors_for(file.size)) <= done * (1 << 50)
+  }
+
   needed = files.sum(file => @sectors_for(file.size))
   if needed > @file_sectors() { fail Refusal.too_many_sectors(needed, @file_sectors()) }
 }

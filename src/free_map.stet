@@ -1,6 +1,10 @@
 // Which sectors are still free, and which of them the head can reach soonest.
+part proofs/free_map
+
 import ./catalog { label_address }
-import ./geometry { Address, Geometry, Sector, SectorCount, Track, max_tracks, steps_between }
+import ./geometry {
+  Address, Geometry, Sector, SectorCount, Track, max_sectors, max_tracks, steps_between,
+}
 import ./timing { Stop, Timing }
 
 // Each track has a word, in which a free sector's bit is set.
@@ -9,9 +13,14 @@ pub type FreeMap { pub readonly geometry: Geometry, words: [u64; max_tracks] }
 
 // Returns the sectors that the directory may use, which are those of its own track.
 pub fn FreeMap.for_directory(geometry: Geometry, directory_track: Track) -> FreeMap {
+  require directory_track < geometry.tracks
   claim result.geometry == geometry
   claim every address: Address {
     result.is_free(address) == (geometry.has(address) and address.track == directory_track)
+  }
+
+  claim result.room() == geometry.sectors by {
+    count_tracks(result, directory_track, true, false, geometry.tracks)
   }
 
   var words = [u64(0); max_tracks]
@@ -21,15 +30,19 @@ pub fn FreeMap.for_directory(geometry: Geometry, directory_track: Track) -> Free
 
 // Returns the sectors that files may use, which are all the others but the label.
 pub fn FreeMap.for_files(geometry: Geometry, directory_track: Track) -> FreeMap {
+  require label_address.track < directory_track < geometry.tracks
   claim result.geometry == geometry
   claim every address: Address {
     result.is_free(address)
       == (geometry.has(address) and address.track != directory_track and address != label_address)
   }
 
+  claim result.room() == (geometry.tracks - 1) * geometry.sectors - 1
+
   var words = [whole_track(geometry.sectors); max_tracks]
   words[directory_track] = 0
   var map = FreeMap { geometry, words }
+  proof count_tracks(map, directory_track, false, true, geometry.tracks)
   map.occupy(label_address)
   map
 }
@@ -44,8 +57,15 @@ pub fn FreeMap.occupy(edit self, address: Address) {
     @is_free(other) == ((old self).is_free(other) and other != address)
   }
 
+  claim if (old self).is_free(address) { @room() == (old self).room() - 1 } by {
+    one_fewer_below(old self, self, address, @geometry.tracks)
+  }
+
   @words[address.track] = without(@words[address.track], address.sector)
 }
+
+// How many sectors are free.
+pub spec fn FreeMap.room(self) -> Int { @room_below(@geometry.tracks) }
 
 // Whether `chosen` is free, and no free sector arrives before it does.
 pub spec fn FreeMap.is_soonest(self, timing: Timing, last: Stop, chosen: Address) -> Bool {
@@ -67,6 +87,12 @@ pub fn FreeMap.soonest(self, timing: Timing, last: Stop) -> Address? {
   claim if result is none {
     every address: Address { not @is_free(address) }
   }
+
+  claim if result is none { @room() == 0 } by {
+    count_tracks(self, 0, false, false, @geometry.tracks)
+  }
+
+  claim never panics
 
   here = last.address.track
   var best: Candidate? = none

@@ -11,6 +11,9 @@ pub data Layout { directory_track: Track, directory: List<Address>, chains: List
 // Lays out files that have passed `check_fit`, in order, around a directory on the given track.
 pub fn lay_out(setup: Setup, files: [File], directory_track: Track) -> Layout {
   require label_address.track < directory_track < setup.geometry.tracks
+  proved require setup.fits(files)
+  claim never panics
+  claim terminates
   claim result.directory_track == directory_track and result.chains.size == files.size
   claim every index, chain in result.chains { chain.size == setup.sectors_for(files[index].size) }
   claim is_directory(setup, files.size, directory_track, result.directory)
@@ -34,6 +37,7 @@ pub fn lay_out(setup: Setup, files: [File], directory_track: Track) -> Layout {
   var free = FreeMap.for_files(setup.geometry, directory_track), chains = List<List<Address>>()
   for index, file in files {
     invariant chains.size == index and free.geometry == setup.geometry
+    invariant free.room() >= setup.sectors_needed(files[index..])
     invariant every address: Address {
       free.is_free(address) == is_unused(setup, directory_track, chains, address)
     }
@@ -58,6 +62,7 @@ pub fn lay_out(setup: Setup, files: [File], directory_track: Track) -> Layout {
 // The directory is a chain like any other, except that it stays on its track.
 fn lay_out_directory(setup: Setup, file_count: Size, track: Track) -> List<Address> {
   require track < setup.geometry.tracks
+  proved require file_count <= setup.geometry.sectors * setup.entries_per_sector()
   claim is_directory(setup, file_count, track, result)
   claim is_directory_tuned(setup, track, result)
 
@@ -84,7 +89,12 @@ fn allocate(
   count: Size,
   delay: DelayTicks,
 ) -> List<Address> {
+  proved require count <= free.room()
+  proved require speeds.sectors == free.geometry.sectors
+    and start.address.track < free.geometry.tracks
+  claim never panics
   claim result.size == count and free.geometry == old free.geometry
+  claim free.room() == (old free).room() - count
   claim every address: Address {
     free.is_free(address) == ((old free).is_free(address) and not result.has(address))
   }
@@ -102,6 +112,7 @@ fn allocate(
   var chain = List<Address>(), last = start
   for done in 0..count {
     invariant chain.size == done and free.geometry == old free.geometry
+    invariant free.room() == (old free).room() - done and last.address.track < free.geometry.tracks
     invariant last == stop_before(start, delay, chain, done)
     invariant every address: Address {
       free.is_free(address) == ((old free).is_free(address) and not chain.has(address))

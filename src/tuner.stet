@@ -6,6 +6,7 @@ import ./layout { Layout, lay_out }
 
 // Returns the layout that loads each of the files once in the least time. Fails if they don't fit.
 pub fn tune(setup: Setup, files: [File]) -> Layout {
+  claim succeeds == setup.fits(files)
   claim if succeeds {
     result == lay_out(setup, files, best_directory_track(setup, files))
   }
@@ -16,6 +17,7 @@ pub fn tune(setup: Setup, files: [File]) -> Layout {
 
 // Of tracks that are equally good, it's the one nearest the middle, and then the lower.
 fn best_directory_track(setup: Setup, files: [File]) -> Track {
+  proved require setup.fits(files)
   claim 1 <= result < setup.geometry.tracks
   claim every track in 1..setup.geometry.tracks {
     total_ticks(setup, files, result) <= total_ticks(setup, files, track)
@@ -36,5 +38,7 @@ fn best_directory_track(setup: Setup, files: [File]) -> Track {
 }
 
 fn total_ticks(setup: Setup, files: [File], directory_track: Track) -> Int {
+  proved require setup.fits(files)
+
   lay_out(setup, files, directory_track).predict(setup, files).sum()
 }
