@@ -5,7 +5,7 @@ import ./catalog { File, Name, Setup, entry_size, label_address, link_size, max_
 import ./free_map { FreeMap }
 import ./geometry { Address, Geometry, SectorCount, SectorSize, Track, TrackCount }
 import ./image { end_of_chain }
-import ./layout { Layout }
+import ./layout { Layout, is_directory, is_unused, share_nothing }
 import ./timing { DelayMicros, Rpm, StepMicros }
 
 // All that's on a disk. `contents` has the bytes of each of the files.
@@ -32,6 +32,9 @@ pub fn read(bytes: [u8]) -> Disk fails Damage {
   claim never panics
   claim terminates
 
+  // Whatever the image holds, no disk is accepted that gives a sector two uses.
+  claim if succeeds { result.layout.is_sound(result.setup, result.files) }
+
   label = read_label(bytes) catch cursor.Error(_) { fail Damage.no_label }
   setup = label.setup
   if bytes.size != image.size_of(setup.geometry) { fail Damage.wrong_size }
@@ -39,7 +42,21 @@ pub fn read(bytes: [u8]) -> Disk fails Damage {
   directory = read_directory(bytes, label)
   var free = FreeMap.for_files(setup.geometry, label.directory_track), names = Set<Text>()
   var files = List<File>(), contents = List<List<u8>>(), chains = List<List<Address>>()
-  for entry in directory.bytes.chunks(entry_size) {
+  for index in 0..Int(label.file_count) {
+    invariant free.geometry == setup.geometry and files.size == index and chains.size == index
+    invariant free.room() == setup.file_sectors() - setup.sectors_needed(files)
+    invariant every address: Address {
+      free.is_free(address) == is_unused(setup, label.directory_track, chains, address)
+    }
+
+    invariant share_nothing(setup, label.directory_track, chains)
+    invariant every done, chain in chains { chain.size == setup.sectors_for(files[done].size) }
+    invariant files.all_distinct(file => file.name)
+    invariant every name: Text {
+      names.has(name) == any file in files { file.name == name }
+    }
+
+    entry = directory.bytes[index * entry_size..(index + 1) * entry_size]
     (file, first) = read_entry(entry) else fail Damage.bad_entry
     if names.has(file.name) { fail Damage.repeated_name }
     names.add(file.name)
@@ -73,6 +90,14 @@ fn read_label(bytes: [u8]) -> Label {
 
 // Returns the directory's sectors, and its entries with nothing between them.
 fn read_directory(bytes: [u8], label: Label) -> Chain {
+  require bytes.size == image.size_of(label.setup.geometry)
+  require label.directory_track < label.setup.geometry.tracks
+  claim if succeeds {
+    is_directory(label.setup, label.file_count, label.directory_track, result.addresses)
+      and result.addresses.size <= label.setup.geometry.sectors
+      and result.bytes.size == label.file_count * entry_size
+  }
+
   setup = label.setup
   var free = FreeMap.for_directory(setup.geometry, label.directory_track)
   first = Link { track: u8(label.directory_track), sector: 0 }
@@ -97,10 +122,27 @@ fn follow(bytes: [u8], edit free: FreeMap, first: Link, count: Size, per_sector:
   require bytes.size == image.size_of(free.geometry)
   require link_size + per_sector <= free.geometry.sector_size
   claim free.geometry == old free.geometry
+  claim if succeeds {
+    result.addresses.size == count
+      and result.bytes.size == count * per_sector
+      and free.has_given(old free, result.addresses)
+  }
+
+  claim if succeeds and count > 0 {
+    result.addresses[0].track == first.track and result.addresses[0].sector == first.sector
+  }
 
   end = Link { track: end_of_chain, sector: end_of_chain }
   var chain = Chain { addresses: [], bytes: [] }, link = first
-  for _ in 0..count {
+  for done in 0..count {
+    invariant chain.addresses.size == done and chain.bytes.size == done * per_sector
+    invariant free.has_given(old free, chain.addresses)
+    invariant if chain.addresses.first() is some(address) {
+      address.track == first.track and address.sector == first.sector
+    } else {
+      link == first
+    }
+
     if link == end { fail Damage.short_chain }
     if link.track >= free.geometry.tracks or link.sector >= free.geometry.sectors {
       fail Damage.stray_link

@@ -67,6 +67,18 @@ pub fn FreeMap.occupy(edit self, address: Address) {
 // How many sectors are free.
 pub spec fn FreeMap.room(self) -> Int { @room_below(@geometry.tracks) }
 
+// Whether it's `before` without the chain's sectors, each of which was free and is there only once.
+pub spec fn FreeMap.has_given(self, before: FreeMap, chain: [Address]) -> Bool {
+  @geometry == before.geometry
+    and @room() == before.room() - chain.size
+    and (every address: Address {
+      @is_free(address) == (before.is_free(address) and not chain.has(address))
+    })
+    and every position, address in chain {
+      before.is_free(address) and not chain[..position].has(address)
+    }
+}
+
 // Whether `chosen` is free, and no free sector arrives before it does.
 pub spec fn FreeMap.is_soonest(self, timing: Timing, last: Stop, chosen: Address) -> Bool {
   @is_free(chosen) and every other: Address {

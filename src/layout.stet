@@ -14,18 +14,9 @@ pub fn lay_out(setup: Setup, files: [File], directory_track: Track) -> Layout {
   proved require setup.fits(files)
   claim never panics
   claim terminates
-  claim result.directory_track == directory_track and result.chains.size == files.size
-  claim every index, chain in result.chains { chain.size == setup.sectors_for(files[index].size) }
-  claim is_directory(setup, files.size, directory_track, result.directory)
+  claim result.directory_track == directory_track
+  claim result.is_sound(setup, files)
   claim is_directory_tuned(setup, directory_track, result.directory)
-
-  // No sector is in two files, or twice in one, and none is the label or on the directory's track.
-  claim every index, chain in result.chains {
-    every position, address in chain {
-      is_unused(setup, directory_track, result.chains[..index], address)
-        and not chain[..position].has(address)
-    }
-  }
 
   // When each sector was chosen, no sector that was still unused would have arrived sooner.
   claim every index in 0..files.size {
@@ -42,6 +33,8 @@ pub fn lay_out(setup: Setup, files: [File], directory_track: Track) -> Layout {
       free.is_free(address) == is_unused(setup, directory_track, chains, address)
     }
 
+    invariant share_nothing(setup, directory_track, chains)
+    invariant every done, chain in chains { chain.size == setup.sectors_for(files[done].size) }
     invariant every done in 0..index {
       is_tuned(setup, directory_track, directory, files, chains, done)
     }
@@ -93,16 +86,7 @@ fn allocate(
   proved require speeds.sectors == free.geometry.sectors
     and start.address.track < free.geometry.tracks
   claim never panics
-  claim result.size == count and free.geometry == old free.geometry
-  claim free.room() == (old free).room() - count
-  claim every address: Address {
-    free.is_free(address) == ((old free).is_free(address) and not result.has(address))
-  }
-
-  claim every position, address in result {
-    (old free).is_free(address) and not result[..position].has(address)
-  }
-
+  claim result.size == count and free.has_given(old free, result)
   claim every position in 0..count {
     every other: Address {
       if (old free).is_free(other) { is_no_later(speeds, start, delay, result, position, other) }
@@ -111,13 +95,9 @@ fn allocate(
 
   var chain = List<Address>(), last = start
   for done in 0..count {
-    invariant chain.size == done and free.geometry == old free.geometry
-    invariant free.room() == (old free).room() - done and last.address.track < free.geometry.tracks
+    invariant chain.size == done and free.has_given(old free, chain)
     invariant last == stop_before(start, delay, chain, done)
-    invariant every address: Address {
-      free.is_free(address) == ((old free).is_free(address) and not chain.has(address))
-    }
-
+    invariant last.address.track < free.geometry.tracks
     invariant every position in 0..done {
       every other: Address {
         if (old free).is_free(other) { is_no_later(speeds, start, delay, chain, position, other) }
@@ -183,6 +163,36 @@ pub fn Layout.simulate(self, setup: Setup, files: [File]) -> List<Int> {
 
 // The claims above are written in these terms.
 
+// Whether the files fit, and the layout has enough sectors of the disk for each, and for their
+// entries. That's all that it takes to time them.
+pub spec fn Layout.can_load(self, setup: Setup, files: [File]) -> Bool {
+  setup.fits(files)
+    and is_directory(setup, files.size, @directory_track, @directory)
+    and @chains.size == files.size
+    and every index, chain in @chains {
+      chain.size == setup.sectors_for(files[index].size)
+        and every address in chain { setup.geometry.has(address) }
+    }
+}
+
+// Whether, besides that, no sector has two uses.
+pub spec fn Layout.is_sound(self, setup: Setup, files: [File]) -> Bool {
+  @can_load(setup, files)
+    and @directory_track != label_address.track
+    and share_nothing(setup, @directory_track, @chains)
+}
+
+// Whether no sector is in two chains or twice in one, and none is the label or on the directory's
+// track.
+pub spec fn share_nothing(setup: Setup, directory_track: Track, chains: [List<Address>]) -> Bool {
+  every index, chain in chains {
+    every position, address in chain {
+      is_unused(setup, directory_track, chains[..index], address)
+        and not chain[..position].has(address)
+    }
+  }
+}
+
 // Whether the chain begins at sector 0 of the track, where a reader looks for it, stays on that
 // track, has no sector twice, and is just long enough for the entries.
 pub spec fn is_directory(setup: Setup, file_count: Size, track: Track, chain: [Address]) -> Bool {
@@ -207,7 +217,7 @@ spec fn is_directory_tuned(setup: Setup, track: Track, chain: [Address]) -> Bool
 }
 
 // Whether a file may have the sector, once the earlier files have their chains.
-spec fn is_unused(
+pub spec fn is_unused(
   setup: Setup,
   directory_track: Track,
   earlier: [List<Address>],
