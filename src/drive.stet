@@ -2,11 +2,14 @@
 // at a time, and watches the sectors go by, as a real controller does. That's what makes it a check
 // on the formula in timing.stet, so only its claims may use that formula.
 import ./geometry { Address, Sector, Track, steps_between }
-import ./timing { DelayTicks, Stop, Timing }
+import ./timing { DelayTicks, Stop, Timing, max_hop_ticks, max_stops, route_limit }
 
 // Runs the drive from `track` through the route, and returns the time on its clock.
 pub fn run(timing: Timing, track: Track, route: [Stop]) -> Int {
   require every stop in route { stop.address.sector < timing.sectors }
+  proved require route.size <= max_stops
+  claim never panics
+  claim terminates
   claim result == timing.predict(track, route)
 
   var drive = Drive.new(timing, track)
@@ -19,6 +22,7 @@ pub fn run(timing: Timing, track: Track, route: [Stop]) -> Int {
     spec last = timing.last_stop(track, route[..done])
     spec last_read = timing.read_ticks(track, route[..done])
     prove is_end_of(timing, last_read, last.address.sector)
+    proof route_limit(timing, track, route[..done], 0)
     proof hop_is_predicted(timing, last_read, last, stop.address)
 
     drive.read(stop.address)
@@ -41,6 +45,8 @@ fn Drive.wait(edit self, delay: DelayTicks) { @clock += delay }
 // Runs until the whole of the sector has passed under the head.
 fn Drive.read(edit self, address: Address) {
   require address.sector < @timing.sectors
+  proved require @clock <= 1 << 61
+  claim never panics
   claim @track == address.track and @timing == old @timing
   claim @clock
     == @timing.sector_ticks + next_start(
@@ -55,12 +61,16 @@ fn Drive.read(edit self, address: Address) {
 }
 
 fn Drive.seek(edit self, track: Track) {
+  proved require @clock <= 1 << 61
+  claim never panics
+  claim terminates
   claim @track == track and @timing == old @timing
   claim @clock == old @clock + steps_between(old @track, track) * @timing.step_ticks
 
   while @track != track {
     invariant @clock + steps_between(@track, track) * @timing.step_ticks
       == old @clock + steps_between(old @track, track) * @timing.step_ticks
+    decreases steps_between(@track, track)
 
     @track += if @track < track { 1 } else { -1 }
     @clock += @timing.step_ticks
@@ -70,6 +80,9 @@ fn Drive.seek(edit self, track: Track) {
 // Waits for the start of a sector. One that's already partly past the head can't be read.
 fn Drive.find(edit self, sector: Sector) {
   require sector < @timing.sectors
+  proved require @clock <= 1 << 62
+  claim never panics
+  claim terminates
   claim @track == old @track and @timing == old @timing
   claim @clock == next_start(@timing, old @clock, sector)
 
@@ -78,6 +91,7 @@ fn Drive.find(edit self, sector: Sector) {
   while passed % @timing.sectors != sector {
     invariant passed >= 0
     invariant passed + (sector - passed % @timing.sectors).floor_mod(@timing.sectors) == goal
+    decreases goal - passed
 
     passed += 1
   }

@@ -1,9 +1,11 @@
 // Decides which sectors the directory and each file get, and predicts the load times.
+part proofs/layout
+
 import ./catalog { File, Setup, label_address }
 import ./drive
 import ./free_map { FreeMap }
-import ./geometry { Address, Track }
-import ./timing { DelayTicks, Stop, Timing }
+import ./geometry { Address, Track, max_sectors }
+import ./timing { DelayTicks, Stop, Timing, max_hop_ticks, max_track_hop_ticks, route_limit }
 
 // `chains` has each file's sectors in the order that they're read, as `directory` has its own.
 pub data Layout { directory_track: Track, directory: List<Address>, chains: List<List<Address>> }
@@ -116,7 +118,9 @@ fn allocate(
 // Returns the sectors that are read to load a file: the directory as far as its entry, and then its
 // own chain.
 pub fn Layout.route(self, setup: Setup, files: [File], index: Size) -> List<Stop> {
-  require index < files.size, index < @chains.size
+  require index < files.size
+  proved require @can_load(setup, files)
+  claim never panics
 
   // The search stops at the sector that has the entry.
   spec search_size = result.size - @chains[index].size
@@ -141,18 +145,39 @@ pub fn Layout.route(self, setup: Setup, files: [File], index: Size) -> List<Stop
 
 // Returns the ticks that each file takes to load, by the formula.
 pub fn Layout.predict(self, setup: Setup, files: [File]) -> List<Int> {
+  proved require @can_load(setup, files)
+  claim never panics
   claim result.size == files.size
   claim every index, ticks in result {
     ticks == setup.timing().predict(@directory_track, @route(setup, files, index))
   }
 
-  speeds = setup.timing()
-  List.filled_by(files.size, index => speeds.predict(@directory_track, @route(setup, files, index)))
+  // Even the total is far from overflowing.
+  claim every ticks in result { ticks >= 0 }
+  claim result.sum() <= 1 << 62 by { total_limit(setup, files, result) }
+
+  List.filled_by(files.size, index => @predict_load(setup, files, index))
+}
+
+fn Layout.predict_load(self, setup: Setup, files: [File], index: Size) -> Int {
+  require index < files.size
+  proved require @can_load(setup, files)
+  claim never panics
+  claim result == setup.timing().predict(@directory_track, @route(setup, files, index))
+  claim 0 <= result <= load_limit(setup, files[index])
+
+  route = @route(setup, files, index)
+  prove @chains[index].size <= setup.sectors_needed(files)
+  proof route_limit(setup.timing(), @directory_track, route, route.size - @chains[index].size)
+  setup.timing().predict(@directory_track, route)
 }
 
 // Returns the ticks that each file takes to load on the simulated drive.
 pub fn Layout.simulate(self, setup: Setup, files: [File]) -> List<Int> {
-  claim if @predict(setup, files) returns predicted { result == predicted }
+  proved require @can_load(setup, files)
+  claim never panics
+  claim terminates
+  claim result == @predict(setup, files)
 
   speeds = setup.timing()
   List.filled_by(

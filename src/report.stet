@@ -7,6 +7,8 @@ import ./timing { Timing }
 import ./untuned
 
 pub fn describe(disk: Disk) -> Text {
+  proved require disk.layout.is_sound(disk.setup, disk.files)
+
   [summary(disk), diagram.draw(disk.setup.geometry, disk.layout), load_times(disk)].join("\n")
 }
 
@@ -27,6 +29,8 @@ fn summary(disk: Disk) -> Text {
 // A file's gap is the sectors that go by during its delay, and its offset is the same with one step
 // added. Those are its spacings on one track and from track to track, where the sectors are free.
 fn load_times(disk: Disk) -> Text {
+  proved require disk.layout.is_sound(disk.setup, disk.files)
+
   speeds = disk.setup.timing()
   predicted = disk.layout.predict(disk.setup, disk.files)
   simulated = disk.layout.simulate(disk.setup, disk.files)

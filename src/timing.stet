@@ -1,6 +1,10 @@
 // A drive's speeds in exact ticks, and the formula that predicts how long it takes to get from one
 // sector to another.
-import ./geometry { Address, Sector, SectorCount, Steps, Track, max_sectors, steps_between }
+part proofs/timing
+
+import ./geometry {
+  Address, Sector, SectorCount, Steps, Track, max_sectors, max_tracks, steps_between,
+}
 
 const micros_per_minute = 60_000_000
 
@@ -14,6 +18,16 @@ pub type StepMicros = Int where 0 <= it <= max_step_micros
 pub type DelayMicros = Int where 0 <= it <= max_delay_micros
 
 const max_ticks_per_micro = max_rpm * max_sectors
+
+// From the end of one sector to the end of the next is at most the longest delay, a revolution of a
+// minute, the sector itself, and the steps between their tracks.
+pub const max_track_hop_ticks =
+  max_delay_micros * max_ticks_per_micro + (max_sectors + 1) * micros_per_minute
+
+pub const max_hop_ticks = max_track_hop_ticks + max_tracks * max_step_micros * max_ticks_per_micro
+
+// A load reads no sector twice.
+pub const max_stops = max_tracks * max_sectors
 
 type TicksPerMicro = Int where 1 <= it <= max_ticks_per_micro
 type SectorTicks = Int where 1 <= it <= micros_per_minute
@@ -72,6 +86,8 @@ pub fn Timing.gap(self, delay: DelayTicks, last: Address, next: Address) -> Int 
 
 // Returns the time from the end of `last` to the end of `next`.
 pub fn Timing.hop_ticks(self, delay: DelayTicks, last: Address, next: Address) -> Int {
+  claim 0 < result <= if last.track == next.track { max_track_hop_ticks } else { max_hop_ticks }
+
   (@gap(delay, last, next) + 1) * @sector_ticks
 }
 
@@ -85,10 +101,13 @@ pub fn Timing.start(self, track: Track) -> Stop {
 
 // Predicts the time to read and process each of the sectors in turn, starting on `track`.
 pub fn Timing.predict(self, track: Track, route: [Stop]) -> Int {
+  proved require route.size <= max_stops
+  claim never panics
   claim result == @read_ticks(track, route) + @last_stop(track, route).delay
 
   var ticks = 0, last = @start(track)
   for done, stop in route {
+    invariant 0 <= ticks <= done * max_hop_ticks
     invariant ticks == @read_ticks(track, route[..done])
       and last == @last_stop(track, route[..done])
 

@@ -6,6 +6,8 @@ import ./layout { Layout, lay_out }
 
 // Returns the layout that loads each of the files once in the least time. Fails if they don't fit.
 pub fn tune(setup: Setup, files: [File]) -> Layout {
+  claim never panics
+  claim terminates
   claim succeeds == setup.fits(files)
   claim if succeeds {
     result == lay_out(setup, files, best_directory_track(setup, files))
@@ -38,7 +40,10 @@ fn best_directory_track(setup: Setup, files: [File]) -> Track {
 }
 
 fn total_ticks(setup: Setup, files: [File], directory_track: Track) -> Int {
+  require 1 <= directory_track < setup.geometry.tracks
   proved require setup.fits(files)
+  claim never panics
+  claim terminates
 
   lay_out(setup, files, directory_track).predict(setup, files).sum()
 }

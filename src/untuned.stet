@@ -6,17 +6,39 @@ import ./layout { Layout }
 // Puts the files in consecutive sectors, from the track after the directory's to the last, and then
 // on from track 0. The directory's own sectors are consecutive too.
 pub fn lay_out(setup: Setup, files: [File], directory_track: Track) -> Layout {
+  require label_address.track < directory_track < setup.geometry.tracks
+  proved require setup.fits(files)
+  claim never panics
+  claim result.can_load(setup, files)
+
   shape = setup.geometry
   var order = List<Address>()
   for distance in 1..shape.tracks {
+    invariant order.size
+      == (distance - 1) * shape.sectors - Int(directory_track + distance > shape.tracks)
+    invariant every address in order { shape.has(address) }
+
+    track = (directory_track + distance) % shape.tracks
+    prove (track == 0) == (directory_track + distance == shape.tracks)
+    spec before = order.size
     for sector in 0..shape.sectors {
-      address = Address { track: (directory_track + distance) % shape.tracks, sector }
+      invariant order.size == before + sector - Int(track == 0 and sector > 0)
+      invariant every address in order { shape.has(address) }
+
+      address = Address { track, sector }
       if address != label_address { order.push(address) }
     }
   }
 
   var chains = List<List<Address>>(), used = 0
-  for file in files {
+  for index, file in files {
+    invariant chains.size == index and used == setup.sectors_needed(files[..index])
+    invariant every done, chain in chains {
+      chain.size == setup.sectors_for(files[done].size)
+        and every address in chain { shape.has(address) }
+    }
+
+    prove setup.sectors_needed(files[..index + 1]) <= setup.sectors_needed(files)
     count = setup.sectors_for(file.size)
     chains.push(order[used..used + count])
     used += count

@@ -1,0 +1,19 @@
+// Limits on the load times, to prove that their total doesn't overflow.
+part of layout
+
+// A load searches at most a track of the directory, reads the file, and processes its last sector.
+spec fn load_limit(setup: Setup, file: File) -> Int {
+  (max_sectors + 1) * max_track_hop_ticks + setup.sectors_for(file.size) * max_hop_ticks
+}
+
+proof fn total_limit(setup: Setup, files: [File], times: [Int]) {
+  require times.size == files.size
+  require every index, ticks in times { ticks <= load_limit(setup, files[index]) }
+  claim times.sum()
+    <= files.size * (max_sectors + 1) * max_track_hop_ticks
+      + setup.sectors_needed(files) * max_hop_ticks
+
+  if files.size > 0 {
+    total_limit(setup, files[..files.size - 1], times[..files.size - 1])
+  }
+}
