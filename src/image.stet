@@ -21,6 +21,8 @@
 //   20  4         the size in bytes
 //   24  4         microseconds to process one sector
 //   28  2         a link to the first sector. An empty file has none
+part proofs/image
+
 import ./catalog { File, Setup, entry_size, label_address, link_size, max_name_size }
 import ./geometry { Address, Geometry }
 import ./layout { Layout }
@@ -38,12 +40,29 @@ pub fn offset_of(shape: Geometry, address: Address) -> Size {
 }
 
 pub fn write(setup: Setup, files: [File], contents: [List<u8>], plan: Layout) -> List<u8> {
+  proved require plan.is_sound(setup, files) and have_sizes(files, contents)
+  claim never panics
+  claim terminates
+  claim holds(result, setup, files, contents, plan)
+
   shape = setup.geometry
   var image = List.filled(size_of(shape), u8(0))
-  put(edit image, offset_of(shape, label_address), label(setup, plan.directory_track, files.size))
+  put(edit image, shape, label_address, label(setup, plan.directory_track, files.size), [])
 
   var entries = List<u8>()
   for index, file in files {
+    invariant image.size == size_of(shape) and entries == entries_of(files, plan.chains, index)
+    invariant has_label(
+      sector_of(image, shape, label_address),
+      setup,
+      plan.directory_track,
+      files.size,
+    )
+    invariant every done in 0..index {
+      stores(image, shape, plan.chains[done], contents[done], setup.payload_size())
+    }
+
+    prove setup.sectors_for(file.size) <= setup.sectors_needed(files)
     add_entry(edit entries, file, plan.chains[index].first())
     write_chain(edit image, shape, plan.chains[index], contents[index], setup.payload_size())
   }
@@ -53,6 +72,10 @@ pub fn write(setup: Setup, files: [File], contents: [List<u8>], plan: Layout) ->
 }
 
 fn label(setup: Setup, directory_track: geometry.Track, file_count: Size) -> List<u8> {
+  proved require file_count < 1 << 16
+  claim never panics
+  claim result.size == 25 and has_label(result, setup, directory_track, file_count)
+
   var bytes = copy signature.bytes
   bytes.push(u8(setup.geometry.tracks))
   bytes.push(u8(setup.geometry.sectors))
@@ -66,6 +89,10 @@ fn label(setup: Setup, directory_track: geometry.Track, file_count: Size) -> Lis
 }
 
 fn add_entry(edit entries: List<u8>, file: File, first: Address?) {
+  proved require file.size < 1 << 32 and entries.size < 1 << 32
+  claim never panics
+  claim entries == old entries + entry_bytes(file, first)
+
   entries.extend(file.name)
   entries.grow_by(max_name_size - file.name.size, 0)
   entries.put_le32(u32(file.size))
@@ -75,18 +102,153 @@ fn add_entry(edit entries: List<u8>, file: File, first: Address?) {
 
 // Spreads the bytes over the chain, with `per_sector` of them in each sector but the last.
 fn write_chain(edit image: [u8], shape: Geometry, chain: [Address], bytes: [u8], per_sector: Size) {
+  proved require image.size == size_of(shape) and link_size + per_sector <= shape.sector_size
+  proved require (chain.size - 1) * per_sector <= bytes.size
+  proved require every position, address in chain {
+    shape.has(address) and not chain[..position].has(address)
+  }
+
+  claim never panics
+  claim stores(image, shape, chain, bytes, per_sector)
+  claim every other: Address {
+    chain.has(other) or sector_of(image, shape, other) == sector_of(old image, shape, other)
+  }
+
   for position, address in chain {
-    offset = offset_of(shape, address)
-    put(edit image, offset, link_to(chain.get(position + 1)))
-    put(edit image, offset + link_size, bytes[position * per_sector..].first_items(per_sector))
+    invariant every done in 0..position {
+      has_piece(sector_of(image, shape, chain[done]), chain, done, bytes, per_sector)
+    }
+
+    invariant every other: Address {
+      chain.has(other) or sector_of(image, shape, other) == sector_of(old image, shape, other)
+    }
+
+    piece = bytes[position * per_sector..].first_items(per_sector)
+    put(edit image, shape, address, link_to(chain.get(position + 1)), piece)
   }
 }
 
 fn link_to(next: Address?) -> [u8; link_size] {
+  claim result == link_bytes(next)
+
   address = next else return [end_of_chain, end_of_chain]
   [u8(address.track), u8(address.sector)]
 }
 
-fn put(edit image: [u8], offset: Size, bytes: [u8]) {
-  image[offset..offset + bytes.size].copy_from(bytes)
+// Begins a sector with `head` and then `rest`.
+fn put(edit image: [u8], shape: Geometry, address: Address, head: [u8], rest: [u8]) {
+  proved require image.size == size_of(shape) and shape.has(address)
+  proved require head.size + rest.size <= shape.sector_size
+  claim never panics
+  claim sector_of(image, shape, address).starts_with(head + rest)
+  claim every other: Address {
+    other == address or sector_of(image, shape, other) == sector_of(old image, shape, other)
+  } by {
+    sectors_are_apart(shape, address, other)
+  }
+
+  offset = offset_of(shape, address)
+  image[offset..offset + head.size].copy_from(head)
+  image[offset + head.size..offset + head.size + rest.size].copy_from(rest)
+}
+
+// The rest of this file is the format, as the writer's and the reader's claims describe it.
+
+// Whether the image has the label, the directory and the files, in the layout's sectors.
+pub spec fn holds(
+  image: [u8],
+  setup: Setup,
+  files: [File],
+  contents: [List<u8>],
+  plan: Layout,
+) -> Bool {
+  shape = setup.geometry
+  entries = entries_of(files, plan.chains, files.size)
+  image.size == size_of(shape)
+    and have_sizes(files, contents)
+    and plan.chains.size == files.size
+    and has_label(sector_of(image, shape, label_address), setup, plan.directory_track, files.size)
+    and stores(image, shape, plan.directory, entries, setup.entries_per_sector() * entry_size)
+    and every index in 0..files.size {
+      stores(image, shape, plan.chains[index], contents[index], setup.payload_size())
+    }
+}
+
+pub spec fn have_sizes(files: [File], contents: [List<u8>]) -> Bool {
+  contents.size == files.size and every index, file in files { contents[index].size == file.size }
+}
+
+// A sector that isn't on the disk has no bytes.
+pub spec fn sector_of(image: [u8], shape: Geometry, address: Address) -> [u8] {
+  if not shape.has(address) or image.size != size_of(shape) { return [] }
+  image[offset_of(shape, address)..offset_of(shape, address) + shape.sector_size]
+}
+
+pub spec fn has_label(sector: [u8], setup: Setup, directory_track: Int, file_count: Int) -> Bool {
+  sector.size >= 25
+    and sector[..8] == signature.bytes
+    and sector[8] == setup.geometry.tracks
+    and sector[9] == setup.geometry.sectors
+    and sector[10..12] == bytes_of_16(setup.geometry.sector_size)
+    and sector[12..14] == bytes_of_16(setup.rpm)
+    and sector[14..18] == bytes_of_32(setup.step)
+    and sector[18..22] == bytes_of_32(setup.directory_delay)
+    and sector[22] == directory_track
+    and sector[23..25] == bytes_of_16(file_count)
+}
+
+// Whether the chain's sectors are linked in order, and have the bytes.
+pub spec fn stores(
+  image: [u8],
+  shape: Geometry,
+  chain: [Address],
+  bytes: [u8],
+  per_sector: Size,
+) -> Bool {
+  every position, address in chain {
+    has_piece(sector_of(image, shape, address), chain, position, bytes, per_sector)
+  }
+}
+
+// Whether the sector has what belongs at this position of the chain.
+pub spec fn has_piece(
+  sector: [u8],
+  chain: [Address],
+  position: Int,
+  bytes: [u8],
+  per_sector: Size,
+) -> Bool {
+  start = position * per_sector
+  0 <= start <= bytes.size
+    and sector.starts_with(
+      link_bytes(chain.get(position + 1)) + bytes[start..min(start + per_sector, bytes.size)]
+    )
+}
+
+// The entries of the first `count` files.
+pub spec fn entries_of(files: [File], chains: [List<Address>], count: Int) -> [u8] {
+  claim if 0 <= count <= min(files.size, chains.size) { result.size == count * entry_size }
+
+  if not 0 < count <= min(files.size, chains.size) { return [] }
+  entries_of(files, chains, count - 1) + entry_bytes(files[count - 1], chains[count - 1].first())
+}
+
+pub spec fn entry_bytes(file: File, first: Address?) -> [u8] {
+  claim result.size == entry_size
+
+  file.name.bytes
+    + repeated_byte(0, max_name_size - file.name.size)
+    + bytes_of_32(file.size)
+    + bytes_of_32(file.delay)
+    + link_bytes(first)
+}
+
+pub spec fn link_bytes(next: Address?) -> [u8] {
+  if next is some(address) { [u8(address.track), u8(address.sector)] } else { [255, 255] }
+}
+
+pub spec fn bytes_of_16(number: Int) -> [u8] { [u8.wrap(number), u8.wrap(number >> 8)] }
+
+pub spec fn bytes_of_32(number: Int) -> [u8] {
+  [u8.wrap(number), u8.wrap(number >> 8), u8.wrap(number >> 16), u8.wrap(number >> 24)]
 }
