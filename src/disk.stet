@@ -1,5 +1,7 @@
 // Reads a disk image by following its links, as the hobby computer would. The format is described
 // in image.stet.
+part proofs/disk
+
 import cursor { Cursor }
 import ./catalog { File, Name, Setup, entry_size, label_address, link_size, max_name_size }
 import ./free_map { FreeMap }
@@ -10,6 +12,11 @@ import ./timing { DelayMicros, Rpm, StepMicros }
 
 // All that's on a disk. `contents` has the bytes of each of the files.
 pub data Disk { setup: Setup, files: List<File>, contents: List<List<u8>>, layout: Layout }
+
+// Whether the image is this disk, in the format of image.stet.
+pub spec fn Disk.is_in(self, bytes: [u8]) -> Bool {
+  @layout.is_sound(@setup, @files) and image.holds(bytes, @setup, @files, @contents, @layout)
+}
 
 pub table Damage | message: Str {
   too_large      | "it's larger than any disk"
@@ -31,6 +38,11 @@ data Chain { addresses: List<Address>, bytes: List<u8> }
 pub fn read(bytes: [u8]) -> Disk fails Damage {
   claim never panics
   claim terminates
+
+  // Whatever disk was written is the one that's found.
+  claim every written: Disk {
+    if written.is_in(bytes) { succeeds and result == written }
+  }
 
   // Whatever the image holds, no disk is accepted that gives a sector two uses.
   claim if succeeds { result.layout.is_sound(result.setup, result.files) }
@@ -56,13 +68,49 @@ pub fn read(bytes: [u8]) -> Disk fails Damage {
       names.has(name) == any file in files { file.name == name }
     }
 
+    invariant every written: Disk {
+      if written.is_in(bytes) {
+        files == written.files[..index]
+          and contents == written.contents[..index]
+          and chains == written.layout.chains[..index]
+      }
+    }
+
     entry = directory.bytes[index * entry_size..(index + 1) * entry_size]
+    prove every written: Disk {
+      if written.is_in(bytes) {
+        entry == image.entry_bytes(written.files[index], written.layout.chains[index].first())
+          and written.files[index].size < 1 << 32
+      }
+    } by {
+      entry_is_at(written.files, written.layout.chains, written.files.size, index)
+      prove setup.sectors_for(written.files[index].size) <= setup.sectors_needed(written.files)
+    }
+
     (file, first) = read_entry(entry) else fail Damage.bad_entry
+    prove every written: Disk {
+      if written.is_in(bytes) {
+        file == written.files[index]
+          and is_ahead(
+            bytes,
+            free,
+            first,
+            setup.sectors_for(file.size),
+            setup.payload_size(),
+            written.chain(index),
+          )
+      }
+    }
+
     if names.has(file.name) { fail Damage.repeated_name }
     names.add(file.name)
 
     var chain = follow(bytes, edit free, first, setup.sectors_for(file.size), setup.payload_size())
     chain.bytes.truncate(file.size)
+    prove every written: Disk {
+      if written.is_in(bytes) { chain == written.chain(index) }
+    }
+
     files.push(file)
     contents.push(take chain.bytes)
     chains.push(take chain.addresses)
@@ -73,6 +121,10 @@ pub fn read(bytes: [u8]) -> Disk fails Damage {
 }
 
 fn read_label(bytes: [u8]) -> Label {
+  claim every written: Disk {
+    if written.is_in(bytes) { succeeds and result.is_of(written) }
+  }
+
   var fields = cursor.new(bytes.strip_prefix(image.signature) else fail Damage.no_label)
   tracks = TrackCount.of(fields.u8()) else fail Damage.bad_label
   sectors = SectorCount.of(fields.u8()) else fail Damage.bad_label
@@ -98,6 +150,14 @@ fn read_directory(bytes: [u8], label: Label) -> Chain {
       and result.bytes.size == label.file_count * entry_size
   }
 
+  claim every written: Disk {
+    if written.is_in(bytes) and label.is_of(written) {
+      succeeds
+        and result.addresses == written.layout.directory
+        and result.bytes == image.entries_of(written.files, written.layout.chains, label.file_count)
+    }
+  }
+
   setup = label.setup
   var free = FreeMap.for_directory(setup.geometry, label.directory_track)
   first = Link { track: u8(label.directory_track), sector: 0 }
@@ -108,6 +168,14 @@ fn read_directory(bytes: [u8], label: Label) -> Chain {
 }
 
 fn read_entry(entry: [u8]) -> (File, Link)? {
+  claim every file: File {
+    every first: Address? {
+      if file.size < 1 << 32 and entry == image.entry_bytes(file, first) {
+        result is some((found, link)) and found == file and leads_to(link, first)
+      }
+    }
+  }
+
   padded_name = try entry.slice(0, max_name_size)
   name = try Name.of(try padded_name[..padded_name.find_or_end(0)].utf8())
   size = try entry.le32(max_name_size)
@@ -132,6 +200,12 @@ fn follow(bytes: [u8], edit free: FreeMap, first: Link, count: Size, per_sector:
     result.addresses[0].track == first.track and result.addresses[0].sector == first.sector
   }
 
+  claim every written: Chain {
+    if is_ahead(bytes, old free, first, count, per_sector, written) {
+      succeeds and result.addresses == written.addresses and result.bytes.starts_with(written.bytes)
+    }
+  }
+
   end = Link { track: end_of_chain, sector: end_of_chain }
   var chain = Chain { addresses: [], bytes: [] }, link = first
   for done in 0..count {
@@ -141,6 +215,14 @@ fn follow(bytes: [u8], edit free: FreeMap, first: Link, count: Size, per_sector:
       address.track == first.track and address.sector == first.sector
     } else {
       link == first
+    }
+
+    invariant every written: Chain {
+      if is_ahead(bytes, old free, first, count, per_sector, written) {
+        chain.addresses == written.addresses[..done]
+          and leads_to(link, written.addresses.get(done))
+          and chain.bytes.starts_with(written.bytes[..min(done * per_sector, written.bytes.size)])
+      }
     }
 
     if link == end { fail Damage.short_chain }
