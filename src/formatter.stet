@@ -2,6 +2,7 @@
 import ./catalog { File, Setup }
 import ./disk { Disk }
 import ./image
+import ./layout { Layout }
 import ./tuner
 
 // `disk` is what was read back from `bytes`.
@@ -10,6 +11,12 @@ pub data Formatted { bytes: List<u8>, disk: Disk }
 // Fails if the files don't fit. Like a real formatter, it verifies what it has written.
 pub fn format(setup: Setup, files: [File], contents: [List<u8>]) -> Formatted {
   require files.map(file => file.size) == contents.map(bytes => bytes.size)
+
+  // Files that fit are always accepted, so the verification never finds a fault.
+  claim succeeds == setup.fits(files)
+  claim never panics
+  claim terminates
+  claim if succeeds { result.disk.is_in(result.bytes) }
   claim if succeeds {
     result.disk.files == files and result.disk.contents == contents
   }
@@ -27,4 +34,11 @@ pub fn format(setup: Setup, files: [File], contents: [List<u8>]) -> Formatted {
   }
 
   Formatted { bytes, disk: found }
+}
+
+// What's written is what the reader finds, for any sound layout, and with no verification.
+pub proof fn reads_back(setup: Setup, files: [File], contents: [List<u8>], plan: Layout) {
+  require plan.is_sound(setup, files), image.have_sizes(files, contents)
+  claim disk.read(image.write(setup, files, contents, plan))
+    == Disk { setup, files, contents, layout: plan }
 }
