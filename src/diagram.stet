@@ -5,20 +5,39 @@ import ./layout { Layout }
 
 // Returns the letters that stand for a file: A to Z, and then AA, AB and so on.
 pub fn key_of(index: Size) -> Text {
-  letter = "{Char(u8('A' + index % 26))}"
-  if index < 26 { letter } else { key_of(index / 26 - 1) + letter }
+  var key = "", rest = index
+  loop {
+    key = "{Char(u8('A' + rest % 26))}{key}"
+    if rest < 26 { return key }
+    rest = rest / 26 - 1
+  }
 }
 
 pub fn draw(shape: Geometry, plan: Layout) -> Text {
+  proved require every address in plan.directory { shape.has(address) }
+  proved require every chain in plan.chains {
+    every address in chain { shape.has(address) }
+  }
+
+  claim never panics
+
   var cells = List.filled(shape.tracks, List<Text>.filled(shape.sectors, "."))
   cells[label_address.track][label_address.sector] = "*"
   for position, address in plan.directory {
+    invariant cells.size == shape.tracks and every row in cells { row.size == shape.sectors }
+
     cells[address.track][address.sector] = "#{position + 1}"
   }
 
   for index, chain in plan.chains {
+    invariant cells.size == shape.tracks and every row in cells { row.size == shape.sectors }
+
     key = key_of(index)
-    for position, address in chain { cells[address.track][address.sector] = "{key}{position + 1}" }
+    for position, address in chain {
+      invariant cells.size == shape.tracks and every row in cells { row.size == shape.sectors }
+
+      cells[address.track][address.sector] = "{key}{position + 1}"
+    }
   }
 
   // Every column is as wide as the widest, so that equal gaps look equal.

@@ -3,19 +3,26 @@ import unicode
 import ./catalog { Setup }
 import ./diagram
 import ./disk { Disk }
+import ./layout { sizes_are_limited }
 import ./timing { Timing }
 import ./untuned
 
 pub fn describe(disk: Disk) -> Text {
   proved require disk.layout.is_sound(disk.setup, disk.files)
+  claim never panics
+  claim terminates
 
   [summary(disk), diagram.draw(disk.setup.geometry, disk.layout), load_times(disk)].join("\n")
 }
 
 fn summary(disk: Disk) -> Text {
+  proved require disk.layout.is_sound(disk.setup, disk.files)
+  claim never panics
+
   Setup { geometry, rpm, step, directory_delay } = disk.setup
   speeds = disk.setup.timing()
   tick = if speeds.ticks_per_micro == 1 { "1us" } else { "1/{speeds.ticks_per_micro} us" }
+  proof sizes_are_limited(disk.setup, disk.files, disk.layout)
   used = disk.layout.chains.sum(chain => chain.size)
   """
     Disk       {geometry.tracks} tracks of {geometry.sectors.with_noun("sector", "sectors")} of {geometry.sector_size} bytes, with {disk.setup.file_sectors() - used} free for files
@@ -30,6 +37,7 @@ fn summary(disk: Disk) -> Text {
 // added. Those are its spacings on one track and from track to track, where the sectors are free.
 fn load_times(disk: Disk) -> Text {
   proved require disk.layout.is_sound(disk.setup, disk.files)
+  claim never panics
 
   speeds = disk.setup.timing()
   predicted = disk.layout.predict(disk.setup, disk.files)
@@ -60,6 +68,7 @@ fn load_times(disk: Disk) -> Text {
     ])
   }
 
+  proof sizes_are_limited(disk.setup, disk.files, disk.layout)
   rows.push([
     "",
     "Total",

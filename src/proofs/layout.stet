@@ -1,4 +1,4 @@
-// Limits on the load times, to prove that their total doesn't overflow.
+// Limits on the load times and the sizes, to prove that their totals don't overflow.
 part of layout
 
 // A load searches at most a track of the directory, reads the file, and processes its last sector.
@@ -15,5 +15,19 @@ proof fn total_limit(setup: Setup, files: [File], times: [Int]) {
 
   if files.size > 0 {
     total_limit(setup, files[..files.size - 1], times[..files.size - 1])
+  }
+}
+
+pub proof fn sizes_are_limited(setup: Setup, files: [File], plan: Layout) {
+  require plan.can_load(setup, files)
+  claim plan.chains.sum(chain => chain.size) == setup.sectors_needed(files)
+  claim files.sum(file => file.size) <= setup.sectors_needed(files) * 1024
+
+  prove every done in 0..=files.size {
+    plan.chains[..done].sum(chain => chain.size) == setup.sectors_needed(files[..done])
+  }
+
+  prove every done in 0..=files.size {
+    files[..done].sum(file => file.size) <= setup.sectors_needed(files[..done]) * 1024
   }
 }
