@@ -13,6 +13,13 @@ pub fn tune(setup: Setup, files: [File]) -> Layout {
     result == lay_out(setup, files, best_directory_track(setup, files))
   }
 
+  // No other directory track gives a smaller total.
+  claim if succeeds {
+    every track in 1..setup.geometry.tracks {
+      result.predict(setup, files).sum() <= lay_out(setup, files, track).predict(setup, files).sum()
+    }
+  }
+
   setup.check_fit(files)
   lay_out(setup, files, best_directory_track(setup, files))
 }
@@ -23,6 +30,13 @@ fn best_directory_track(setup: Setup, files: [File]) -> Track {
   claim 1 <= result < setup.geometry.tracks
   claim every track in 1..setup.geometry.tracks {
     total_ticks(setup, files, result) <= total_ticks(setup, files, track)
+  }
+
+  spec middle = setup.geometry.tracks / 2
+  claim every track in 1..setup.geometry.tracks {
+    if total_ticks(setup, files, track) == total_ticks(setup, files, result) {
+      ((result - middle).abs(), result) <= ((track - middle).abs(), track)
+    }
   }
 
   // Track 0 has the label, so totals[0] is for track 1.
