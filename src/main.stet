@@ -10,6 +10,13 @@ import ./image
 import ./report
 import ./timing { Rpm, max_delay_micros, max_step_micros }
 
+// All that's ever written is a whole image from the formatter, by a save that's all or nothing.
+claim before io.save(_, bytes, is_durable) {
+  is_durable and last formatter.format returned formatted and bytes == formatted.bytes
+}
+
+claim never uses files except [files.read, io.save]
+
 // Formats a simulated floppy disk, spacing each file's sectors so that the next one arrives just as
 // a slow computer is ready for it.
 type Command =
@@ -63,6 +70,8 @@ fn Format.setup(self) -> Setup {
 fn name_of(path: Path) -> Name? { Name.of(try (try path.name()).bytes.utf8()) }
 
 fn format(disk_path: Path, options: Format) {
+  claim if succeeds { io.save(path: disk_path) returned _ }
+
   setup = options.setup()
   room = setup.file_sectors() * setup.payload_size()
   var files = List<File>(), contents = List<List<u8>>()
@@ -91,6 +100,15 @@ fn open(disk_path: Path) -> disk.Disk {
 }
 
 fn print_file(disk_path: Path, name: Str) {
+  // It prints exactly the bytes that the reader found for the file of that name.
+  claim if succeeds {
+    any open(path) returned opened {
+      path == disk_path and any index, file in opened.files {
+        file.name == name and io.printed() == opened.contents.get(index)
+      }
+    }
+  }
+
   opened = open(disk_path)
   index = opened.files.find_where(file => file.name == name) else fail NoSuchFile { name }
   print(opened.contents[index])
@@ -99,6 +117,8 @@ fn print_file(disk_path: Path, name: Str) {
 fn print(bytes: [u8]) { io.with_stdout(add => add(bytes)) }
 
 fn run(command: Command) {
+  claim if command is not :format(_, _) { io.save never called }
+
   match command {
     :format(disk_file, options) => format(disk_file.path(), options)
     :show(disk_file) => print(report.describe(open(disk_file.path())))

@@ -29,6 +29,19 @@ cmp out formatted
 expect_exit 0 "$PROGRAM" read disk.img numbers
 cmp out numbers
 
+# Every value of a byte comes back, including those that pad a sector or end a chain.
+for value in $(seq 0 255) 255 255 0 0; do printf "\\$(printf %03o "$value")"; done > binary
+test "$(wc -c < binary)" -eq 260
+expect_exit 0 "$PROGRAM" format disk.img --file numbers 1ms --file binary 2ms
+expect_exit 0 "$PROGRAM" read disk.img binary
+cmp out binary
+
+# An input isn't overwritten under another name.
+ln -s binary link.img
+expect_exit 1 "$PROGRAM" format link.img --file binary 2ms
+expect_text err 'the disk would overwrite this file'
+test "$(wc -c < binary)" -eq 260
+
 expect_exit 1 "$PROGRAM" show /dev/zero
 expect_text err 'larger than any disk'
 
