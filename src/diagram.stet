@@ -24,20 +24,12 @@ pub fn draw(shape: Geometry, plan: Layout) -> Text {
   var cells = List.filled(shape.tracks, List<Text>.filled(shape.sectors, "."))
   cells[label_address.track][label_address.sector] = "*"
   for position, address in plan.directory {
-    invariant cells.size == shape.tracks and every row in cells { row.size == shape.sectors }
-
     cells[address.track][address.sector] = "#{position + 1}"
   }
 
   for index, chain in plan.chains {
-    invariant cells.size == shape.tracks and every row in cells { row.size == shape.sectors }
-
     key = key_of(index)
-    for position, address in chain {
-      invariant cells.size == shape.tracks and every row in cells { row.size == shape.sectors }
-
-      cells[address.track][address.sector] = "{key}{position + 1}"
-    }
+    for position, address in chain { cells[address.track][address.sector] = "{key}{position + 1}" }
   }
 
   // Every column is as wide as the widest, so that equal gaps look equal.

@@ -77,6 +77,8 @@ pub fn read(bytes: [u8]) -> Disk fails Damage {
     }
 
     entry = directory.bytes[index * entry_size..(index + 1) * entry_size]
+
+    // If a disk was written, this is its next entry, which leads to its next chain.
     prove every written: Disk {
       if written.is_in(bytes) {
         entry == image.entry_bytes(written.files[index], written.layout.chains[index].first())

@@ -18,9 +18,10 @@ pub fn run(timing: Timing, track: Track, route: [Stop]) -> Int {
     invariant drive.clock
       == timing.read_ticks(track, route[..done]) + timing.last_stop(track, route[..done]).delay
 
-    // The formula needs no clock, because each read leaves the disk at a known angle.
     spec last = timing.last_stop(track, route[..done])
     spec last_read = timing.read_ticks(track, route[..done])
+
+    // The formula needs no clock, because each read leaves the disk at a known angle.
     prove is_end_of(timing, last_read, last.address.sector)
     proof route_limit(timing, track, route[..done], 0)
     proof hop_is_predicted(timing, last_read, last, stop.address)

@@ -97,11 +97,7 @@ pub fn FreeMap.soonest(self, timing: Timing, last: Stop) -> Address? {
   require timing.sectors == @geometry.sectors, last.address.track < @geometry.tracks
   claim if result is some(chosen) { @is_soonest(timing, last, chosen) }
   claim if result is none {
-    every address: Address { not @is_free(address) }
-  }
-
-  claim if result is none { @room() == 0 } by {
-    count_tracks(self, 0, false, false, @geometry.tracks)
+    @room() == 0 and every address: Address { not @is_free(address) }
   }
 
   claim never panics

@@ -21,8 +21,6 @@
 //   20  4         the size in bytes
 //   24  4         microseconds to process one sector
 //   28  2         a link to the first sector. An empty file has none
-part proofs/image
-
 import ./catalog { File, Setup, entry_size, label_address, link_size, max_name_size }
 import ./geometry { Address, Geometry }
 import ./layout { Layout }
@@ -119,10 +117,6 @@ fn write_chain(edit image: [u8], shape: Geometry, chain: [Address], bytes: [u8],
       has_piece(sector_of(image, shape, chain[done]), chain, done, bytes, per_sector)
     }
 
-    invariant every other: Address {
-      chain.has(other) or sector_of(image, shape, other) == sector_of(old image, shape, other)
-    }
-
     piece = bytes[position * per_sector..].first_items(per_sector)
     put(edit image, shape, address, link_to(chain.get(position + 1)), piece)
   }
@@ -143,8 +137,6 @@ fn put(edit image: [u8], shape: Geometry, address: Address, head: [u8], rest: [u
   claim sector_of(image, shape, address).starts_with(head + rest)
   claim every other: Address {
     other == address or sector_of(image, shape, other) == sector_of(old image, shape, other)
-  } by {
-    sectors_are_apart(shape, address, other)
   }
 
   offset = offset_of(shape, address)

@@ -35,8 +35,6 @@ pub fn lay_out(setup: Setup, files: [File], directory_track: Track) -> Layout {
       free.is_free(address) == is_unused(setup, directory_track, chains, address)
     }
 
-    invariant share_nothing(setup, directory_track, chains)
-    invariant every done, chain in chains { chain.size == setup.sectors_for(files[done].size) }
     invariant every done in 0..index {
       is_tuned(setup, directory_track, directory, files, chains, done)
     }
@@ -71,7 +69,6 @@ fn lay_out_directory(setup: Setup, file_count: Size, track: Track) -> List<Addre
   spec zero = Address { track, sector: 0 }
   prove speeds.gap(0, speeds.start(track).address, zero) == 0
   prove is_no_later(speeds, speeds.start(track), delay, chain, 0, zero)
-  prove speeds.gap(0, speeds.start(track).address, chain[0]) == chain[0].sector
   chain
 }
 
@@ -99,7 +96,6 @@ fn allocate(
   for done in 0..count {
     invariant chain.size == done and free.has_given(old free, chain)
     invariant last == stop_before(start, delay, chain, done)
-    invariant last.address.track < free.geometry.tracks
     invariant every position in 0..done {
       every other: Address {
         if (old free).is_free(other) { is_no_later(speeds, start, delay, chain, position, other) }

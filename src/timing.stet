@@ -107,7 +107,6 @@ pub fn Timing.predict(self, track: Track, route: [Stop]) -> Int {
 
   var ticks = 0, last = @start(track)
   for done, stop in route {
-    invariant 0 <= ticks <= done * max_hop_ticks
     invariant ticks == @read_ticks(track, route[..done])
       and last == @last_stop(track, route[..done])
 

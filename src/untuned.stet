@@ -19,11 +19,9 @@ pub fn lay_out(setup: Setup, files: [File], directory_track: Track) -> Layout {
     invariant every address in order { shape.has(address) }
 
     track = (directory_track + distance) % shape.tracks
-    prove (track == 0) == (directory_track + distance == shape.tracks)
     spec before = order.size
     for sector in 0..shape.sectors {
       invariant order.size == before + sector - Int(track == 0 and sector > 0)
-      invariant every address in order { shape.has(address) }
 
       address = Address { track, sector }
       if address != label_address { order.push(address) }
@@ -33,12 +31,7 @@ pub fn lay_out(setup: Setup, files: [File], directory_track: Track) -> Layout {
   var chains = List<List<Address>>(), used = 0
   for index, file in files {
     invariant chains.size == index and used == setup.sectors_needed(files[..index])
-    invariant every done, chain in chains {
-      chain.size == setup.sectors_for(files[done].size)
-        and every address in chain { shape.has(address) }
-    }
 
-    prove setup.sectors_needed(files[..index + 1]) <= setup.sectors_needed(files)
     count = setup.sectors_for(file.size)
     chains.push(order[used..used + count])
     used += count

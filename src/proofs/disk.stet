@@ -27,7 +27,6 @@ spec fn is_ahead(
     }
 }
 
-// The claim on `entries_of` can't say where each entry is, since that takes an induction.
 proof fn entry_is_at(files: [File], chains: [List<Address>], count: Int, index: Int) {
   require 0 <= index < count <= min(files.size, chains.size)
   claim image.entries_of(files, chains, count)[index * entry_size..(index + 1) * entry_size]

@@ -22,12 +22,4 @@ pub proof fn sizes_are_limited(setup: Setup, files: [File], plan: Layout) {
   require plan.can_load(setup, files)
   claim plan.chains.sum(chain => chain.size) == setup.sectors_needed(files)
   claim files.sum(file => file.size) <= setup.sectors_needed(files) * 1024
-
-  prove every done in 0..=files.size {
-    plan.chains[..done].sum(chain => chain.size) == setup.sectors_needed(files[..done])
-  }
-
-  prove every done in 0..=files.size {
-    files[..done].sum(file => file.size) <= setup.sectors_needed(files[..done]) * 1024
-  }
 }
