@@ -77,42 +77,13 @@ pub fn read(bytes: [u8]) -> Disk fails Damage {
     }
 
     entry = directory.bytes[index * entry_size..(index + 1) * entry_size]
-
-    // If a disk was written, this is its next entry, which leads to its next chain.
-    prove every written: Disk {
-      if written.is_in(bytes) {
-        entry == image.entry_bytes(written.files[index], written.layout.chains[index].first())
-          and written.files[index].size < 1 << 32
-      }
-    } by {
-      entry_is_at(written.files, written.layout.chains, written.files.size, index)
-      prove setup.sectors_for(written.files[index].size) <= setup.sectors_needed(written.files)
-    }
-
+    proof next_file_is_ahead(bytes, free, index)
     (file, first) = read_entry(entry) else fail Damage.bad_entry
-    prove every written: Disk {
-      if written.is_in(bytes) {
-        file == written.files[index]
-          and is_ahead(
-            bytes,
-            free,
-            first,
-            setup.sectors_for(file.size),
-            setup.payload_size(),
-            written.chain(index),
-          )
-      }
-    }
-
     if names.has(file.name) { fail Damage.repeated_name }
     names.add(file.name)
 
     var chain = follow(bytes, edit free, first, setup.sectors_for(file.size), setup.payload_size())
     chain.bytes.truncate(file.size)
-    prove every written: Disk {
-      if written.is_in(bytes) { chain == written.chain(index) }
-    }
-
     files.push(file)
     contents.push(take chain.bytes)
     chains.push(take chain.addresses)

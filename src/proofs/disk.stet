@@ -44,3 +44,41 @@ spec fn Label.is_of(self, disk: Disk) -> Bool {
 spec fn Disk.chain(self, index: Int) -> Chain {
   Chain { addresses: @layout.chains.get(index) else [], bytes: @contents.get(index) else [] }
 }
+
+// Once the files before `index` have been read, the next entry leads to the next file's chain.
+proof fn next_file_is_ahead(bytes: [u8], free: FreeMap, index: Int) {
+  claim every written: Disk {
+    if written.is_in(bytes) and 0 <= index < written.files.size and written.leaves(free, index) {
+      written.has_next(bytes, free, index)
+    }
+  } by {
+    entry_is_at(written.files, written.layout.chains, written.files.size, index)
+    prove written.setup.sectors_for(written.files[index].size)
+      <= written.setup.sectors_needed(written.files)
+  }
+}
+
+// Whether the free sectors are those that the files before `index` leave.
+spec fn Disk.leaves(self, free: FreeMap, index: Int) -> Bool {
+  0 <= index <= @layout.chains.size
+    and free.geometry == @setup.geometry
+    and every address: Address {
+      free.is_free(address)
+        == is_unused(@setup, @layout.directory_track, @layout.chains[..index], address)
+    }
+}
+
+spec fn Disk.has_next(self, bytes: [u8], free: FreeMap, index: Int) -> Bool {
+  if not 0 <= index < min(@files.size, @layout.chains.size) { return false }
+  (file, first) = (@files[index], @layout.chains[index].first())
+  entries = image.entries_of(@files, @layout.chains, @files.size)
+  count = @setup.sectors_for(file.size)
+  file.size < 1 << 32
+    and entries.slice(index * entry_size, (index + 1) * entry_size)
+      == image.entry_bytes(file, first)
+    and every link: Link {
+      if leads_to(link, first) {
+        is_ahead(bytes, free, link, count, @setup.payload_size(), @chain(index))
+      }
+    }
+}
