@@ -24,6 +24,7 @@ The spec is a short brief. These are the readings that the program takes.
 5. No other directory track would load the files sooner in total.
 6. Files that fit are never refused, and a format that fails never leaves a half-written disk.
 7. A damaged disk is reported, and never crashes or hangs the program.
+8. No count of ticks is rounded, or overflows 64 bits.
 
 ## Other rules
 - A sector that begins at the very tick when the head is ready is caught.
@@ -35,8 +36,8 @@ The spec is a short brief. These are the readings that the program takes.
   searched. That search takes `--directory-delay`, which also spaces the directory's own chain.
 - Sector 0 of track 0 is the label, so the directory never goes on track 0. It has its whole track.
 - The format allows 2 to 255 tracks, and 1 to 64 sectors of 128, 256, 512 or 1,024 bytes on each.
-- Times are whole microseconds. A drive turns at 1 to 3,600 rpm, a step takes at most 1 s and a delay
-  at most 60 s, which keeps every count of ticks within 64 bits.
+- Times are whole microseconds, and a finer one is refused. A drive turns at 1 to 3,600 rpm, a step
+  takes at most 1 s and a delay at most 60 s.
 - A file is named by the last part of its path, which has to be 1 to 20 printable ASCII characters,
   and different from the others. Case matters.
 - An empty file has an entry and no sectors, and a disk may have no files.

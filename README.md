@@ -48,26 +48,48 @@ for a wrong command line or a file that can't be read or written. The image's fo
 src/image.stet, and NOTES.md has the limits and the finer rules.
 
 ## What's proved
-These hold for every drive and list of files, whenever a format finishes.
+These hold for every disk, drive and list of files within the limits in NOTES.md, given enough memory.
+
+**Formatting**
+- Files are accepted exactly when their names differ and the disk has room for their bytes and their
+  entries. The formatter then can't crash or hang.
+- What's written is what the reader finds: the same drive, names, delays, bytes and chains. Each
+  format still reads its disk back before saving it, and that check is proved never to fail.
 - No sector is in two files or twice in one, and no file has the label or any of the directory's track.
 - Each sector of a file arrives no later than any other that was still free for files, counting the
-  delay, the stepping and the rotation. Turning the delay into ticks, and finding which sector of the
-  directory comes before a file's first, are only tested.
-- The predicted time of a load equals the simulated drive's. Both are given the same list of sectors
-  to read, and making that list is only tested.
-- No other directory track, from track 1 on, gives these files a smaller predicted total when they're
-  laid out in the same way. That doesn't make it the best of all possible layouts.
-- A sector's time and a step's time in ticks are exact, with no rounding.
+  delay, the stepping and the rotation. The first follows the directory's sector that has its entry.
+- The directory begins at sector 0 and stays on its track. Its sectors are distinct, just enough for
+  the entries, and each the soonest that was left on that track.
+- No other directory track, from track 1 on, gives these files a smaller total when they're laid out
+  in the same way, and a tie goes to the one nearest the middle, and then the lower. That doesn't make
+  it the best of all possible layouts.
 
-It's also proved that no image, however damaged, can crash or hang the code that follows its chains.
+**Times**
+- A sector's time, a step and a delay are turned into ticks exactly. So in real time too, the computer
+  is never late for a sector, and couldn't have caught it a revolution earlier.
+- A load reads the directory as far as the file's entry, and then the file's chain, each with its own
+  delay. Its predicted time equals the simulated drive's.
+- No count of ticks overflows 64 bits, including the totals and the untuned times.
 
-## What's checked on every format
-Before a disk is saved, it's read back by its links, and has to give exactly the same files, bytes and
-layout. That this check never fails is only tested.
+**Reading and saving**
+- No image, however damaged, can crash or hang the reader or the report, and none is accepted that
+  gives a sector two uses.
+- `read` prints exactly the bytes that the reader found for the file of that name.
+- The only thing that's ever written is the formatter's whole image, by the library's all-or-nothing
+  save. `show` and `read` write no file.
+
+The proofs begin once the command line and the files have been read, and end at the numbers that go
+into the report. They rely on the claims of Stet's libraries. `stet prove --list-claims` lists them,
+and the lemmas are in src/proofs/.
 
 ## What's only tested
-- The layouts, their tie-breaks, the directory's own spacing and the times agree with a slow model.
-- Files that fit are accepted, up to the last sector and the last entry of the largest disk (16 MB,
-  which takes under a second).
-- Each kind of damage is reported, and a crash or a failing disk leaves the old image or the new one.
-- The command line, the image's bytes, the diagram, the table and its untuned times.
+- Turning the command line and the input files into a job, and handing an image's bytes to the reader.
+- Which of two sectors that arrive together is taken. That, the layouts and the times agree with a slow
+  model: on small disks, on disks and drives drawn from the whole range, and on six full disks of up to
+  616 sectors, among which are every sector size, 255 tracks, and 64 sectors to a track.
+- That the bytes are where the top of src/image.stet says. The proofs use that file's own definition
+  of the format, and a test has an image that's worked out by hand.
+- Which damage is reported, with what message, and that a crash or a failing disk leaves the old image
+  or the new one.
+- The diagram, the table and its seconds, the untuned layout, the messages and the exit codes.
+- The largest disk (16 MB, which takes under a second), filled to its last sector and its last entry.
