@@ -26,6 +26,12 @@ test "a small disk" {
     """
 }
 
+test "a full disk is drawn with no free sector" {
+  setup = Setup { ..common, geometry: Geometry { tracks: 2, sectors: 3, sector_size: 128 } }
+  plan = layout.lay_out(setup, [File { name: "a", size: 2 * 126, delay: 0 }], 1)
+  expect not draw(setup.geometry, plan).lines().last_items(2).any(row => row.contains("."))
+}
+
 test "every sector of a file is drawn where it is, and no other has a file's key" (job: SmallJob) {
   plan = layout.lay_out(job.setup(), job.files(), 1)
   rows = draw(job.setup().geometry, plan).lines()[2..].map(line => {
