@@ -32,12 +32,16 @@ test "a full disk is drawn with no free sector" {
   expect not draw(setup.geometry, plan).lines().last_items(2).any(row => row.contains("."))
 }
 
+// Returns what's drawn for each sector of each track.
+fn cells_of(shape: Geometry, plan: Layout) -> List<List<Text>> {
+  draw(shape, plan).lines()[2..].map(line => {
+    line.words().map(word => "{word}").last_items(shape.sectors).map(cell => cell)
+  })
+}
+
 test "every sector of a file is drawn where it is, and no other has a file's key" (job: SmallJob) {
   plan = layout.lay_out(job.setup(), job.files(), 1)
-  rows = draw(job.setup().geometry, plan).lines()[2..].map(line => {
-    line.words().map(word => "{word}").last_items(job.sectors).map(cell => cell)
-  })
-
+  rows = cells_of(job.setup().geometry, plan)
   expect rows.size == job.tracks
   for index, chain in plan.chains {
     for position, address in chain {
@@ -47,4 +51,19 @@ test "every sector of a file is drawn where it is, and no other has a file's key
 
   expect rows.sum(row => row.count(cell => cell[0].is_letter()))
     == plan.chains.sum(chain => chain.size)
+}
+
+test "the sectors that are drawn as free are those that one more file could have" (job: SmallJob) {
+  setup = job.setup()
+  files = job.files().first_items(4 * job.sectors - 1)  // This leaves an entry for the filler.
+  room = setup.file_sectors() - files.sum(file => setup.sectors_for(file.size))
+  filler = File { name: "filler", size: room * setup.payload_size(), delay: 0 }
+  for directory_track in 1..job.tracks {
+    rest = layout.lay_out(setup, files + [filler], directory_track).chains[files.size]
+    for track, row in cells_of(setup.geometry, layout.lay_out(setup, files, directory_track)) {
+      for sector, cell in row {
+        expect (cell == ".") == rest.has(geometry.Address { track, sector })
+      }
+    }
+  }
 }
