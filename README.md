@@ -20,12 +20,12 @@ Each `-f` gives a file, and the time that the computer takes to process one of i
     Ticks      of 1us: 12500 for a sector, 200000 for a revolution, 6000 for a step
     Directory  on track 3, and 5ms to search a sector
 
-    A2 is file A's second sector, # the directory, * the label and . a free sector
+    A2 is file A's second sector, # the directory, - kept for it, * the label and . free
     Track |   0   1   2   3   4   5   6   7   8   9  10  11  12  13  14  15
         0 |   *   .   .   .   .   .   .   .   .   .   .   .   .   .   .   .
         1 |   .   . A20 A17   .   .   .   . A18   .   .   .   . A19   .   .
         2 |  A7  A4  A1 A14 A11  A8  A5  A2 A15 A12  A9  A6  A3 A16 A13 A10
-        3 |  #1   .   .   .   .   .   .   .   .   .   .   .   .   .   .   .
+        3 |  #1   -   -   -   -   -   -   -   -   -   -   -   -   -   -   -
         4 |  B8   .  B1  B9  B2 B10  B3 B11  B4   .  B5   .  B6   .  B7   .
         5 |   .   .   .   .   .   .   .   .   .   .   .   .   .   .   .   .
 

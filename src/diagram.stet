@@ -14,6 +14,7 @@ pub fn key_of(index: Size) -> Text {
 }
 
 pub fn draw(shape: Geometry, plan: Layout) -> Text {
+  proved require plan.directory_track < shape.tracks
   proved require every address in plan.directory { shape.has(address) }
   proved require every chain in plan.chains {
     every address in chain { shape.has(address) }
@@ -23,6 +24,7 @@ pub fn draw(shape: Geometry, plan: Layout) -> Text {
 
   var cells = List.filled(shape.tracks, List<Text>.filled(shape.sectors, "."))
   cells[label_address.track][label_address.sector] = "*"
+  cells[plan.directory_track] = List.filled(shape.sectors, "-")
   for position, address in plan.directory {
     cells[address.track][address.sector] = "#{position + 1}"
   }
@@ -38,7 +40,8 @@ pub fn draw(shape: Geometry, plan: Layout) -> Text {
     for cell in row { width = max(width, cell.size) }
   }
 
-  var text = "A2 is file A's second sector, # the directory, * the label and . a free sector\n"
+  var text =
+    "A2 is file A's second sector, # the directory, - kept for it, * the label and . free\n"
   add_row(edit text, "Track", List.filled_by(shape.sectors, sector => "{sector}"), width)
   for track, row in cells { add_row(edit text, "{track}", row, width) }
   text

@@ -17,11 +17,11 @@ test "a small disk" {
     File { name: "b", size: 300, delay: 20_000 },
   ]
   expect draw(setup.geometry, layout.lay_out(setup, files, 2)) == """
-    A2 is file A's second sector, # the directory, * the label and . a free sector
+    A2 is file A's second sector, # the directory, - kept for it, * the label and . free
     Track |  0  1  2  3  4  5  6  7
         0 |  *  . B1  . B2  . B3  .
         1 | A3  . A1 A4  . A2 A5  .
-        2 | #1  .  .  .  .  .  .  .
+        2 | #1  -  -  -  -  -  -  -
 
     """
 }
