@@ -91,6 +91,11 @@ test damage_from {
   last_link, [2, 1]          => :long_chain
 }
 
+test "damage that would hide a file, or the end of a file or of its name, is reported" {
+  (offset, value) = each((23, 1), (first_entry + 20, 199), (first_entry + 2, 99))
+  expect damage_from(offset, [u8(value)]) is not none
+}
+
 test "an image that's cut short anywhere is refused" {
   bytes = sample()
   for size in 0..bytes.size { expect read(bytes[..size]) fails :no_label | :wrong_size }
