@@ -47,6 +47,9 @@ pub fn read(bytes: [u8]) -> Disk fails Damage {
   // Whatever the image holds, no disk is accepted that gives a sector two uses.
   claim if succeeds { result.layout.is_sound(result.setup, result.files) }
 
+  // Nor is one accepted that leaves out, or makes up, any of what's in its chains.
+  claim if succeeds { result.is_in(bytes) }
+
   label = read_label(bytes) catch cursor.Error(_) { fail Damage.no_label }
   setup = label.setup
   if bytes.size != image.size_of(setup.geometry) { fail Damage.wrong_size }

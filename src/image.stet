@@ -129,17 +129,18 @@ fn link_to(next: Address?) -> [u8; link_size] {
   [u8(address.track), u8(address.sector)]
 }
 
-// Begins a sector with `head` and then `rest`.
+// Writes a sector that has `head`, then `rest`, and then zeros.
 fn put(edit image: [u8], shape: Geometry, address: Address, head: [u8], rest: [u8]) {
   proved require image.size == size_of(shape) and shape.has(address)
   proved require head.size + rest.size <= shape.sector_size
   claim never panics
-  claim sector_of(image, shape, address).starts_with(head + rest)
+  claim is_padded(sector_of(image, shape, address), head + rest)
   claim every other: Address {
     other == address or sector_of(image, shape, other) == sector_of(old image, shape, other)
   }
 
   offset = offset_of(shape, address)
+  image[offset..offset + shape.sector_size].fill(0)
   image[offset..offset + head.size].copy_from(head)
   image[offset + head.size..offset + head.size + rest.size].copy_from(rest)
 }
@@ -212,9 +213,15 @@ pub spec fn has_piece(
 ) -> Bool {
   start = position * per_sector
   0 <= start <= bytes.size
-    and sector.starts_with(
-      link_bytes(chain.get(position + 1)) + bytes[start..min(start + per_sector, bytes.size)]
+    and is_padded(
+      sector,
+      link_bytes(chain.get(position + 1)) + bytes[start..min(start + per_sector, bytes.size)],
     )
+}
+
+// Whether the space has these bytes, and nothing but zeros after them.
+pub spec fn is_padded(space: [u8], bytes: [u8]) -> Bool {
+  space.starts_with(bytes) and every offset in bytes.size..space.size { space[offset] == 0 }
 }
 
 // The entries of the first `count` files.
