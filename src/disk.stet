@@ -28,6 +28,7 @@ pub table Damage | message: Str {
   stray_link     | "a link leads off the disk, or to a sector that's reserved or already in a chain"
   short_chain    | "a chain ends too early"
   long_chain     | "a chain goes on past its last sector"
+  extra_bytes    | "a file or the directory has bytes after its end"
 }
 
 data Label { setup: Setup, directory_track: Track, file_count: u16 }
@@ -71,6 +72,12 @@ pub fn read(bytes: [u8]) -> Disk fails Damage {
       names.has(name) == any file in files { file.name == name }
     }
 
+    invariant image.have_sizes(files, contents)
+    invariant directory.bytes[..index * entry_size] == image.entries_of(files, chains, index)
+    invariant every done in 0..index {
+      image.stores(bytes, setup.geometry, chains[done], contents[done], setup.payload_size())
+    }
+
     invariant every written: Disk {
       if written.is_in(bytes) {
         files == written.files[..index]
@@ -85,8 +92,8 @@ pub fn read(bytes: [u8]) -> Disk fails Damage {
     if names.has(file.name) { fail Damage.repeated_name }
     names.add(file.name)
 
-    var chain = follow(bytes, edit free, first, setup.sectors_for(file.size), setup.payload_size())
-    chain.bytes.truncate(file.size)
+    count = setup.sectors_for(file.size)
+    chain = follow(bytes, edit free, first, count, setup.payload_size(), file.size)
     files.push(file)
     contents.push(take chain.bytes)
     chains.push(take chain.addresses)
@@ -99,6 +106,10 @@ pub fn read(bytes: [u8]) -> Disk fails Damage {
 fn read_label(bytes: [u8]) -> Label {
   claim every written: Disk {
     if written.is_in(bytes) { succeeds and result.is_of(written) }
+  }
+
+  claim if succeeds {
+    image.has_label(bytes, result.setup, result.directory_track, result.file_count)
   }
 
   var fields = cursor.new(bytes.strip_prefix(image.signature) else fail Damage.no_label)
@@ -124,6 +135,13 @@ fn read_directory(bytes: [u8], label: Label) -> Chain {
     is_directory(label.setup, label.file_count, label.directory_track, result.addresses)
       and result.addresses.size <= label.setup.geometry.sectors
       and result.bytes.size == label.file_count * entry_size
+      and image.stores(
+        bytes,
+        label.setup.geometry,
+        result.addresses,
+        result.bytes,
+        label.setup.entries_per_sector() * entry_size,
+      )
   }
 
   claim every written: Disk {
@@ -138,9 +156,8 @@ fn read_directory(bytes: [u8], label: Label) -> Chain {
   var free = FreeMap.for_directory(setup.geometry, label.directory_track)
   first = Link { track: u8(label.directory_track), sector: 0 }
   count = setup.directory_sectors(label.file_count)
-  var chain = follow(bytes, edit free, first, count, setup.entries_per_sector() * entry_size)
-  chain.bytes.truncate(Int(label.file_count) * entry_size)
-  chain
+  size = Int(label.file_count) * entry_size
+  follow(bytes, edit free, first, count, setup.entries_per_sector() * entry_size, size)
 }
 
 fn read_entry(entry: [u8]) -> (File, Link)? {
@@ -152,40 +169,54 @@ fn read_entry(entry: [u8]) -> (File, Link)? {
     }
   }
 
+  claim if entry.size == entry_size and result is some((file, link)) {
+    every first: Address? {
+      if leads_to(link, first) { entry == image.entry_bytes(file, first) }
+    }
+  }
+
   padded_name = try entry.slice(0, max_name_size)
   name = try Name.of(try padded_name[..padded_name.find_or_end(0)].utf8())
+  if not is_padding(padded_name[name.size..]) { return none }
   size = try entry.le32(max_name_size)
   delay = try DelayMicros.of(try entry.le32(max_name_size + 4))
   [track, sector] = entry.last_items(link_size) else return none
   (File { name, size, delay }, Link { track, sector })
 }
 
-// Reads a chain of exactly `count` sectors, and takes `per_sector` bytes from each. Every sector
-// has to be free, and is then occupied, which is what catches a loop or two chains that cross.
-fn follow(bytes: [u8], edit free: FreeMap, first: Link, count: Size, per_sector: Size) -> Chain {
+// Reads `size` bytes from a chain of exactly `count` sectors, with `per_sector` of them in each but
+// the last. Every sector has to be free, and is then occupied, which is what catches a loop or two
+// chains that cross.
+fn follow(
+  bytes: [u8],
+  edit free: FreeMap,
+  first: Link,
+  count: Size,
+  per_sector: Size,
+  size: Size,
+) -> Chain {
+  proved require (count - 1) * per_sector <= size <= count * per_sector
   require bytes.size == image.size_of(free.geometry)
   require link_size + per_sector <= free.geometry.sector_size
   claim free.geometry == old free.geometry
   claim if succeeds {
     result.addresses.size == count
-      and result.bytes.size == count * per_sector
+      and result.bytes.size == size
       and free.has_given(old free, result.addresses)
-  }
-
-  claim if succeeds and count > 0 {
-    result.addresses[0].track == first.track and result.addresses[0].sector == first.sector
+      and leads_to(first, result.addresses.first())
+      and image.stores(bytes, free.geometry, result.addresses, result.bytes, per_sector)
   }
 
   claim every written: Chain {
-    if is_ahead(bytes, old free, first, count, per_sector, written) {
-      succeeds and result.addresses == written.addresses and result.bytes.starts_with(written.bytes)
+    if is_ahead(bytes, old free, first, count, per_sector, size, written) {
+      succeeds and result == written
     }
   }
 
   end = Link { track: end_of_chain, sector: end_of_chain }
   var chain = Chain { addresses: [], bytes: [] }, link = first
   for done in 0..count {
-    invariant chain.addresses.size == done and chain.bytes.size == done * per_sector
+    invariant chain.addresses.size == done and chain.bytes.size == min(done * per_sector, size)
     invariant free.has_given(old free, chain.addresses)
     invariant if chain.addresses.first() is some(address) {
       address.track == first.track and address.sector == first.sector
@@ -193,11 +224,15 @@ fn follow(bytes: [u8], edit free: FreeMap, first: Link, count: Size, per_sector:
       link == first
     }
 
+    invariant every position in 0..done {
+      chain.has_read(bytes, free.geometry, per_sector, position, link)
+    }
+
     invariant every written: Chain {
-      if is_ahead(bytes, old free, first, count, per_sector, written) {
+      if is_ahead(bytes, old free, first, count, per_sector, size, written) {
         chain.addresses == written.addresses[..done]
           and leads_to(link, written.addresses.get(done))
-          and chain.bytes.starts_with(written.bytes[..min(done * per_sector, written.bytes.size)])
+          and chain.bytes == written.bytes[..min(done * per_sector, size)]
       }
     }
 
@@ -211,11 +246,17 @@ fn follow(bytes: [u8], edit free: FreeMap, first: Link, count: Size, per_sector:
     free.occupy(address)
 
     offset = image.offset_of(free.geometry, address)
+    sector = bytes[offset..offset + free.geometry.sector_size]
+    used = link_size + min(per_sector, size - chain.bytes.size)
+    if not is_padding(sector[used..]) { fail Damage.extra_bytes }
+
     chain.addresses.push(address)
-    chain.bytes.extend(bytes[offset + link_size..offset + link_size + per_sector])
-    link = Link { track: bytes[offset], sector: bytes[offset + 1] }
+    chain.bytes.extend(sector[link_size..used])
+    link = Link { track: sector[0], sector: sector[1] }
   }
 
   if link != end { fail Damage.long_chain }
   chain
 }
+
+fn is_padding(bytes: [u8]) -> Bool { bytes.all(byte => byte == 0) }

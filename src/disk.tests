@@ -89,11 +89,11 @@ test damage_from {
   first_link, [255, 255]     => :short_chain
   first_entry + 20, [255; 4] => :short_chain  // A size of 4 GB.
   last_link, [2, 1]          => :long_chain
-}
-
-test "damage that would hide a file, or the end of a file or of its name, is reported" {
-  (offset, value) = each((23, 1), (first_entry + 20, 199), (first_entry + 2, 99))
-  expect damage_from(offset, [u8(value)]) is not none
+  23, [1]                    => :extra_bytes  // A count that hides a file.
+  first_entry + 20, [199]    => :extra_bytes  // A size that hides a file's end.
+  first_entry + 2, "c"       => :bad_entry    // A zero that hides a name's end.
+  4 * 128 + 127, [1]         => :extra_bytes  // After the last entry that a sector has room for.
+  3 * 128, [1]               => none          // A free sector is never read.
 }
 
 test "an image that's cut short anywhere is refused" {

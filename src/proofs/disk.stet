@@ -16,15 +16,41 @@ spec fn is_ahead(
   first: Link,
   count: Size,
   per_sector: Size,
+  size: Size,
   written: Chain,
 ) -> Bool {
   written.addresses.size == count
-    and written.bytes.size <= count * per_sector
+    and written.bytes.size == size
     and leads_to(first, written.addresses.first())
     and image.stores(bytes, free.geometry, written.addresses, written.bytes, per_sector)
     and every position, address in written.addresses {
       free.is_free(address) and not written.addresses[..position].has(address)
     }
+}
+
+// Whether the sector at this position has just what the unfinished chain took from it. `link` is
+// the last one that was read.
+spec fn Chain.has_read(
+  self,
+  bytes: [u8],
+  shape: Geometry,
+  per_sector: Size,
+  position: Int,
+  link: Link,
+) -> Bool {
+  address = @addresses.get(position) else return false
+  next: [u8] = if position + 1 < @addresses.size {
+    image.link_bytes(@addresses.get(position + 1))
+  } else {
+    [link.track, link.sector]
+  }
+
+  start = position * per_sector
+  0 <= start <= @bytes.size
+    and image.is_padded(
+      image.sector_of(bytes, shape, address),
+      next + @bytes[start..min(start + per_sector, @bytes.size)],
+    )
 }
 
 proof fn entry_is_at(files: [File], chains: [List<Address>], count: Int, index: Int) {
@@ -78,7 +104,7 @@ spec fn Disk.has_next(self, bytes: [u8], free: FreeMap, index: Int) -> Bool {
       == image.entry_bytes(file, first)
     and every link: Link {
       if leads_to(link, first) {
-        is_ahead(bytes, free, link, count, @setup.payload_size(), @chain(index))
+        is_ahead(bytes, free, link, count, @setup.payload_size(), file.size, @chain(index))
       }
     }
 }
