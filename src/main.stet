@@ -72,6 +72,27 @@ fn name_of(path: Path) -> Name? { Name.of(try (try path.name()).bytes.utf8()) }
 fn format(disk_path: Path, options: Format) {
   claim if succeeds { io.save(path: disk_path) returned _ }
 
+  // The disk is saved only at its own path, and never over one of its files.
+  claim before io.save(path, _, _) {
+    path == disk_path and every (source, _) in options.files {
+      io.is_same_file(source.path(), disk_path) returned false
+    }
+  }
+
+  // The formatter gets each of the files that were asked for, in order, with its own delay.
+  claim before formatter.format(given_setup, given_files, given_contents) {
+    given_setup == options.setup()
+      and given_files.size == options.files.size
+      and given_contents.size == options.files.size
+      and every index, (source, delay) in options.files {
+        name_of(source.path()) == given_files[index].name
+          and given_files[index].delay == delay.micros()
+          and any io.read(path, _) returned read {
+            path == source.path() and read == given_contents[index]
+          }
+      }
+  }
+
   setup = options.setup()
   room = setup.file_sectors() * setup.payload_size()
   var files = List<File>(), contents = List<List<u8>>()
@@ -92,6 +113,10 @@ fn format(disk_path: Path, options: Format) {
 }
 
 fn open(disk_path: Path) -> disk.Disk {
+  claim if succeeds {
+    any io.read(path, _) returned read { path == disk_path and result.is_in(read) }
+  }
+
   bytes = io.read(disk_path, max_bytes: image.max_size) catch io.Error { reason: :too_large, .. } {
     fail Damage.too_large
   }

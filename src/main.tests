@@ -70,6 +70,8 @@ test "files that can't go on the disk are refused, and the old disk is kept" wit
       == refused(1, "a-name-that-is-too-long: a name has to be 1 to 20 printable ASCII characters")
     expect run_command("format d.img -f ./d.img 1ms")
       == refused(1, "./d.img: the disk would overwrite this file")
+    expect run_command("format d.img -f notes 1ms -f d.img 1ms")
+      == refused(1, "d.img: the disk would overwrite this file")
     expect run_command("format d.img -f absent 1ms") == refused(2, "absent: no such file or folder")
     expect read_file("d.img") == "old"
   })
