@@ -39,10 +39,14 @@ fn cells_of(shape: Geometry, plan: Layout) -> List<List<Text>> {
   })
 }
 
-test "every sector of a file is drawn where it is, and no other has a file's key" (job: SmallJob) {
+test "every sector of a chain is drawn where it is, and no other has a file's key" (job: SmallJob) {
   plan = layout.lay_out(job.setup(), job.files(), 1)
   rows = cells_of(job.setup().geometry, plan)
   expect rows.size == job.tracks
+  for position, address in plan.directory {
+    expect rows[address.track][address.sector] == "#{position + 1}"
+  }
+
   for index, chain in plan.chains {
     for position, address in chain {
       expect rows[address.track][address.sector] == "{key_of(index)}{position + 1}"

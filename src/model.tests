@@ -19,6 +19,11 @@ fn arrival(setup: Setup, head: Head, address: Address) -> Int {
   if start >= ready { start } else { start + revolution }
 }
 
+fn after_processing(setup: Setup, head: Head, address: Address, micros: Int) -> Head {
+  clock = arrival(setup, head, address) + sector_units + micros * units_per_micro(setup)
+  Head { track: address.track, clock }
+}
+
 // Takes the free sector that arrives first, and then reads and processes it.
 fn take_next(setup: Setup, edit free: List<Address>, edit head: Head, micros: Int) -> Address {
   best = free.find_min_by(address => {
@@ -26,8 +31,7 @@ fn take_next(setup: Setup, edit free: List<Address>, edit head: Head, micros: In
   }) else panic("the model's disk is full")
 
   address = free.remove(best)
-  clock = arrival(setup, head, address) + sector_units + micros * units_per_micro(setup)
-  head = Head { track: address.track, clock }
+  head = after_processing(setup, head, address, micros)
   address
 }
 
@@ -66,4 +70,29 @@ pub fn lay_out(setup: Setup, files: [File], directory_track: Int) -> Outcome {
   }
 
   outcome
+}
+
+// Returns each file's load time if all the sectors are consecutive, from the directory's track on.
+pub fn untuned_units(setup: Setup, files: [File], directory_track: Int) -> List<Int> {
+  (tracks, sectors) = (setup.geometry.tracks, setup.geometry.sectors)
+  payload = setup.geometry.sector_size - 2
+  var units = List<Int>(), next = (directory_track + 1) * sectors
+  for index, file in files {
+    var head = Head { track: directory_track, clock: 0 }
+    for sector in 0..=index / (payload / 30) {
+      address = Address { track: directory_track, sector }
+      head = after_processing(setup, head, address, setup.directory_delay)
+    }
+
+    for _ in 0..file.size.ceil_div(payload) {
+      if next == tracks * sectors { next = 1 }  // It goes around to track 0, past the label.
+      address = Address { track: next / sectors, sector: next % sectors }
+      head = after_processing(setup, head, address, file.delay)
+      next += 1
+    }
+
+    units.push(head.clock)
+  }
+
+  units
 }

@@ -2,7 +2,8 @@ import ./catalog { File }
 import ./geometry
 import ./image
 import ./layout
-import ./samples { common, contents_of }
+import ./model
+import ./samples { WideJob, common, contents_of }
 
 fn disk_of(setup: Setup, files: [File], directory_track: geometry.Track) -> Disk {
   plan = layout.lay_out(setup, files, directory_track)
@@ -34,6 +35,44 @@ test "the table has each file's spacing and times" {
        Total     1800        8                         390000     390000    0.390    1.615
 
     """
+}
+
+fn model_seconds(setup: Setup, units: Int) -> Text {
+  ms = (units / model.units_per_micro(setup) + 500) / 1000
+  (F64(ms) / 1000.0).to_fixed(3)
+}
+
+// Returns the last four cells of a row.
+fn model_times(setup: Setup, tuned: Int, consecutive: Int) -> Text {
+  ticks = tuned / model.units_per_micro(setup).gcd(60_000_000)
+  "{ticks} {ticks} {model_seconds(setup, tuned)} {model_seconds(setup, consecutive)}"
+}
+
+fn compare_with_model(job: WideJob) {
+  (setup, files, track) = (job.setup, job.files(), job.directory_track())
+  tuned = model.lay_out(setup, files, track)
+  consecutive = model.untuned_units(setup, files, track)
+  rows =
+    load_times(disk_of(setup, files, track)).lines()[2..].map(row => row.words().list().join(" "))
+
+  expect rows.size == files.size + 1
+  for index, file in files {
+    gap = (file.delay * model.units_per_micro(setup)).ceil_div(60_000_000)
+    offset = ((file.delay + setup.step) * model.units_per_micro(setup)).ceil_div(60_000_000)
+    entry = "{file.name} {file.size} {tuned.chains[index].size} {file.delay * 1us}"
+    times = model_times(setup, tuned.units[index], consecutive[index])
+    expect rows[index] == "{diagram.key_of(index)} {entry} {gap} {offset} {times}"
+  }
+
+  sizes = "{files.sum(file => file.size)} {tuned.chains.sum(chain => chain.size)}"
+  expect rows[files.size]
+    == "Total {sizes} {model_times(setup, tuned.units.sum(), consecutive.sum())}"
+}
+
+test "every cell of the table is the model's" (job: WideJob) { compare_with_model(job) }
+
+test "they're the model's on disks of evenly drawn shapes" (seed: u64) {
+  compare_with_model(WideJob.drawn(seed))
 }
 
 // Only the first bytes of a sector say anything about the disk, so the damage goes there.
