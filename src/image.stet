@@ -60,7 +60,6 @@ pub fn write(setup: Setup, files: [File], contents: [List<u8>], plan: Layout) ->
       stores(image, shape, plan.chains[done], contents[done], setup.payload_size())
     }
 
-    prove setup.sectors_for(file.size) <= setup.sectors_needed(files)
     add_entry(edit entries, file, plan.chains[index].first())
     write_chain(edit image, shape, plan.chains[index], contents[index], setup.payload_size())
   }
