@@ -15,6 +15,16 @@ The spec is a short brief. These are the readings that the program takes.
 - **What makes a directory track the best?** The least total time to load each file once.
 - **Does "reachable soonest" look at other tracks?** Yes, at the whole disk. A file leaves a track
   that still has room if another track's sector arrives sooner.
+- **May files use the rest of the directory's track?** No, it's kept for the directory, and drawn as
+  `-`. Sharing it would give the usual disk up to 15 more sectors, and save some loads a step.
+- **May the directory go on track 0?** No, since it begins at sector 0, and that's the label. It could
+  begin at sector 1 there, which would give the tuner one more track to try.
+- **Should `format` replace a file that isn't a disk?** It does, without asking. So if the disk's name
+  is forgotten, as in `format game.bas -f font.bin 8ms`, game.bas is lost. It could refuse anything
+  that lacks the label, unless it's forced.
+- **Should sectors have a checksum?** They have none, so damage that leaves a valid disk isn't noticed:
+  a changed byte of a file or a name, another speed or delay, or a size that takes in some padding.
+  A checksum would need a new format.
 
 ## Rules that must always hold
 1. Each sector belongs to at most one file, and no file is put on the label or the directory track.
@@ -23,7 +33,8 @@ The spec is a short brief. These are the readings that the program takes.
 4. The predicted load times equal those of the simulated drive, to the tick.
 5. No other directory track would load the files sooner in total.
 6. Files that fit are never refused, and a format that fails never leaves a half-written disk.
-7. A damaged disk is reported, and never crashes or hangs the program.
+7. Damage that breaks the format of the label's fields, the directory or a chain is reported, and no
+   damage crashes or hangs the program.
 8. No count of ticks is rounded, or overflows 64 bits.
 
 ## Other rules
@@ -34,15 +45,16 @@ The spec is a short brief. These are the readings that the program takes.
 - Files are laid out in the order given, so the earlier ones get the better places.
 - A file's first sector is the soonest after the directory sector that has its entry has been
   searched. That search takes `--directory-delay`, which also spaces the directory's own chain.
-- Sector 0 of track 0 is the label, so the directory never goes on track 0. It has its whole track.
 - The format allows 2 to 255 tracks, and 1 to 64 sectors of 128, 256, 512 or 1,024 bytes on each.
 - Times are whole microseconds, and a finer one is refused. A drive turns at 1 to 3,600 rpm, a step
   takes at most 1 s and a delay at most 60 s.
 - A file is named by the last part of its path, which has to be 1 to 20 printable ASCII characters,
   and different from the others. Case matters.
 - An empty file has an entry and no sectors, and a disk may have no files.
-- `format` replaces whatever is at the disk's path, unless that's one of its input files.
-- One damaged chain or entry makes the whole disk unreadable. There's no checksum, so a changed byte
-  of a file isn't noticed.
-- The untuned times keep the same directory track, and put the files in consecutive sectors from the
-  next track on. Times in seconds are rounded to the nearest millisecond.
+- `format` replaces whatever is at the disk's path, unless that's one of its input files. A path in
+  /dev is written directly, so there a failure can leave a part of the image.
+- `format` saves before it prints. If the report can't be written, it fails with the new disk in place.
+- One damaged chain or entry makes the whole disk unreadable, even if it's only a byte of padding that
+  isn't zero. Free sectors, the directory's spare ones and the rest of the label's may hold anything.
+- The untuned times keep the same directory track, with its sectors consecutive, and put the files in
+  consecutive sectors from the next track on. Times in seconds are rounded to the nearest millisecond.

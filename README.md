@@ -43,16 +43,17 @@ is free. A load runs from the first sector of the directory until the file's las
     ./interleave read demo.img game.bas | cmp - game.bas # follows the file's chain
     ./interleave format --help                           # lists the options and their defaults
 
-It exits with 1 if the files can't go on the disk, or a disk is damaged or lacks the file, and with 2
-for a wrong command line or a file that can't be read or written. The image's format is at the top of
-src/image.stet, and NOTES.md has the limits and the finer rules.
+It exits with 1 if the files can't go on the disk, or a disk lacks the file or has damage that
+breaks its format, and with 2 for a wrong command line or a file that can't be read or written. The
+image's format is at the top of src/image.stet, and NOTES.md has the limits and the finer rules.
 
 ## What's proved
 These hold for every disk, drive and list of files within the limits in NOTES.md, given enough memory.
 
 **Formatting**
-- Files are accepted exactly when their names differ and the disk has room for their bytes and their
-  entries. The formatter then can't crash or hang.
+- The formatter gets every file that was listed, in order, with the bytes read from it and its own delay.
+- It accepts them exactly when their names differ and the disk has room for their bytes and their
+  entries. It then can't crash or hang.
 - What's written is what the reader finds: the same drive, names, delays, bytes and chains. Each
   format still reads its disk back before saving it, and that check is proved never to fail.
 - No sector is in two files or twice in one, and no file has the label or any of the directory's track.
@@ -74,16 +75,21 @@ These hold for every disk, drive and list of files within the limits in NOTES.md
 **Reading and saving**
 - No image, however damaged, can crash or hang the reader or the report, and none is accepted that
   gives a sector two uses.
+- An image that's accepted has just what the reader reports in its label's fields, its directory and
+  its chains, with only zeros after the end of each name and chain. Damage that leaves another valid
+  disk isn't noticed.
 - `read` prints exactly the bytes that the reader found for the file of that name.
 - The only thing that's ever written is the formatter's whole image, by the library's all-or-nothing
-  save. `show` and `read` write no file.
+  save, at the disk's path, and only after checking that it's none of the input files. `show` and
+  `read` write no file.
 
-The proofs begin once the command line and the files have been read, and end at the numbers that go
-into the report. They rely on the claims of Stet's libraries. `stet prove --list-claims` lists them,
-and the lemmas are in src/proofs/.
+The proofs begin once the command line has been parsed, and end at the layouts and counts of ticks
+that the report is made from. They rely on the claims of Stet's libraries. `stet prove --list-claims`
+lists them, and the lemmas are in src/proofs/.
 
 ## What's only tested
-- Turning the command line and the input files into a job, and handing an image's bytes to the reader.
+- Parsing the command line, turning its options into a drive, naming a file after its path, and
+  refusing a file or an image that's too large to be worth reading.
 - Which of two sectors that arrive together is taken. That, the layouts and the times agree with a slow
   model: on small disks, on disks and drives drawn from the whole range, and on six full disks of up to
   616 sectors, among which are every sector size, 255 tracks, and 64 sectors to a track.
@@ -91,5 +97,6 @@ and the lemmas are in src/proofs/.
   of the format, and a test has an image that's worked out by hand.
 - Which damage is reported, with what message, and that a crash or a failing disk leaves the old image
   or the new one.
-- The diagram, the table and its seconds, the untuned layout, the messages and the exit codes.
+- The diagram, the messages, the exit codes and the table. Each of the table's cells, including the
+  gaps, the seconds and the untuned times, is compared with the slow model's.
 - The largest disk (16 MB, which takes under a second), filled to its last sector and its last entry.
