@@ -3,22 +3,6 @@
 ## Open questions about the spec
 The spec is a short brief. These are the readings that the program takes.
 
-- **How long is a tick?** The longest time that divides both a microsecond and the passing of one
-  sector, so that nothing is ever rounded. At 300 rpm with 16 sectors that's 1 us, and at 360 rpm
-  with 26 it's 1/39 us. So ticks of different drives can't be compared, and each report gives the
-  tick's length.
-- **Can the head step while the computer is processing?** No. The link to the next sector is in the
-  sector just read, so the computer processes first, then steps, and then waits for the sector.
-- **When does a load begin and end?** It begins with the head on the directory track and sector 0
-  just arriving, includes the search of the directory, and ends when the file's last sector has been
-  processed.
-- **What makes a directory track the best?** The least total time to load each file once.
-- **Does "reachable soonest" look at other tracks?** Yes, at the whole disk. A file leaves a track
-  that still has room if another track's sector arrives sooner.
-- **May files use the rest of the directory's track?** No, it's kept for the directory, and drawn as
-  `-`. Sharing it would give the usual disk up to 15 more sectors, and save some loads a step.
-- **May the directory go on track 0?** No, since it begins at sector 0, and that's the label. It could
-  begin at sector 1 there, which would give the tuner one more track to try.
 - **Should `format` replace a file that isn't a disk?** It does, without asking. So if the disk's name
   is forgotten, as in `format game.bas -f font.bin 8ms`, game.bas is lost. It could refuse anything
   that lacks the label, unless it's forced.
@@ -38,6 +22,18 @@ The spec is a short brief. These are the readings that the program takes.
 8. No count of ticks is rounded, or overflows 64 bits.
 
 ## Other rules
+- A tick is the longest time that divides both a microsecond and the passing of one sector. At 300 rpm
+  with 16 sectors that's 1 us, and at 360 rpm with 26 it's 1/39 us. So ticks of different drives can't
+  be compared, and each report gives the tick's length.
+- The head doesn't step while the computer is processing. The link to the next sector is in the sector
+  just read, so the computer processes first, then steps, and then waits for the sector.
+- A load begins with the head on the directory track and sector 0 just arriving, includes the search
+  of the directory, and ends when the file's last sector has been processed.
+- The best directory track is the one with the least total time to load each file once.
+- "Reachable soonest" looks at the whole disk. A file leaves a track that still has room if another
+  track's sector arrives sooner.
+- Files may not use the rest of the directory's track, which is drawn as `-`.
+- The directory may not go on track 0.
 - A sector that begins at the very tick when the head is ready is caught.
 - Of free sectors that arrive together, the one that takes the fewest steps wins, and then the one on
   the lower track.
