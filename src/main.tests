@@ -77,6 +77,23 @@ test "files that can't go on the disk are refused, and the old disk is kept" wit
   })
 }
 
+fn not_a_disk(path: Str) -> CommandResult {
+  refused(1, "{path}: it isn't a disk, so it's only replaced with --force")
+}
+
+const program = "10 PRINT \"HELLO\"\n20 GOTO 10\n"
+const font = "ABCDEFGHIJKLMNOPQRSTUVWXYZ\n".repeat(5)
+
+test "forgetting the disk's name doesn't destroy a file" with scenarios {
+  with_tool(() => {
+    write_file("game.bas", program)
+    write_file("font.bin", font)
+    result = run_command("format game.bas -f font.bin 8ms")
+    expect read_file_bytes("game.bas") == program.bytes
+    expect result == not_a_disk("game.bas")
+  })
+}
+
 test "a full directory is reported" with scenarios {
   with_tool(() => {
     names = ["a", "b", "c", "d", "e"]
