@@ -15,7 +15,26 @@ claim before io.save(_, bytes, is_durable) {
   is_durable and last formatter.format returned formatted and bytes == formatted.bytes
 }
 
+// Without --force, nothing is saved over a file that has something in it and isn't a disk.
+claim before io.save(path, _, _) {
+  (any cli.read<Command>(_, _, _, _, _) returned command {
+    command is :format(_, options) and options.force
+  }) or has_nothing_to_lose(path)
+}
+
 claim never uses files except [files.read, io.save]
+
+// Whether the path was found to lead to no ordinary file, an empty one, or one that begins as a
+// disk does.
+spec fn has_nothing_to_lose(path: Path) -> Bool {
+  (any io.stat(seen) returned found { seen == path and found?.kind != :file })
+    or io.stat(path) failed io.Error { reason: :invalid, .. }
+    or every contents: List<u8> {
+      if io.holds(path.display(), contents) {
+        contents.is_empty() or contents.starts_with("FLOPTUN1") or contents.starts_with("FLOPCRC1")
+      }
+    }
+}
 
 // Formats a simulated floppy disk, spacing each file's sectors so that the next one arrives just as
 // a slow computer is ready for it.
@@ -35,6 +54,7 @@ data Format {
   tracks: TrackCount = 40,        // tracks on the disk
   sectors: SectorCount = 16,      // sectors on each track
   sector_size: SectorSize = 256,  // bytes in each sector, of which 2 are its link
+  force: Bool,                    // replace a file that isn't a disk
 }
 
 Format is cli.Cli { files as "-f --file FILE DELAY" }
