@@ -3,9 +3,6 @@
 ## Open questions about the spec
 The spec is a short brief. These are the readings that the program takes.
 
-- **Should `format` replace a file that isn't a disk?** It does, without asking. So if the disk's name
-  is forgotten, as in `format game.bas -f font.bin 8ms`, game.bas is lost. It could refuse anything
-  that lacks the label, unless it's forced.
 - **Should sectors have a checksum?** They have none, so damage that leaves a valid disk isn't noticed:
   a changed byte of a file or a name, another speed or delay, or a size that takes in some padding.
   A checksum would need a new format.
@@ -20,6 +17,8 @@ The spec is a short brief. These are the readings that the program takes.
 7. Damage that breaks the format of the label's fields, the directory or a chain is reported, and no
    damage crashes or hangs the program.
 8. No count of ticks is rounded, or overflows 64 bits.
+9. Without `--force`, `format` never changes a file that has something in it and doesn't begin as a
+   disk does. It never overwrites one of its input files, even with `--force`.
 
 ## Other rules
 - A tick is the longest time that divides both a microsecond and the passing of one sector. At 300 rpm
@@ -47,8 +46,11 @@ The spec is a short brief. These are the readings that the program takes.
 - A file is named by the last part of its path, which has to be 1 to 20 printable ASCII characters,
   and different from the others. Case matters.
 - An empty file has an entry and no sectors, and a disk may have no files.
-- `format` replaces whatever is at the disk's path, unless that's one of its input files. A path in
-  /dev is written directly, so there a failure can leave a part of the image.
+- `format` looks at what's at the disk's path once the job has been accepted, and before it tries to
+  save. So a fault in the job is reported first, and a read-only file that isn't a disk is reported
+  as not a disk.
+- A folder or a pipe is refused as the disk, except that a device or a pipe in /dev is written
+  directly. At any path in /dev, a failure can leave a part of the image.
 - `format` saves before it prints. If the report can't be written, it fails with the new disk in place.
 - One damaged chain or entry makes the whole disk unreadable, even if it's only a byte of padding that
   isn't zero. Free sectors, the directory's spare ones and the rest of the label's may hold anything.

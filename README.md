@@ -43,9 +43,13 @@ is free. A load runs from the first sector of the directory until the file's las
     ./interleave read demo.img game.bas | cmp - game.bas # follows the file's chain
     ./interleave format --help                           # lists the options and their defaults
 
-It exits with 1 if the files can't go on the disk, or a disk lacks the file or has damage that
-breaks its format, and with 2 for a wrong command line or a file that can't be read or written. The
-image's format is at the top of src/image.stet, and NOTES.md has the limits and the finer rules.
+If the disk's path leads to an ordinary file, `format` replaces it only if it's empty or begins as a
+disk does, with `FLOPCRC1` or `FLOPTUN1`. `--force` skips that check and no other.
+
+It exits with 1 if the files can't go on the disk, the file to be replaced isn't a disk, or a disk
+lacks the file or has damage that breaks its format. It exits with 2 for a wrong command line or a
+file that can't be read or written. The image's format is at the top of src/image.stet, and NOTES.md
+has the limits and the finer rules.
 
 ## What's proved
 These hold for every disk, drive and list of files within the limits in NOTES.md, given enough memory.
@@ -82,6 +86,9 @@ These hold for every disk, drive and list of files within the limits in NOTES.md
 - The only thing that's ever written is the formatter's whole image, by the library's all-or-nothing
   save, at the disk's path, and only after checking that it's none of the input files. `show` and
   `read` write no file.
+- Without `--force`, nothing is saved until the path has been found to lead to no ordinary file, an
+  empty one, or one that begins as a disk does. That doesn't cover what another program puts there
+  between the check and the save.
 
 The proofs begin once the command line has been parsed, and end at the layouts and counts of ticks
 that the report is made from. They rely on the claims of Stet's libraries. `stet prove --list-claims`
@@ -90,6 +97,8 @@ lists them, and the lemmas are in src/proofs/.
 ## What's only tested
 - Parsing the command line, turning its options into a drive, naming a file after its path, and
   refusing a file or an image that's too large to be worth reading.
+- That `format` does replace an empty file, a disk, or with `--force` any other file, and what it
+  does with links, folders, pipes and devices.
 - Which of two sectors that arrive together is taken. That, the layouts and the times agree with a slow
   model: on small disks, on disks and drives drawn from the whole range, and on six full disks of up to
   616 sectors, among which are every sector size, 255 tracks, and 64 sectors to a track.

@@ -26,8 +26,13 @@ import ./geometry { Address, Geometry }
 import ./layout { Layout }
 
 pub const signature = "FLOPTUN1"
+pub const signature_size = 8
 pub const end_of_chain: u8 = 255
 pub const max_size = geometry.max_tracks * geometry.max_sectors * geometry.max_sector_size
+
+pub fn has_signature(bytes: [u8]) -> Bool {
+  bytes.starts_with(signature) or bytes.starts_with("FLOPCRC1")
+}
 
 pub fn size_of(shape: Geometry) -> Size { shape.tracks * shape.sectors * shape.sector_size }
 

@@ -76,6 +76,7 @@ BadInput is Shown {
 }
 
 data NoSuchFile { name: Text }
+data NotADisk { path: Text }
 
 fn Format.setup(self) -> Setup {
   Setup {
@@ -128,8 +129,25 @@ fn format(disk_path: Path, options: Format) {
   }
 
   formatted = formatter.format(setup, files, contents)
+
+  // This comes last, so that --force isn't suggested for files that can't go on the disk.
+  if not options.force and not may_replace(disk_path) {
+    fail NotADisk { path: disk_path.display() }
+  }
+
   io.save(disk_path, formatted.bytes)
   print(report.describe(formatted.disk))
+}
+
+// An ordinary file has to be empty or begin as a disk does. Anything else is left for the save to
+// write or refuse, including an invalid path such as a loop of links.
+fn may_replace(path: Path) -> Bool {
+  found = io.stat(path) catch io.Error { reason: :invalid, .. } { none }
+  if found?.kind != :file { return true }
+
+  var start = [u8(0); image.signature_size]
+  size = io.open(path).read_at(0, edit start)
+  size == 0 or image.has_signature(start[..size])
 }
 
 fn open(disk_path: Path) -> disk.Disk {
@@ -181,6 +199,8 @@ fn main() -> u8 {
     return match failure {
       Refusal(refusal) => complain(1, refusal.text())
       BadInput(input) => complain(1, input.text())
+      NotADisk(file) =>
+        complain(1, "{file.path}: it isn't a disk, so it's only replaced with --force")
       NoSuchFile(missing) => complain(1, "the disk has no file named {missing.name}")
       Damage(damage) => complain(1, "the disk can't be read: {damage.message}")
       io.Error(error) => complain(2, "{error.unquoted()}")

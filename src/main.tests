@@ -1,7 +1,8 @@
 // These tests run the real main on a simulated machine.
+import file_details
 import server/scenarios {
-  CommandResult, check_all_or_nothing, check_concurrent, read_file, read_file_bytes, run_command,
-  start_command, write_file,
+  CommandResult, check_all_or_nothing, check_concurrent, main_host, read_file, read_file_bytes,
+  run_command, start_command, write_file,
 }
 
 fn with_tool(scene: fn()) {
@@ -82,7 +83,44 @@ fn not_a_disk(path: Str) -> CommandResult {
 }
 
 const program = "10 PRINT \"HELLO\"\n20 GOTO 10\n"
+const tiny = "--tracks 2 --sectors 4 --sector-size 128"
 const font = "ABCDEFGHIJKLMNOPQRSTUVWXYZ\n".repeat(5)
+
+const program_report = """
+  Disk       2 tracks of 4 sectors of 128 bytes, with 2 free for files
+  Drive      300 rpm, and 6ms to step one track
+  Ticks      of 1us: 50000 for a sector, 200000 for a revolution, 6000 for a step
+  Directory  on track 1, and 5ms to search a sector
+
+  A2 is file A's second sector, # the directory, - kept for it, * the label and . free
+  Track |  0  1  2  3
+      0 |  *  . A1  .
+      1 | #1  -  -  -
+
+  Load times in ticks and in seconds, and the seconds that consecutive sectors would take
+     File      Bytes  Sectors  Delay  Gap  Offset  Predicted  Simulated  Seconds  Untuned
+  A  game.bas     28        1   45ms    1       2     195000     195000    0.195    0.345
+     Total        28        1                         195000     195000    0.195    0.345
+
+  """
+
+const font_report = """
+  Disk       2 tracks of 4 sectors of 128 bytes, with 1 free for files
+  Drive      300 rpm, and 6ms to step one track
+  Ticks      of 1us: 50000 for a sector, 200000 for a revolution, 6000 for a step
+  Directory  on track 1, and 5ms to search a sector
+
+  A2 is file A's second sector, # the directory, - kept for it, * the label and . free
+  Track |  0  1  2  3
+      0 |  * A2 A1  .
+      1 | #1  -  -  -
+
+  Load times in ticks and in seconds, and the seconds that consecutive sectors would take
+     File      Bytes  Sectors  Delay  Gap  Offset  Predicted  Simulated  Seconds  Untuned
+  A  font.bin    135        2    8ms    1       1     308000     308000    0.308    0.558
+     Total       135        2                         308000     308000    0.308    0.558
+
+  """
 
 test "forgetting the disk's name doesn't destroy a file" with scenarios {
   with_tool(() => {
@@ -91,6 +129,63 @@ test "forgetting the disk's name doesn't destroy a file" with scenarios {
     result = run_command("format game.bas -f font.bin 8ms")
     expect read_file_bytes("game.bas") == program.bytes
     expect result == not_a_disk("game.bas")
+  })
+}
+
+test "any other file that doesn't begin as a disk does is kept too" with scenarios {
+  contents =
+    each("\n", "\0".repeat(1024), "FLOPTUN", "FLOPCRC", "FLOPCRC2", "floptun1", " FLOPCRC1")
+  with_tool(() => {
+    write_file("d.img", contents)
+    expect run_command("format d.img -f notes 8ms") == not_a_disk("d.img")
+    expect read_file("d.img") == contents
+  })
+}
+
+test "an empty file or a damaged disk is replaced" with scenarios {
+  contents = each("", "FLOPTUN1", "FLOPCRC1", "FLOPTUN1 and the rest is lost\n", "FLOPCRC1?")
+  with_tool(() => {
+    write_file("d.img", contents)
+    write_file("font.bin", font)
+    expect run_command("format d.img {tiny} -f font.bin 8ms")
+      == CommandResult { stdout: font_report }
+    expect run_command("read d.img font.bin") == CommandResult { stdout: font }
+  })
+}
+
+test "a disk can be formatted again" with scenarios {
+  with_tool(() => {
+    write_file("game.bas", program)
+    write_file("font.bin", font)
+    expect run_command("format d.img {tiny} -f game.bas 45ms")
+      == CommandResult { stdout: program_report }
+    expect run_command("read d.img game.bas") == CommandResult { stdout: program }
+    expect run_command("format d.img {tiny} -f font.bin 8ms")
+      == CommandResult { stdout: font_report }
+    expect run_command("read d.img font.bin") == CommandResult { stdout: font }
+  })
+}
+
+test "--force replaces a file that isn't a disk, but never an input" with scenarios {
+  with_tool(() => {
+    write_file("game.bas", program)
+    write_file("font.bin", font)
+    expect run_command("format font.bin --force {tiny} -f font.bin 8ms")
+      == refused(1, "font.bin: the disk would overwrite this file")
+    expect run_command("format game.bas --force {tiny} -f font.bin 8ms")
+      == CommandResult { stdout: font_report }
+    expect run_command("read game.bas font.bin") == CommandResult { stdout: font }
+  })
+}
+
+test "a file that can't be read, or written, is kept" with scenarios {
+  with_tool(() => {
+    main_host().run_function(() => file_details.chmod("notes", 0o200))
+    expect run_command("format notes") == refused(2, "notes: access is denied")
+    main_host().run_function(() => file_details.chmod("notes", 0o400))
+    expect run_command("format notes") == not_a_disk("notes")
+    expect run_command("format notes --force") == refused(2, "notes: access is denied")
+    expect read_file("notes") == "hello\n"
   })
 }
 

@@ -42,6 +42,33 @@ expect_exit 1 "$PROGRAM" format link.img --file binary 2ms
 expect_text err 'the disk would overwrite this file'
 test "$(wc -c < binary)" -eq 260
 
+# A file that isn't a disk is kept, however its path leads to it, until the format is forced.
+for path in binary link.img /dev/fd/3; do
+  expect_exit 1 "$PROGRAM" format $path 3>> binary
+  expect_text err "$path: it isn't a disk"
+  test "$(wc -c < binary)" -eq 260
+done
+expect_exit 0 "$PROGRAM" format --force link.img
+expect_exit 0 "$PROGRAM" show binary
+
+# A damaged disk can be formatted again, even if it has grown larger than any disk.
+head -c 17000000 /dev/zero >> binary
+expect_exit 0 "$PROGRAM" format link.img
+test "$(wc -c < binary)" -eq 163840
+
+# What isn't an ordinary file is written or refused by the save, without being read.
+mkdir folder
+mkfifo pipe
+ln -s new.img dangling
+ln -s loop loop
+for path in /dev/null /dev/zero dangling; do expect_exit 0 "$PROGRAM" format $path; done
+expect_exit 2 "$PROGRAM" format folder
+expect_text err "folder: it's a folder"
+expect_exit 2 "$PROGRAM" format pipe
+expect_text err "pipe: it's a pipe"
+expect_exit 2 "$PROGRAM" format loop
+expect_text err 'loop: access is denied'
+
 expect_exit 1 "$PROGRAM" show /dev/zero
 expect_text err 'larger than any disk'
 
