@@ -241,6 +241,17 @@ test "show and read refuse what isn't a disk" with scenarios {
   })
 }
 
+// The program wrote this image before disks had a checksum.
+const old_image: [u8] = embed "golden/old.img"
+
+test "an old image shows and reads as it did" with scenarios {
+  with_tool(() => {
+    write_file("d.img", old_image)
+    expect run_command("show d.img") == CommandResult { stdout: program_report }
+    expect run_command("read d.img game.bas") == CommandResult { stdout: program }
+  })
+}
+
 test "whatever fails, the disk is the old one or the new one" with scenarios {
   with_tool(() => {
     expect run_command("format d.img {small} -f notes 1ms").exit_code == 0
