@@ -241,6 +241,19 @@ test "show and read refuse what isn't a disk" with scenarios {
   })
 }
 
+test "a changed byte of a file or of the label is reported" with scenarios {
+  (offset, value) = each((264, u8('7')), (12, u8(104)))
+  command = each("read d.img a.bas", "show d.img")
+  with_tool(() => {
+    write_file("a.bas", "PRINT 1\n")
+    expect run_command("format d.img {tiny} -f a.bas 8ms").exit_code == 0
+    var bytes = read_file_bytes("d.img") else panic("format saves the disk")
+    bytes[offset] = value
+    write_file("d.img", bytes)
+    expect run_command(command) == refused(1, "the disk can't be read: its checksum is wrong")
+  })
+}
+
 // The program wrote this image before disks had a checksum.
 const old_image: [u8] = embed "golden/old.img"
 
