@@ -42,3 +42,19 @@ pub proof fn reads_back(setup: Setup, files: [File], contents: [List<u8>], plan:
   claim disk.read(image.write(setup, files, contents, plan))
     == Disk { setup, files, contents, layout: plan }
 }
+
+// If any one byte of a newly formatted disk is changed, the reader reports damage.
+pub proof fn changed_byte_is_reported(
+  setup: Setup,
+  files: [File],
+  contents: [List<u8>],
+  offset: Size,
+  byte: u8,
+) {
+  require setup.fits(files), image.have_sizes(files, contents)
+
+  spec bytes = format(setup, files, contents).bytes
+  claim if offset < bytes.size and byte != bytes[offset] {
+    disk.read(bytes.with_item_at(offset, byte)) fails
+  }
+}
