@@ -1,11 +1,7 @@
 # Notes
 
 ## Open questions about the spec
-The spec is a short brief. These are the readings that the program takes.
-
-- **Should sectors have a checksum?** They have none, so damage that leaves a valid disk isn't noticed:
-  a changed byte of a file or a name, another speed or delay, or a size that takes in some padding.
-  A checksum would need a new format.
+None.
 
 ## Rules that must always hold
 1. Each sector belongs to at most one file, and no file is put on the label or the directory track.
@@ -14,11 +10,12 @@ The spec is a short brief. These are the readings that the program takes.
 4. The predicted load times equal those of the simulated drive, to the tick.
 5. No other directory track would load the files sooner in total.
 6. Files that fit are never refused, and a format that fails never leaves a half-written disk.
-7. Damage that breaks the format of the label's fields, the directory or a chain is reported, and no
-   damage crashes or hangs the program.
+7. A damaged disk is reported, within the limits in README.md, and no damage crashes or hangs the
+   program. If any one byte of a newly formatted disk is changed, `show` and `read` report damage.
 8. No count of ticks is rounded, or overflows 64 bits.
 9. Without `--force`, `format` never changes a file that has something in it and doesn't begin as a
    disk does. It never overwrites one of its input files, even with `--force`.
+10. Every disk that `format` wrote before images had a checksum still shows and reads as it did.
 
 ## Other rules
 - A tick is the longest time that divides both a microsecond and the passing of one sector. At 300 rpm
@@ -52,7 +49,9 @@ The spec is a short brief. These are the readings that the program takes.
 - A folder or a pipe is refused as the disk, except that a device or a pipe in /dev is written
   directly. At any path in /dev, a failure can leave a part of the image.
 - `format` saves before it prints. If the report can't be written, it fails with the new disk in place.
-- One damaged chain or entry makes the whole disk unreadable, even if it's only a byte of padding that
-  isn't zero. Free sectors, the directory's spare ones and the rest of the label's may hold anything.
+- Any damage makes the whole disk unreadable, even if it's only a byte of padding that isn't zero. In
+  an old image, free sectors, the directory's spare ones and the rest of the label's may hold anything.
+- A wrong checksum is reported only if the label's fields, the directory and the chains are in order.
+  Otherwise the message says what's wrong with those.
 - The untuned times keep the same directory track, with its sectors consecutive, and put the files in
   consecutive sectors from the next track on. Times in seconds are rounded to the nearest millisecond.

@@ -47,9 +47,17 @@ If the disk's path leads to an ordinary file, `format` replaces it only if it's 
 disk does, with `FLOPCRC1` or `FLOPTUN1`. `--force` skips that check and no other.
 
 It exits with 1 if the files can't go on the disk, the file to be replaced isn't a disk, or a disk
-lacks the file or has damage that breaks its format. It exits with 2 for a wrong command line or a
-file that can't be read or written. The image's format is at the top of src/image.stet, and NOTES.md
-has the limits and the finer rules.
+lacks the file or is damaged. It exits with 2 for a wrong command line or a file that can't be read
+or written. The image's format is at the top of src/image.stet, and NOTES.md has the limits and the
+finer rules.
+
+## Damaged disks
+Every image that `format` writes begins with `FLOPCRC1`, and has a CRC-32 of the whole image. `show`
+and `read` refuse it if the checksum is wrong, even for damage in a free sector. There are two limits:
+- An old image, which begins with `FLOPTUN1`, has no checksum. It's still read, and only damage that
+  breaks its format is noticed. A changed byte of a file, or another speed or delay, isn't.
+- Several changes may happen to leave the checksum right, as about one in four billion random ones do.
+  Changes that turn `FLOPCRC1` into `FLOPTUN1` make it an old image.
 
 ## What's proved
 These hold for every disk, drive and list of files within the limits in NOTES.md, given enough memory.
@@ -80,8 +88,11 @@ These hold for every disk, drive and list of files within the limits in NOTES.md
 - No image, however damaged, can crash or hang the reader or the report, and none is accepted that
   gives a sector two uses.
 - An image that's accepted has just what the reader reports in its label's fields, its directory and
-  its chains, with only zeros after the end of each name and chain. Damage that leaves another valid
-  disk isn't noticed.
+  its chains, with only zeros after the end of each name and chain. Unless it's an old image, its
+  checksum is right.
+- Every new image begins with `FLOPCRC1` and has the right checksum. If any one of its bytes is
+  changed, to any other value, the reader refuses it.
+- An old image that holds a sound disk is read as that disk, whatever is where the checksum would be.
 - `read` prints exactly the bytes that the reader found for the file of that name.
 - The only thing that's ever written is the formatter's whole image, by the library's all-or-nothing
   save, at the disk's path, and only after checking that it's none of the input files. `show` and
@@ -104,6 +115,7 @@ lists them, and the lemmas are in src/proofs/.
   616 sectors, among which are every sector size, 255 tracks, and 64 sectors to a track.
 - That the bytes are where the top of src/image.stet says. The proofs use that file's own definition
   of the format, and a test has an image that's worked out by hand.
+- That the old format is what earlier versions wrote. A test shows and reads an image from one of them.
 - Which damage is reported, with what message, and that a crash or a failing disk leaves the old image
   or the new one.
 - The diagram, the messages, the exit codes and the table. Each of the table's cells, including the

@@ -29,6 +29,7 @@ pub table Damage | message: Str {
   short_chain    | "a chain ends too early"
   long_chain     | "a chain goes on past its last sector"
   extra_bytes    | "a file or the directory has bytes after its end"
+  bad_checksum   | "its checksum is wrong"
 }
 
 data Label { setup: Setup, directory_track: Track, file_count: u16 }
@@ -99,6 +100,9 @@ pub fn read(bytes: [u8]) -> Disk fails Damage {
     chains.push(take chain.addresses)
   }
 
+  // This comes last, since any other damage has a message that says more.
+  if not image.passes_checksum(bytes) { fail Damage.bad_checksum }
+
   plan = Layout { directory_track: label.directory_track, directory: directory.addresses, chains }
   Disk { setup, files, contents, layout: plan }
 }
@@ -112,7 +116,8 @@ fn read_label(bytes: [u8]) -> Label {
     image.has_label(bytes, result.setup, result.directory_track, result.file_count)
   }
 
-  var fields = cursor.new(bytes.strip_prefix(image.signature) else fail Damage.no_label)
+  if not image.has_signature(bytes) { fail Damage.no_label }
+  var fields = cursor.new(bytes[image.signature_size..])
   tracks = TrackCount.of(fields.u8()) else fail Damage.bad_label
   sectors = SectorCount.of(fields.u8()) else fail Damage.bad_label
   sector_size = SectorSize.of(fields.le16()) else fail Damage.bad_label

@@ -1,9 +1,11 @@
-import ./samples { Shape, SmallJob, WideJob, contents_of }
+import ./samples { Shape, SmallJob, WideJob, contents_of, without_checksum }
 
 fn write_and_read(setup: Setup, files: [File], track: Track) {
   (plan, contents) = (layout.lay_out(setup, files, track), contents_of(files))
-  expect read(image.write(setup, files, contents, plan))
-    == Disk { setup, files, contents, layout: plan }
+  bytes = image.write(setup, files, contents, plan)
+  written = Disk { setup, files, contents, layout: plan }
+  expect read(bytes) == written
+  expect read(without_checksum(bytes)) == written
 }
 
 test "all that's written reads back exactly" (job: SmallJob) {
@@ -58,11 +60,17 @@ const last_link = 256
 const first_entry = 514
 const second_entry = 544
 
-fn damage_from(offset: Size, patch: [u8]) -> Damage? {
-  var bytes = sample()
+fn damage_to(take bytes: List<u8>, offset: Size, patch: [u8]) -> Damage? {
   bytes[offset..offset + patch.size].copy_from(patch)
   _ = read(bytes) catch damage { return damage }
   none
+}
+
+// Damage that breaks the format gets the same answer in a new image as in an old one.
+fn damage_from(offset: Size, patch: [u8]) -> Damage? {
+  damage = damage_to(sample(), offset, patch)
+  expect damage_to(without_checksum(sample()), offset, patch) == damage
+  damage
 }
 
 test damage_from {
@@ -93,10 +101,33 @@ test damage_from {
   first_entry + 20, [199]    => :extra_bytes  // A size that hides a file's end.
   first_entry + 2, "c"       => :bad_entry    // A zero that hides a name's end.
   4 * 128 + 127, [1]         => :extra_bytes  // After the last entry that a sector has room for.
-  3 * 128, [1]               => none          // A free sector is never read.
+}
+
+test "other damage fails a new image's checksum, and is accepted in an old one" {
+  offset = each(
+    12,              // The speed.
+    25,              // The checksum itself.
+    29,              // The rest of the label's sector.
+    first_link + 2,  // A file's first byte.
+    first_entry,     // A name.
+    3 * 128,         // A free sector.
+    5 * 128,         // One of the directory's spare sectors.
+  )
+
+  expect damage_to(sample(), offset, "x") == :bad_checksum
+  expect damage_to(without_checksum(sample()), offset, "x") is none
+}
+
+test "a new image with any one bit changed is refused" {
+  bytes = sample()
+  for offset, byte in bytes {
+    for bit in 0..8 {
+      expect damage_to(bytes, offset, [byte ^ (1 << bit)]) is not none
+    }
+  }
 }
 
 test "an image that's cut short anywhere is refused" {
-  bytes = sample()
+  bytes = each(sample(), without_checksum(sample()))
   for size in 0..bytes.size { expect read(bytes[..size]) fails :no_label | :wrong_size }
 }

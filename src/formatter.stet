@@ -16,7 +16,10 @@ pub fn format(setup: Setup, files: [File], contents: [List<u8>]) -> Formatted {
   claim succeeds == setup.fits(files)
   claim never panics
   claim terminates
-  claim if succeeds { result.disk.is_in(result.bytes) }
+  claim if succeeds {
+    result.disk.is_in(result.bytes) and result.bytes.starts_with("FLOPCRC1")
+  }
+
   claim if succeeds {
     result.disk.files == files and result.disk.contents == contents
   }
@@ -56,5 +59,7 @@ pub proof fn changed_byte_is_reported(
   spec bytes = format(setup, files, contents).bytes
   claim if offset < bytes.size and byte != bytes[offset] {
     disk.read(bytes.with_item_at(offset, byte)) fails
+  } by {
+    image.one_change_is_caught(bytes, offset, byte)
   }
 }

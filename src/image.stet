@@ -2,7 +2,7 @@
 // little-endian, and bytes that aren't used are zero.
 //
 // The label, in sector 0 of track 0:
-//    0  8 bytes  "FLOPTUN1"
+//    0  8 bytes  "FLOPCRC1"
 //    8  1        tracks
 //    9  1        sectors on each track
 //   10  2        bytes in each sector
@@ -11,6 +11,9 @@
 //   18  4        microseconds to search one sector of the directory
 //   22  1        the directory's track. Its chain begins at sector 0
 //   23  2        how many files there are
+//   25  4        the CRC-32, as in zip, of the whole image with these four bytes taken as zero
+//
+// An old image begins with "FLOPTUN1" and has no checksum. Those are still read, but not written.
 //
 // Any other sector that's in use begins with a link, which is the track and the sector of the next
 // one in its chain, or 255 and 255 if it's the last. The rest is a file's bytes, or as many whole
@@ -21,17 +24,23 @@
 //   20  4         the size in bytes
 //   24  4         microseconds to process one sector
 //   28  2         a link to the first sector. An empty file has none
+part proofs/image
+
+import crc
 import ./catalog { File, Setup, entry_size, label_address, link_size, max_name_size }
 import ./geometry { Address, Geometry }
 import ./layout { Layout }
 
-pub const signature = "FLOPTUN1"
+pub const signature = "FLOPCRC1"
+const old_signature = "FLOPTUN1"
 pub const signature_size = 8
+const checksum_start = 25
+const label_size = 29
 pub const end_of_chain: u8 = 255
 pub const max_size = geometry.max_tracks * geometry.max_sectors * geometry.max_sector_size
 
 pub fn has_signature(bytes: [u8]) -> Bool {
-  bytes.starts_with(signature) or bytes.starts_with("FLOPCRC1")
+  bytes.starts_with(signature) or bytes.starts_with(old_signature)
 }
 
 pub fn size_of(shape: Geometry) -> Size { shape.tracks * shape.sectors * shape.sector_size }
@@ -47,6 +56,7 @@ pub fn write(setup: Setup, files: [File], contents: [List<u8>], plan: Layout) ->
   claim never panics
   claim terminates
   claim holds(result, setup, files, contents, plan)
+  claim result.starts_with(signature)
 
   shape = setup.geometry
   var image = List.filled(size_of(shape), u8(0))
@@ -55,6 +65,7 @@ pub fn write(setup: Setup, files: [File], contents: [List<u8>], plan: Layout) ->
   var entries = List<u8>()
   for index, file in files {
     invariant image.size == size_of(shape) and entries == entries_of(files, plan.chains, index)
+    invariant sector_of(image, shape, label_address).starts_with(signature)
     invariant has_label(
       sector_of(image, shape, label_address),
       setup,
@@ -70,13 +81,46 @@ pub fn write(setup: Setup, files: [File], contents: [List<u8>], plan: Layout) ->
   }
 
   write_chain(edit image, shape, plan.directory, entries, setup.entries_per_sector() * entry_size)
+  put_checksum(edit image, shape)
+  prove image[..8] == signature.bytes
   image
+}
+
+fn put_checksum(edit image: [u8], shape: Geometry) {
+  proved require image.size == size_of(shape)
+  claim never panics
+  claim has_checksum(image) and image[..checksum_start] == (old image)[..checksum_start]
+  claim every other: Address {
+    other == label_address or sector_of(image, shape, other) == sector_of(old image, shape, other)
+  }
+
+  sum = checksum(image)
+  image[checksum_start..label_size].copy_from(sum.le_bytes())
+}
+
+// An old image always passes, since it has no checksum.
+pub fn passes_checksum(image: [u8]) -> Bool {
+  proved require image.size >= label_size
+  claim result == is_intact(image)
+
+  image.starts_with(old_signature) or image.le32(checksum_start) == checksum(image)
+}
+
+fn checksum(image: [u8]) -> u32 {
+  proved require image.size >= label_size
+  claim result == checksum_of(image)
+
+  (head, zeros, tail) = (image[..checksum_start], [u8(0); 4], image[label_size..])
+  proof crc.crc32_of_concatenation(0, head, zeros)
+  proof crc.crc32_of_concatenation(0, head + zeros, tail)
+  crc.crc32(crc.crc32(crc.crc32(0, head), zeros), tail)
 }
 
 fn label(setup: Setup, directory_track: geometry.Track, file_count: Size) -> List<u8> {
   proved require file_count < 1 << 16
   claim never panics
   claim result.size == 25 and has_label(result, setup, directory_track, file_count)
+  claim result.starts_with(signature)
 
   var bytes = copy signature.bytes
   bytes.push(u8(setup.geometry.tracks))
@@ -162,6 +206,7 @@ pub spec fn holds(
   shape = setup.geometry
   entries = entries_of(files, plan.chains, files.size)
   image.size == size_of(shape)
+    and is_intact(image)
     and have_sizes(files, contents)
     and plan.chains.size == files.size
     and has_label(sector_of(image, shape, label_address), setup, plan.directory_track, files.size)
@@ -183,7 +228,7 @@ pub spec fn sector_of(image: [u8], shape: Geometry, address: Address) -> [u8] {
 
 pub spec fn has_label(sector: [u8], setup: Setup, directory_track: Int, file_count: Int) -> Bool {
   sector.size >= 25
-    and sector[..8] == signature.bytes
+    and (sector[..8] == signature.bytes or sector[..8] == old_signature.bytes)
     and sector[8] == setup.geometry.tracks
     and sector[9] == setup.geometry.sectors
     and sector[10..12] == bytes_of_16(setup.geometry.sector_size)
@@ -192,6 +237,20 @@ pub spec fn has_label(sector: [u8], setup: Setup, directory_track: Int, file_cou
     and sector[18..22] == bytes_of_32(setup.directory_delay)
     and sector[22] == directory_track
     and sector[23..25] == bytes_of_16(file_count)
+}
+
+pub spec fn is_intact(image: [u8]) -> Bool {
+  image.starts_with(old_signature) or has_checksum(image)
+}
+
+pub spec fn has_checksum(image: [u8]) -> Bool {
+  image.size >= 29 and image[25..29] == bytes_of_32(checksum_of(image))
+}
+
+spec fn checksum_of(image: [u8]) -> u32 {
+  require image.size >= 29
+
+  crc.crc32_of(0, image[..25] + [0, 0, 0, 0] + image[29..])
 }
 
 // Whether the chain's sectors are linked in order, and have the bytes.

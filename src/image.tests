@@ -18,8 +18,9 @@ test "the format, worked by hand" {
   written = write(setup, files, [List.filled(126, u8(7)) + [9], []], plan)
   sectors = written.chunks(128).map(sector => copy sector)
   expect sectors.size == 6
-  expect sectors[0]
-    == padded("FLOPTUN1".bytes + [2, 3, 128, 0, 44, 1, 112, 23, 0, 0, 136, 19, 0, 0, 1, 2, 0], 128)
+  expect sectors[0][..25]
+    == "FLOPCRC1".bytes + [2, 3, 128, 0, 44, 1, 112, 23, 0, 0, 136, 19, 0, 0, 1, 2, 0]
+  expect sectors[0][25..] == padded([64, 105, 107, 89], 103)  // This checksum is from zlib.
   expect sectors[1] == padded([255, 255, 9], 128)
   expect sectors[2][..2] == [0, 1] and sectors[2][2..] == List.filled(126, u8(7))
   expect sectors[3][..2] == [255, 255]

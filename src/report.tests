@@ -79,7 +79,8 @@ test "they're the model's on disks of evenly drawn shapes" (seed: u64) {
 test "a disk with any one byte changed is refused or described" {
   shape = geometry.Geometry { tracks: 3, sectors: 4, sector_size: 512 }
   sound = disk_of(Setup { ..common, geometry: shape }, two_files, 1)
-  var bytes = image.write(sound.setup, sound.files, sound.contents, sound.layout)
+  written = image.write(sound.setup, sound.files, sound.contents, sound.layout)
+  var bytes = each(written, samples.without_checksum(written))
   var described = 0
   for offset in 0..bytes.size {
     if offset % 512 >= 64 { continue }

@@ -152,3 +152,8 @@ pub fn contents_of(files: [File]) -> List<List<u8>> {
     List.filled_by(files[index].size, position => u8((index * 37 + position) % 251 + 5))
   })
 }
+
+// Returns the same disk in the old format, which has no checksum.
+pub fn without_checksum(image: [u8]) -> List<u8> {
+  "FLOPTUN1".bytes + image[8..25] + [0, 0, 0, 0] + image[29..]
+}

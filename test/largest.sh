@@ -32,3 +32,11 @@ files=$(ls part* | head -n 2073 | awk '{ print "-f", $1, "60s" }')
 head -c $((982 * 1022)) whole > rest
 format_full --sectors 61 --rpm 3599 --step 1s --directory-delay 60s $files -f rest 60s
 grep -q '1/219539 us' report
+
+# The checksum reaches the last byte of a disk this large.
+printf '\377' | dd of=disk.img bs=1 seek=$((255 * 61 * 1024 - 1)) conv=notrunc 2> /dev/null
+code=0
+"$PROGRAM" show disk.img > report 2> message || code=$?
+test $code = 1
+test ! -s report
+grep -q 'its checksum is wrong' message
