@@ -112,7 +112,6 @@ fn checksum(image: [u8]) -> u32 {
 
   (head, zeros, tail) = (image[..checksum_start], [u8(0); 4], image[label_size..])
   proof crc.crc32_of_concatenation(0, head, zeros)
-  proof crc.crc32_of_concatenation(0, head + zeros, tail)
   crc.crc32(crc.crc32(crc.crc32(0, head), zeros), tail)
 }
 

@@ -12,9 +12,12 @@ pub proof fn one_change_is_caught(image: [u8], offset: Int, byte: u8) {
 
   spec summed = image[..25] + [0, 0, 0, 0] + image[29..]
   if 25 <= offset < 29 {
+    // The stored checksum has changed, and the bytes that it covers haven't.
     prove damaged[..25] + [0, 0, 0, 0] + damaged[29..] == summed
   } else {
     prove damaged[..25] + [0, 0, 0, 0] + damaged[29..] == summed.with_item_at(offset, byte)
+
+    // The stored checksum is the same, and the CRC of the bytes that it covers isn't.
     crc.crc32_shows_change(0, summed, offset, byte)
   }
 }
