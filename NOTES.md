@@ -6,16 +6,20 @@ None.
 ## Rules that must always hold
 1. Each sector belongs to at most one file, and no file is put on the label or the directory track.
 2. Every file reads back exactly, by following its chain.
-3. A file's next sector is the free one reachable soonest after its processing delay.
-4. The predicted load times equal those of the simulated drive, to the tick.
-5. No other directory track would load the files sooner in total.
+3. A file's next sector is the free one reachable soonest after its processing delay, on the disk's
+   hardest machine. That has the fastest speed and all the longest times that the tolerance allows.
+4. The predicted load times equal those of the simulated drive, to the tick, on every machine.
+5. No other directory track would load the files sooner in total, on the hardest machine.
 6. Files that fit are never refused, and a format that fails never leaves a half-written disk.
 7. A damaged disk is reported, within the limits in README.md, and no damage crashes or hangs the
    program. If any one byte of a newly formatted disk is changed, `show` and `read` report damage.
 8. No count of ticks is rounded, or overflows 64 bits.
 9. Without `--force`, `format` never changes a file that has something in it and doesn't begin as a
    disk does. It never overwrites one of its input files, even with `--force`.
-10. Every disk that `format` wrote before images had a checksum still shows and reads as it did.
+10. Every disk that `format` wrote before images had a checksum, or a tolerance, still shows and reads
+    as it did. With no tolerance, every image and report is what it was before there were tolerances.
+11. On any machine whose speed is within a disk's range, and whose times are no longer than the hardest
+    machine's, no load loses a revolution or takes longer than promised.
 
 ## Other rules
 - A tick is the longest time that divides both a microsecond and the passing of one sector. At 300 rpm
@@ -40,6 +44,23 @@ None.
 - The format allows 2 to 255 tracks, and 1 to 64 sectors of 128, 256, 512 or 1,024 bytes on each.
 - Times are whole microseconds, and a finer one is refused. A drive turns at 1 to 3,600 rpm, a step
   takes at most 1 s and a delay at most 60 s.
+- `--drift` lets the speed be that many rpm slower or faster. `--slack`, at most 100, lets each time be
+  that many percent longer, rounded up to a microsecond. The whole layout is the hardest machine's.
+- A tolerance has to keep the speed and every time within those limits, even an empty file's delay.
+  Otherwise `format` exits with 2 before it reads any file, and names the option. It names `--drift` if
+  both numbers are wrong, even if the slack is over 100.
+- A stored tolerance that `format` would refuse is damage, and is reported as a number in the label
+  that's out of range. An old image has no tolerance, whatever its label holds.
+- With a tolerance, Gap and Offset are the hardest machine's, and the other columns but Promised are
+  those of the machine as given. The Tolerance line has one form, even for "300 to 300 rpm" or "0%".
+- Promised is the time, at the slowest speed, of the sectors that pass on the hardest machine until the
+  load's last has been read, plus that sector's longest delay. An empty file's last is the directory's.
+  It's rounded up to a millisecond, and the total rounds up the exact sum.
+- `time` takes whatever it isn't given from the machine as stored, and may go beyond the tolerance.
+  Lost adds up, for each sector of a load, the revolutions that pass before it beyond those on the
+  hardest machine. Fewer counts as 0. A loss in the directory counts in every load that meets it.
+- `time` refuses a name that's given twice with 2, before it reads the disk. Of several names that
+  aren't on the disk, it reports the first.
 - A file is named by the last part of its path, which has to be 1 to 20 printable ASCII characters,
   and different from the others. Case matters.
 - An empty file has an entry and no sectors, and a disk may have no files.
@@ -54,4 +75,5 @@ None.
 - A wrong checksum is reported only if the label's fields, the directory and the chains are in order.
   Otherwise the message says what's wrong with those.
 - The untuned times keep the same directory track, with its sectors consecutive, and put the files in
-  consecutive sectors from the next track on. Times in seconds are rounded to the nearest millisecond.
+  consecutive sectors from the next track on. Seconds and Untuned are rounded to the nearest
+  millisecond.
