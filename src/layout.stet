@@ -182,6 +182,14 @@ pub fn Layout.simulate(self, setup: Setup, files: [File]) -> List<Int> {
   )
 }
 
+// Returns how many sectors pass the head on the way to each one that's read to load a file.
+pub fn Layout.hops(self, setup: Setup, files: [File], index: Size) -> List<Int> {
+  require index < files.size
+  proved require @can_load(setup, files)
+
+  setup.timing().hops(@directory_track, @route(setup, files, index))
+}
+
 // The claims above are written in these terms.
 
 // Whether the files fit, and the layout has enough sectors of the disk for each, and for their

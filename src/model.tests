@@ -96,3 +96,36 @@ pub fn untuned_units(setup: Setup, files: [File], directory_track: Int) -> List<
 
   units
 }
+
+// `passed` has how many sectors have passed the head as the load begins, and as each read ends.
+pub data Load { passed: List<Int>, last_delay: Int, units: Int }
+
+// Loads each file of a disk that's already laid out, on any machine.
+pub fn load_each(laid_out: Outcome, setup: Setup, files: [File]) -> List<Load> {
+  entries_per_sector = (setup.geometry.sector_size - 2) / 30
+  List.filled_by(files.size, index => {
+    searched = laid_out.directory[..index / entries_per_sector + 1]
+    reads = searched.map(address => (address, setup.directory_delay))
+      + laid_out.chains[index].map(address => (address, files[index].delay))
+
+    var head = Head { track: searched[0].track, clock: 0 }, passed: List<Int> = [0]
+    for (address, delay) in reads {
+      passed.push(arrival(setup, head, address) / sector_units + 1)
+      head = after_processing(setup, head, address, delay)
+    }
+
+    Load { passed, last_delay: reads[reads.size - 1].1, units: head.clock }
+  })
+}
+
+fn Load.revolutions_before(self, position: Int, setup: Setup) -> Int {
+  (@passed[position + 1] - 1 - @passed[position]) / setup.geometry.sectors
+}
+
+pub fn lost(load: Load, hardest: Load, setup: Setup) -> Int {
+  List
+    .filled_by(load.passed.size - 1, position => {
+      max(load.revolutions_before(position, setup) - hardest.revolutions_before(position, setup), 0)
+    })
+    .sum()
+}

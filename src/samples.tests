@@ -2,7 +2,7 @@
 import random
 import ./catalog { File, Setup }
 import ./geometry { Geometry, SectorSize, Track }
-import ./timing { DelayMicros }
+import ./timing { DelayMicros, Rpm, StepMicros }
 
 // A sector passes in 12,500 ticks of a microsecond, and holds 254 bytes of a file.
 pub const common = Setup {
@@ -115,6 +115,32 @@ pub fn WideJob.files(self) -> List<File> {
   }
 
   files
+}
+
+// Another machine to try a disk on. The files take the delays in turn.
+pub data Machine {
+  rpm: Rpm,
+  step: StepMicros,
+  directory_delay: DelayMicros,
+  delays: [DelayMicros; 3],
+}
+
+pub fn Machine.drawn(seed: u64) -> Machine {
+  job = WideJob.drawn(seed)
+  Machine {
+    rpm: job.setup.rpm,
+    step: job.setup.step,
+    directory_delay: job.setup.directory_delay,
+    delays: [job.wishes[0].1, job.wishes[1].1, job.wishes[2].1],
+  }
+}
+
+pub fn Machine.setup(self, stored: Setup) -> Setup {
+  Setup { ..stored, rpm: @rpm, step: @step, directory_delay: @directory_delay }
+}
+
+pub fn Machine.files(self, stored: [File]) -> List<File> {
+  List.filled_by(stored.size, index => File { ..stored[index], delay: @delays[index % 3] })
 }
 
 // Disks at the format's edges, and real ones, for tests that fill them.

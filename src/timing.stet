@@ -117,6 +117,14 @@ pub fn Timing.predict(self, track: Track, route: [Stop]) -> Int {
   ticks + last.delay
 }
 
+// Returns how many sectors pass the head on the way to each stop, counting the stop's own.
+pub fn Timing.hops(self, track: Track, route: [Stop]) -> List<Int> {
+  List.filled_by(route.size, position => {
+    last = if position == 0 { @start(track) } else { route[position - 1] }
+    @gap(last.delay, last.address, route[position].address) + 1
+  })
+}
+
 pub spec fn Timing.last_stop(self, track: Track, route: [Stop]) -> Stop {
   route.last() else @start(track)
 }

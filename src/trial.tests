@@ -1,0 +1,44 @@
+import ./model
+import ./samples { Machine, WideJob, common }
+import ./timing
+
+// Four of these files' entries fit in a sector of 128 bytes, so the last is in the second.
+const shape = geometry.Geometry { tracks: 3, sectors: 16, sector_size: 128 }
+const tuned_for = Setup { ..common, geometry: shape, step: 0 }
+
+fn five_files(delay: timing.DelayMicros) -> List<File> {
+  List.filled_by(5, index => File { name: "f{index}", size: Int(index == 0) * 3 * 126, delay })
+}
+
+fn lost_with(directory_delay: timing.DelayMicros, delay: timing.DelayMicros) -> List<Int> {
+  plan = layout.lay_out(tuned_for, five_files(225_000), 1)
+  setup = Setup { ..tuned_for, directory_delay }
+  lost_revolutions(plan, setup, five_files(delay), tuned_for, five_files(225_000))
+}
+
+test lost_with {
+  5000, 225_000   => [0, 0, 0, 0, 0]
+  12_500, 0       => [0, 0, 0, 0, 0]
+  5000, 225_001   => [2, 0, 0, 0, 0]  // Nothing follows the last sector's delay.
+  5000, 425_001   => [4, 0, 0, 0, 0]
+  12_501, 225_000 => [1, 0, 0, 0, 1]  // The directory's own chain counts too.
+  12_501, 0       => [1, 0, 0, 0, 1]  // Two gains don't hide the loss.
+}
+
+fn compare_with_model(job: WideJob, other: Machine) {
+  (setup, files) = (other.setup(job.setup), other.files(job.files()))
+  plan = layout.lay_out(job.setup, job.files(), job.directory_track())
+  laid_out = model.lay_out(job.setup, job.files(), job.directory_track())
+  loads = model.load_each(laid_out, setup, files)
+  tuned_loads = model.load_each(laid_out, job.setup, job.files())
+  expect lost_revolutions(plan, setup, files, job.setup, job.files())
+    == List.filled_by(files.size, index => model.lost(loads[index], tuned_loads[index], setup))
+}
+
+test "the lost revolutions are the model's" (job: WideJob, other: Machine) {
+  compare_with_model(job, other)
+}
+
+test "they're the model's on evenly drawn disks and machines" (seed: u64, other_seed: u64) {
+  compare_with_model(WideJob.drawn(seed), Machine.drawn(other_seed))
+}
