@@ -42,6 +42,7 @@ type Command =
   | format(disk: cli.File, Format)    // write a tuned disk image, and describe it
   | show(disk: cli.File)              // draw a disk's tracks, and time its files
   | read(disk: cli.File, name: Text)  // print a file, by following its chain
+  | time(disk: cli.File, Time)        // time a disk's files on another machine
 
 Command is cli.Cli
 
@@ -58,6 +59,17 @@ data Format {
 }
 
 Format is cli.Cli { files as "-f --file FILE DELAY" }
+
+// Whatever is left out is as the disk stores it.
+data Time {
+  // a file on the disk, and another time to process each of its sectors
+  files: List<(Text, Delay)>,
+  rpm: Rpm?,                // revolutions per minute (the disk's by default)
+  step: Step?,              // the time to move the head by one track (the disk's by default)
+  directory_delay: Delay?,  // the time to search a sector of the directory (the disk's by default)
+}
+
+Time is cli.Cli { files as "-f --file NAME DELAY" }
 
 type Delay = Duration where 0 <= it.micros() <= max_delay_micros, "has to be from 0s to 60s"
 type Step = Duration where 0 <= it.micros() <= max_step_micros, "has to be from 0s to 1s"
@@ -76,6 +88,7 @@ BadInput is Shown {
 }
 
 data NoSuchFile { name: Text }
+data NamedTwice { name: Text }
 data NotADisk { path: Text }
 
 fn Format.setup(self) -> Setup {
@@ -84,6 +97,15 @@ fn Format.setup(self) -> Setup {
     rpm: @rpm,
     step: @step.micros(),
     directory_delay: @directory_delay.micros(),
+  }
+}
+
+fn Time.setup(self, stored: Setup) -> Setup {
+  Setup {
+    geometry: stored.geometry,
+    rpm: @rpm else stored.rpm,
+    step: @step?.micros() else stored.step,
+    directory_delay: @directory_delay?.micros() else stored.directory_delay,
   }
 }
 
@@ -173,8 +195,24 @@ fn print_file(disk_path: Path, name: Str) {
   }
 
   opened = open(disk_path)
-  index = opened.files.find_where(file => file.name == name) else fail NoSuchFile { name }
-  print(opened.contents[index])
+  print(opened.contents[index_of(opened.files, name)])
+}
+
+fn time(disk_path: Path, options: Time) {
+  var names = Set<Text>()
+  for (name, _) in options.files {
+    if names.has(name) { fail NamedTwice { name } }
+    names.add(name)
+  }
+
+  opened = open(disk_path)
+  var files = copy opened.files
+  for (name, delay) in options.files { files[index_of(opened.files, name)].delay = delay.micros() }
+  print(report.describe_trial(opened, options.setup(opened.setup), files))
+}
+
+fn index_of(files: [File], name: Str) -> Size {
+  files.find_where(file => file.name == name) else fail NoSuchFile { name }
 }
 
 fn print(bytes: [u8]) { io.with_stdout(add => add(bytes)) }
@@ -186,6 +224,7 @@ fn run(command: Command) {
     :format(disk_file, options) => format(disk_file.path(), options)
     :show(disk_file) => print(report.describe(open(disk_file.path())))
     :read(disk_file, name) => print_file(disk_file.path(), name)
+    :time(disk_file, options) => time(disk_file.path(), options)
   }
 }
 
@@ -202,6 +241,7 @@ fn main() -> u8 {
       NotADisk(file) =>
         complain(1, "{file.path}: it isn't a disk, so it's only replaced with --force")
       NoSuchFile(missing) => complain(1, "the disk has no file named {missing.name}")
+      NamedTwice(file) => complain(2, "--file: {file.name} is given twice")
       Damage(damage) => complain(1, "the disk can't be read: {damage.message}")
       io.Error(error) => complain(2, "{error.unquoted()}")
     }

@@ -243,7 +243,7 @@ test "show and read refuse what isn't a disk" with scenarios {
 
 test "a changed byte of a file or of the label is reported" with scenarios {
   (offset, value) = each((264, u8('7')), (12, u8(104)))
-  command = each("read d.img a.bas", "show d.img")
+  command = each("read d.img a.bas", "show d.img", "time d.img")
   with_tool(() => {
     write_file("a.bas", "PRINT 1\n")
     expect run_command("format d.img {tiny} -f a.bas 8ms").exit_code == 0
@@ -265,6 +265,92 @@ test "an old image shows and reads as it did" with scenarios {
   })
 }
 
+fn with_game_and_font(scene: fn()) {
+  with_tool(() => {
+    write_file("game.bas", List.filled_by(115, line => "{line + 1}0 PRINT {line + 1}\n").join(""))
+    write_file("font.bin", "ABCDEFGHIJKLMNOPQRSTUVWXYZ\n".repeat(42))
+    scene()
+  })
+}
+
+test "a disk that's tuned exactly loses revolutions on a drive that's 2% fast" with scenarios {
+  with_game_and_font(() => {
+    expect run_command("format exact.img {small} -f game.bas 25ms").exit_code == 0
+    saved = read_file_bytes("exact.img")
+    expected = """
+      Drive      306 rpm, and 6ms to step one track
+      Ticks      of 1/51 us: 1250000 for a sector, 10000000 for a revolution, 306000 for a step
+      Directory  on track 3, and 5ms to search a sector
+
+         File      Delay  Predicted  Simulated  Seconds  Lost
+      A  game.bas   25ms  125025000  125025000    2.451     9
+         Total            125025000  125025000    2.451     9
+
+      """
+
+    expect run_command("time exact.img --rpm 306") == CommandResult { stdout: expected }
+    expect read_file_bytes("exact.img") == saved
+  })
+}
+
+test "time takes whatever is left out from the disk" with scenarios {
+  with_tool(() => {
+    machine = "--rpm 360 --step 3ms --directory-delay 40ms -f game 30ms -f notes 1ms"
+    expect run_command("format d.img {small} {machine}").exit_code == 0
+    timed = run_command("time d.img")
+    expect timed.exit_code == 0 and timed == run_command("time d.img {machine}")
+    for option in ["--rpm 300", "--step 0s", "--directory-delay 0s", "--file notes 0s"] {
+      changed = run_command("time d.img {option}")
+      expect changed.exit_code == 0 and changed != timed
+    }
+  })
+}
+
+test "time takes a disk with no files, and a name that begins with a dash" with scenarios {
+  with_tool(() => {
+    expect run_command("format d.img {tiny}").exit_code == 0
+    expect run_command("time d.img").stdout.lines().last()
+      == "  Total                 0          0    0.000     0"
+
+    write_file("-x", "")
+    expect run_command("format d.img {tiny} -f ./-x 1ms").exit_code == 0
+    expect run_command("time d.img -f -x 7ms").stdout.contains("A  -x       7ms")
+  })
+}
+
+test "time refuses a wrong command line before it reads the disk" with scenarios {
+  with_tool(() => {
+    expect run_command("time absent -f game 1ms -f notes 1ms --file game 1ms")
+      == refused(2, "--file: game is given twice")
+    for option in [
+      "--rpm 0",
+      "--rpm 3601",
+      "--step 1001ms",
+      "--directory-delay 61s",
+      "-f game 61s",
+    ] {
+      result = run_command("time absent {option}")
+      expect result.exit_code == 2 and result.stdout == "" and result.stderr.contains("has to be")
+    }
+  })
+}
+
+test "time fails as read does, for a bad disk or a name that isn't on it" with scenarios {
+  (path, name) = each(
+    ("absent", "game.bas"),
+    ("notes", "game.bas"),
+    ("d.img", "GAME.BAS"),
+    ("d.img", "./game.bas"),
+    ("d.img", "a-name-that-is-too-long"),
+  )
+
+  with_game_and_font(() => {
+    expect run_command("format d.img {small} -f game.bas 25ms").exit_code == 0
+    result = run_command("time {path} -f {name} 25ms")
+    expect result.exit_code != 0 and result == run_command("read {path} {name}")
+  })
+}
+
 test "whatever fails, the disk is the old one or the new one" with scenarios {
   with_tool(() => {
     expect run_command("format d.img {small} -f notes 1ms").exit_code == 0
@@ -276,6 +362,7 @@ table Concurrent | arguments: Str {
   format_game    | "format d.img --tracks 4 -f game 30ms"
   format_notes   | "format d.img --tracks 3 -f notes 5ms"
   show           | "show d.img"
+  time           | "time d.img --rpm 306"
 }
 
 test "two commands at once act as if one ran after the other" (

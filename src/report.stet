@@ -1,10 +1,12 @@
 // Describes a disk in text: the drive, its tracks, and how long each file takes to load.
 import unicode
-import ./catalog { Setup }
+import ./catalog { File, Setup }
 import ./diagram
 import ./disk { Disk }
+import ./geometry { Track }
 import ./layout { sizes_are_limited }
 import ./timing { Timing }
+import ./trial
 import ./untuned
 
 pub fn describe(disk: Disk) -> Text {
@@ -15,20 +17,34 @@ pub fn describe(disk: Disk) -> Text {
   [summary(disk), diagram.draw(disk.setup.geometry, disk.layout), load_times(disk)].join("\n")
 }
 
+// Describes the disk's loads on the machine that has this setup, and these delays for its files.
+pub fn describe_trial(disk: Disk, setup: Setup, files: [File]) -> Text {
+  proved require disk.layout.is_sound(disk.setup, disk.files) and disk.layout.can_load(setup, files)
+  claim never panics
+  claim terminates
+
+  [machine(setup, disk.layout.directory_track), trial_times(disk, setup, files)].join("\n")
+}
+
 fn summary(disk: Disk) -> Text {
   proved require disk.layout.is_sound(disk.setup, disk.files)
   claim never panics
 
-  Setup { geometry, rpm, step, directory_delay } = disk.setup
-  speeds = disk.setup.timing()
-  tick = if speeds.ticks_per_micro == 1 { "1us" } else { "1/{speeds.ticks_per_micro} us" }
+  shape = disk.setup.geometry
   proof sizes_are_limited(disk.setup, disk.files, disk.layout)
   used = disk.layout.chains.sum(chain => chain.size)
+  "Disk       {shape.tracks} tracks of {shape.sectors.with_noun("sector", "sectors")} of {shape.sector_size} bytes, with {disk.setup.file_sectors() - used} free for files\n"
+    + machine(disk.setup, disk.layout.directory_track)
+}
+
+fn machine(setup: Setup, directory_track: Track) -> Text {
+  Setup { rpm, step, directory_delay, .. } = setup
+  speeds = setup.timing()
+  tick = if speeds.ticks_per_micro == 1 { "1us" } else { "1/{speeds.ticks_per_micro} us" }
   """
-    Disk       {geometry.tracks} tracks of {geometry.sectors.with_noun("sector", "sectors")} of {geometry.sector_size} bytes, with {disk.setup.file_sectors() - used} free for files
     Drive      {rpm} rpm, and {step * 1us} to step one track
     Ticks      of {tick}: {speeds.sector_ticks} for a sector, {speeds.revolution_ticks()} for a revolution, {speeds.step_ticks} for a step
-    Directory  on track {disk.layout.directory_track}, and {directory_delay * 1us} to search a sector
+    Directory  on track {directory_track}, and {directory_delay * 1us} to search a sector
 
     """
 }
@@ -83,10 +99,52 @@ fn load_times(disk: Disk) -> Text {
     seconds(speeds, consecutive.sum()),
   ])
 
-  alignments =
-    List.filled(2, unicode.Align.left) + List.filled(rows[0].size - 2, unicode.Align.right)
   "Load times in ticks and in seconds, and the seconds that consecutive sectors would take\n"
-    + unicode.format_table(rows, alignments)
+    + aligned(rows)
+}
+
+fn trial_times(disk: Disk, setup: Setup, files: [File]) -> Text {
+  proved require disk.layout.is_sound(disk.setup, disk.files) and disk.layout.can_load(setup, files)
+  claim never panics
+
+  speeds = setup.timing()
+  predicted = disk.layout.predict(setup, files)
+  simulated = disk.layout.simulate(setup, files)
+  lost = trial.lost_revolutions(disk.layout, setup, files, disk.setup, disk.files)
+
+  var rows: List<List<Text>> = [["", "File", "Delay", "Predicted", "Simulated", "Seconds", "Lost"]]
+  for index, file in files {
+    rows.push([
+      diagram.key_of(index),
+      file.name,
+      "{file.delay * 1us}",
+      "{predicted[index]}",
+      "{simulated[index]}",
+      seconds(speeds, simulated[index]),
+      "{lost[index]}",
+    ])
+  }
+
+  rows.push([
+    "",
+    "Total",
+    "",
+    "{predicted.sum()}",
+    "{simulated.sum()}",
+    seconds(speeds, simulated.sum()),
+    "{lost.sum()}",
+  ])
+
+  aligned(rows)
+}
+
+// Each row has a file's letters and its name on the left, and then numbers on the right.
+fn aligned(rows: [List<Text>]) -> Text {
+  require rows.size > 0
+
+  alignments =
+    List.filled_by(rows[0].size, column => if column < 2 { unicode.Align.left } else { :right })
+  unicode.format_table(rows, alignments)
 }
 
 // This is the only time that's rounded, to the nearest millisecond.

@@ -3,7 +3,7 @@ import ./geometry
 import ./image
 import ./layout
 import ./model
-import ./samples { WideJob, common, contents_of }
+import ./samples { Machine, WideJob, common, contents_of }
 
 fn disk_of(setup: Setup, files: [File], directory_track: geometry.Track) -> Disk {
   plan = layout.lay_out(setup, files, directory_track)
@@ -42,18 +42,23 @@ fn model_seconds(setup: Setup, units: Int) -> Text {
   (F64(ms) / 1000.0).to_fixed(3)
 }
 
-// Returns the last four cells of a row.
-fn model_times(setup: Setup, tuned: Int, consecutive: Int) -> Text {
-  ticks = tuned / model.units_per_micro(setup).gcd(60_000_000)
-  "{ticks} {ticks} {model_seconds(setup, tuned)} {model_seconds(setup, consecutive)}"
+// Returns a row's Predicted, Simulated and Seconds.
+fn model_load(setup: Setup, units: Int) -> Text {
+  ticks = units / model.units_per_micro(setup).gcd(60_000_000)
+  "{ticks} {ticks} {model_seconds(setup, units)}"
 }
+
+fn model_times(setup: Setup, tuned: Int, consecutive: Int) -> Text {
+  "{model_load(setup, tuned)} {model_seconds(setup, consecutive)}"
+}
+
+fn unpadded_rows(text: Str) -> List<Text> { text.lines().map(row => row.words().list().join(" ")) }
 
 fn compare_with_model(job: WideJob) {
   (setup, files, track) = (job.setup, job.files(), job.directory_track())
   tuned = model.lay_out(setup, files, track)
   consecutive = model.untuned_units(setup, files, track)
-  rows =
-    load_times(disk_of(setup, files, track)).lines()[2..].map(row => row.words().list().join(" "))
+  rows = unpadded_rows(load_times(disk_of(setup, files, track)))[2..]
 
   expect rows.size == files.size + 1
   for index, file in files {
@@ -73,6 +78,32 @@ test "every cell of the table is the model's" (job: WideJob) { compare_with_mode
 
 test "they're the model's on disks of evenly drawn shapes" (seed: u64) {
   compare_with_model(WideJob.drawn(seed))
+}
+
+fn compare_trial_with_model(job: WideJob, other: Machine) {
+  (setup, files) = (other.setup(job.setup), other.files(job.files()))
+  tuned = model.lay_out(job.setup, job.files(), job.directory_track())
+  loads = model.load_each(tuned, setup, files)
+  hardest_loads = model.load_each(tuned, job.setup, job.files())
+  lost = List.filled_by(files.size, index => model.lost(loads[index], hardest_loads[index], setup))
+  stored = disk_of(job.setup, job.files(), job.directory_track())
+  rows = unpadded_rows(trial_times(stored, setup, files))[1..]
+
+  expect rows.size == files.size + 1
+  for index, file in files {
+    entry = "{diagram.key_of(index)} {file.name} {file.delay * 1us}"
+    expect rows[index] == "{entry} {model_load(setup, loads[index].units)} {lost[index]}"
+  }
+
+  expect rows[files.size] == "Total {model_load(setup, loads.sum(load => load.units))} {lost.sum()}"
+}
+
+test "every cell of another machine's table is the model's" (job: WideJob, other: Machine) {
+  compare_trial_with_model(job, other)
+}
+
+test "they're the model's on evenly drawn machines" (seed: u64, other_seed: u64) {
+  compare_trial_with_model(WideJob.drawn(seed), Machine.drawn(other_seed))
 }
 
 // Only the first bytes of a sector say anything about the disk, so the damage goes there.
