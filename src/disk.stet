@@ -9,13 +9,25 @@ import ./geometry { Address, Geometry, SectorCount, SectorSize, Track, TrackCoun
 import ./image { end_of_chain }
 import ./layout { Layout, is_directory, is_unused, share_nothing }
 import ./timing { DelayMicros, Rpm, StepMicros }
+import ./tolerance { Drift, Slack, Tolerance, no_tolerance }
 
 // All that's on a disk. `contents` has the bytes of each of the files.
-pub data Disk { setup: Setup, files: List<File>, contents: List<List<u8>>, layout: Layout }
+pub data Disk {
+  setup: Setup,
+  tolerance: Tolerance,
+  files: List<File>,
+  contents: List<List<u8>>,
+  layout: Layout,
+}
+
+// Whether no sector has two uses, and `format` would accept the tolerance.
+pub spec fn Disk.is_sound(self) -> Bool {
+  @layout.is_sound(@setup, @files) and @tolerance.suits(@setup, @files)
+}
 
 // Whether the image is this disk, in the format of image.stet.
 pub spec fn Disk.is_in(self, bytes: [u8]) -> Bool {
-  @layout.is_sound(@setup, @files) and image.holds(bytes, @setup, @files, @contents, @layout)
+  @is_sound() and image.holds(bytes, @setup, @tolerance, @files, @contents, @layout)
 }
 
 pub table Damage | message: Str {
@@ -100,11 +112,14 @@ pub fn read(bytes: [u8]) -> Disk fails Damage {
     chains.push(take chain.addresses)
   }
 
+  tolerance = read_tolerance(bytes) else fail Damage.bad_label
+  if not tolerance.suits(setup, files) { fail Damage.bad_label }
+
   // This comes last, since any other damage has a message that says more.
   if not image.passes_checksum(bytes) { fail Damage.bad_checksum }
 
   plan = Layout { directory_track: label.directory_track, directory: directory.addresses, chains }
-  Disk { setup, files, contents, layout: plan }
+  Disk { setup, tolerance, files, contents, layout: plan }
 }
 
 fn read_label(bytes: [u8]) -> Label {
@@ -130,6 +145,15 @@ fn read_label(bytes: [u8]) -> Label {
   shape = Geometry { tracks, sectors, sector_size }
   setup = Setup { geometry: shape, rpm, step, directory_delay }
   Label { setup, directory_track, file_count: fields.le16() }
+}
+
+fn read_tolerance(bytes: [u8]) -> Tolerance? {
+  claim every stored: Tolerance { image.has_tolerance(bytes, stored) == (result == stored) }
+
+  if bytes.starts_with(image.old_signature) { return no_tolerance }
+  drift = try Drift.of(try bytes.le16(image.tolerance_start))
+  slack = try Slack.of(try bytes.get(image.tolerance_start + 2))
+  Tolerance { drift, slack }
 }
 
 // Returns the directory's sectors, and its entries with nothing between them.

@@ -1,9 +1,10 @@
+import crc
 import ./samples { Shape, SmallJob, WideJob, contents_of, without_checksum }
 
 fn write_and_read(setup: Setup, files: [File], track: Track) {
   (plan, contents) = (layout.lay_out(setup, files, track), contents_of(files))
-  bytes = image.write(setup, files, contents, plan)
-  written = Disk { setup, files, contents, layout: plan }
+  bytes = image.write(setup, no_tolerance, files, contents, plan)
+  written = Disk { setup, tolerance: no_tolerance, files, contents, layout: plan }
   expect read(bytes) == written
   expect read(without_checksum(bytes)) == written
 }
@@ -34,13 +35,15 @@ test "every sector size, with files that end around a sector's edge" {
     File { name: "{size}".pad_end(20, '~'), size, delay: 60_000_000 }
   })
 
-  disk = read(image.write(setup, files, contents_of(files), layout.lay_out(setup, files, 4)))
+  disk = read(
+    image.write(setup, no_tolerance, files, contents_of(files), layout.lay_out(setup, files, 4))
+  )
   expect disk.files == files and disk.contents == contents_of(files)
 }
 
 // File "a" is in sectors 1 and 2 of track 0, "b" in sector 0 of track 2, and the directory in
 // sector 0 of track 1.
-fn sample() -> List<u8> {
+fn sample(tolerance: Tolerance = no_tolerance) -> List<u8> {
   setup = Setup { ..samples.common, geometry: Geometry { tracks: 3, sectors: 4, sector_size: 128 } }
   files = [File { name: "a", size: 200, delay: 0 }, File { name: "b", size: 9, delay: 0 }]
   plan = Layout {
@@ -52,7 +55,7 @@ fn sample() -> List<u8> {
     ],
   }
 
-  image.write(setup, files, contents_of(files), plan)
+  image.write(setup, tolerance, files, contents_of(files), plan)
 }
 
 const first_link = 128
@@ -107,7 +110,8 @@ test "other damage fails a new image's checksum, and is accepted in an old one" 
   offset = each(
     12,              // The speed.
     25,              // The checksum itself.
-    29,              // The rest of the label's sector.
+    29,              // The drift.
+    32,              // The rest of the label's sector.
     first_link + 2,  // A file's first byte.
     first_entry,     // A name.
     3 * 128,         // A free sector.
@@ -118,8 +122,33 @@ test "other damage fails a new image's checksum, and is accepted in an old one" 
   expect damage_to(without_checksum(sample()), offset, "x") is none
 }
 
+test "a tolerance reads back, and an old image has none" {
+  tolerance = Tolerance { drift: each(0, 6, 299), slack: each(0, 5, 100) }
+  expect read(sample(tolerance)) == Disk { ..read(sample()), tolerance }
+  expect read(without_checksum(sample(tolerance))) == read(sample())
+}
+
+// The checksum is put right, so that only the tolerance can be at fault.
+test "a stored tolerance that format would refuse is damage, except in an old image" {
+  (offset, patch): (Int, List<u8>) = each(
+    (29, [44, 1]),                          // A drift down to 0 rpm.
+    (29, [255, 255]),                       // A drift beyond any speed.
+    (31, [101]),                            // Too much slack.
+    (12, [16, 14]),                         // 3600 rpm.
+    (14, [64, 66, 15]),                     // A step of 1s.
+    (18, [0, 135, 147, 3]),                 // A search of 60s.
+    (second_entry + 24, [0, 135, 147, 3]),  // A file's delay of 60s.
+  )
+
+  var bytes = sample(Tolerance { drift: 1, slack: 1 })
+  bytes[offset..offset + patch.size].copy_from(patch)
+  bytes[25..29].fill(0)
+  expect damage_to(bytes, 25, crc.crc32(0, bytes).le_bytes()) == :bad_label
+  expect read(without_checksum(bytes)).tolerance == no_tolerance
+}
+
 test "a new image with any one bit changed is refused" {
-  bytes = sample()
+  bytes = each(sample(), sample(Tolerance { drift: 6, slack: 5 }))
   for offset, byte in bytes {
     for bit in 0..8 {
       expect damage_to(bytes, offset, [byte ^ (1 << bit)]) is not none

@@ -3,6 +3,7 @@ import ./catalog { File, Setup }
 import ./disk { Disk }
 import ./image
 import ./layout { Layout }
+import ./tolerance { Tolerance, no_tolerance }
 import ./tuner
 
 // `disk` is what was read back from `bytes`.
@@ -30,9 +31,9 @@ pub fn format(setup: Setup, files: [File], contents: [List<u8>]) -> Formatted {
   }
 
   plan = tuner.tune(setup, files)
-  bytes = image.write(setup, files, contents, plan)
+  bytes = image.write(setup, no_tolerance, files, contents, plan)
   found = disk.read(bytes) catch damage { panic("a new disk is damaged: {damage.message}") }
-  if found != Disk { setup, files, contents, layout: plan } {
+  if found != Disk { setup, tolerance: no_tolerance, files, contents, layout: plan } {
     panic("a new disk doesn't read back as it was written")
   }
 
@@ -40,10 +41,18 @@ pub fn format(setup: Setup, files: [File], contents: [List<u8>]) -> Formatted {
 }
 
 // What's written is what the reader finds, for any sound layout, and with no verification.
-pub proof fn reads_back(setup: Setup, files: [File], contents: [List<u8>], plan: Layout) {
-  require plan.is_sound(setup, files), image.have_sizes(files, contents)
-  claim disk.read(image.write(setup, files, contents, plan))
-    == Disk { setup, files, contents, layout: plan }
+pub proof fn reads_back(
+  setup: Setup,
+  tolerance: Tolerance,
+  files: [File],
+  contents: [List<u8>],
+  plan: Layout,
+) {
+  require plan.is_sound(setup, files),
+    tolerance.suits(setup, files),
+    image.have_sizes(files, contents)
+  claim disk.read(image.write(setup, tolerance, files, contents, plan))
+    == Disk { setup, tolerance, files, contents, layout: plan }
 }
 
 // If any one byte of a newly formatted disk is changed, the reader reports damage.

@@ -12,8 +12,13 @@
 //   22  1        the directory's track. Its chain begins at sector 0
 //   23  2        how many files there are
 //   25  4        the CRC-32, as in zip, of the whole image with these four bytes taken as zero
+//   29  2        the drift, in revolutions per minute
+//   31  1        the slack, in percent
 //
-// An old image begins with "FLOPTUN1" and has no checksum. Those are still read, but not written.
+// The speed and all the times are stored as they were given, without the drift or the slack.
+//
+// An old image begins with "FLOPTUN1", and its label ends at byte 25, so it has no checksum and no
+// tolerance. Those are still read, but not written.
 //
 // Any other sector that's in use begins with a link, which is the track and the sector of the next
 // one in its chain, or 255 and 255 if it's the last. The rest is a file's bytes, or as many whole
@@ -30,12 +35,14 @@ import crc
 import ./catalog { File, Setup, entry_size, label_address, link_size, max_name_size }
 import ./geometry { Address, Geometry }
 import ./layout { Layout }
+import ./tolerance { Tolerance, no_tolerance }
 
 pub const signature = "FLOPCRC1"
-const old_signature = "FLOPTUN1"
+pub const old_signature = "FLOPTUN1"
 pub const signature_size = 8
 const checksum_start = 25
-const label_size = 29
+const checksum_end = 29
+pub const tolerance_start = 29
 pub const end_of_chain: u8 = 255
 pub const max_size = geometry.max_tracks * geometry.max_sectors * geometry.max_sector_size
 
@@ -51,16 +58,28 @@ pub fn offset_of(shape: Geometry, address: Address) -> Size {
   (address.track * shape.sectors + address.sector) * shape.sector_size
 }
 
-pub fn write(setup: Setup, files: [File], contents: [List<u8>], plan: Layout) -> List<u8> {
+pub fn write(
+  setup: Setup,
+  tolerance: Tolerance,
+  files: [File],
+  contents: [List<u8>],
+  plan: Layout,
+) -> List<u8> {
   proved require plan.is_sound(setup, files) and have_sizes(files, contents)
   claim never panics
   claim terminates
-  claim holds(result, setup, files, contents, plan)
+  claim holds(result, setup, tolerance, files, contents, plan)
   claim result.starts_with(signature)
 
   shape = setup.geometry
   var image = List.filled(size_of(shape), u8(0))
-  put(edit image, shape, label_address, label(setup, plan.directory_track, files.size), [])
+  put(
+    edit image,
+    shape,
+    label_address,
+    label(setup, tolerance, plan.directory_track, files.size),
+    [],
+  )
 
   var entries = List<u8>()
   for index, file in files {
@@ -72,6 +91,7 @@ pub fn write(setup: Setup, files: [File], contents: [List<u8>], plan: Layout) ->
       plan.directory_track,
       files.size,
     )
+    invariant has_tolerance(sector_of(image, shape, label_address), tolerance)
     invariant every done in 0..index {
       stores(image, shape, plan.chains[done], contents[done], setup.payload_size())
     }
@@ -90,36 +110,43 @@ fn put_checksum(edit image: [u8], shape: Geometry) {
   proved require image.size == size_of(shape)
   claim never panics
   claim has_checksum(image) and image[..checksum_start] == (old image)[..checksum_start]
+  claim image[checksum_end..] == (old image)[checksum_end..]
   claim every other: Address {
     other == label_address or sector_of(image, shape, other) == sector_of(old image, shape, other)
   }
 
   sum = checksum(image)
-  image[checksum_start..label_size].copy_from(sum.le_bytes())
+  image[checksum_start..checksum_end].copy_from(sum.le_bytes())
 }
 
 // An old image always passes, since it has no checksum.
 pub fn passes_checksum(image: [u8]) -> Bool {
-  proved require image.size >= label_size
+  proved require image.size >= checksum_end
   claim result == is_intact(image)
 
   image.starts_with(old_signature) or image.le32(checksum_start) == checksum(image)
 }
 
 fn checksum(image: [u8]) -> u32 {
-  proved require image.size >= label_size
+  proved require image.size >= checksum_end
   claim result == checksum_of(image)
 
-  (head, zeros, tail) = (image[..checksum_start], [u8(0); 4], image[label_size..])
+  (head, zeros, tail) = (image[..checksum_start], [u8(0); 4], image[checksum_end..])
   proof crc.crc32_of_concatenation(0, head, zeros)
   crc.crc32(crc.crc32(crc.crc32(0, head), zeros), tail)
 }
 
-fn label(setup: Setup, directory_track: geometry.Track, file_count: Size) -> List<u8> {
+// The checksum is left as zero.
+fn label(
+  setup: Setup,
+  tolerance: Tolerance,
+  directory_track: geometry.Track,
+  file_count: Size,
+) -> List<u8> {
   proved require file_count < 1 << 16
   claim never panics
-  claim result.size == 25 and has_label(result, setup, directory_track, file_count)
-  claim result.starts_with(signature)
+  claim result.size == 32 and has_label(result, setup, directory_track, file_count)
+  claim result.starts_with(signature) and has_tolerance(result, tolerance)
 
   var bytes = copy signature.bytes
   bytes.push(u8(setup.geometry.tracks))
@@ -130,6 +157,9 @@ fn label(setup: Setup, directory_track: geometry.Track, file_count: Size) -> Lis
   bytes.put_le32(u32(setup.directory_delay))
   bytes.push(u8(directory_track))
   bytes.put_le16(u16(file_count))
+  bytes.put_le32(0)
+  bytes.put_le16(u16(tolerance.drift))
+  bytes.push(u8(tolerance.slack))
   bytes
 }
 
@@ -198,6 +228,7 @@ fn put(edit image: [u8], shape: Geometry, address: Address, head: [u8], rest: [u
 pub spec fn holds(
   image: [u8],
   setup: Setup,
+  tolerance: Tolerance,
   files: [File],
   contents: [List<u8>],
   plan: Layout,
@@ -209,6 +240,7 @@ pub spec fn holds(
     and have_sizes(files, contents)
     and plan.chains.size == files.size
     and has_label(sector_of(image, shape, label_address), setup, plan.directory_track, files.size)
+    and has_tolerance(image, tolerance)
     and stores(image, shape, plan.directory, entries, setup.entries_per_sector() * entry_size)
     and every index in 0..files.size {
       stores(image, shape, plan.chains[index], contents[index], setup.payload_size())
@@ -236,6 +268,13 @@ pub spec fn has_label(sector: [u8], setup: Setup, directory_track: Int, file_cou
     and sector[18..22] == bytes_of_32(setup.directory_delay)
     and sector[22] == directory_track
     and sector[23..25] == bytes_of_16(file_count)
+}
+
+pub spec fn has_tolerance(image: [u8], tolerance: Tolerance) -> Bool {
+  if image.starts_with(old_signature) { return tolerance == no_tolerance }
+  image.size >= 32
+    and image[29..31] == bytes_of_16(tolerance.drift)
+    and image[31] == tolerance.slack
 }
 
 pub spec fn is_intact(image: [u8]) -> Bool {

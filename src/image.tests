@@ -15,7 +15,8 @@ test "the format, worked by hand" {
     chains: [[Address { track: 0, sector: 2 }, Address { track: 0, sector: 1 }], []],
   }
 
-  written = write(setup, files, [List.filled(126, u8(7)) + [9], []], plan)
+  contents: List<List<u8>> = [List.filled(126, u8(7)) + [9], []]
+  written = write(setup, no_tolerance, files, contents, plan)
   sectors = written.chunks(128).map(sector => copy sector)
   expect sectors.size == 6
   expect sectors[0][..25]
@@ -27,4 +28,8 @@ test "the format, worked by hand" {
   expect sectors[3][2..32] == padded("ab", 20) + [127, 0, 0, 0, 112, 17, 1, 0, 0, 2]
   expect sectors[3][32..] == padded(padded("c", 20) + [0, 0, 0, 0, 1, 0, 0, 0, 255, 255], 96)
   expect sectors[4] == padded([], 128) and sectors[5] == padded([], 128)
+
+  // A tolerance changes only its own bytes and the checksum, which is again from zlib.
+  expect write(setup, Tolerance { drift: 258, slack: 5 }, files, contents, plan)
+    == written[..25] + [138, 122, 125, 173, 2, 1, 5] + written[32..]
 }

@@ -4,10 +4,11 @@ import ./image
 import ./layout
 import ./model
 import ./samples { Machine, WideJob, common, contents_of }
+import ./tolerance { no_tolerance }
 
 fn disk_of(setup: Setup, files: [File], directory_track: geometry.Track) -> Disk {
   plan = layout.lay_out(setup, files, directory_track)
-  Disk { setup, files, contents: contents_of(files), layout: plan }
+  Disk { setup, tolerance: no_tolerance, files, contents: contents_of(files), layout: plan }
 }
 
 const two_files: List<File> = [
@@ -110,7 +111,7 @@ test "they're the model's on evenly drawn machines" (seed: u64, other_seed: u64)
 test "a disk with any one byte changed is refused or described" {
   shape = geometry.Geometry { tracks: 3, sectors: 4, sector_size: 512 }
   sound = disk_of(Setup { ..common, geometry: shape }, two_files, 1)
-  written = image.write(sound.setup, sound.files, sound.contents, sound.layout)
+  written = image.write(sound.setup, sound.tolerance, sound.files, sound.contents, sound.layout)
   var bytes = each(written, samples.without_checksum(written))
   var described = 0
   for offset in 0..bytes.size {

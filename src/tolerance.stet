@@ -1,0 +1,38 @@
+// How far a real machine may be from the one that's given.
+import ./catalog { File, Setup }
+import ./timing { DelayMicros, Rpm, max_delay_micros, max_rpm, max_step_micros }
+
+pub const max_slack = 100
+
+pub type Drift = Int where 0 <= it < max_rpm
+pub type Slack = Int where 0 <= it <= max_slack
+
+// The drive may turn `drift` rpm slower or faster, and each time may be `slack` percent longer.
+pub data Tolerance { drift: Drift, slack: Slack }
+
+pub const no_tolerance = Tolerance { drift: 0, slack: 0 }
+
+// Whether the whole range of speeds and times is within the program's limits.
+pub fn Tolerance.suits(self, setup: Setup, files: [File]) -> Bool {
+  may_drift(setup.rpm, @drift)
+    and may_lengthen_setup(setup, @slack)
+    and files.all(file => may_lengthen_delay(file.delay, @slack))
+}
+
+pub fn may_drift(rpm: Rpm, drift: Int) -> Bool { 0 <= drift < rpm and drift <= max_rpm - rpm }
+
+pub fn may_lengthen_setup(setup: Setup, slack: Slack) -> Bool {
+  lengthened(setup.step, slack) <= max_step_micros
+    and may_lengthen_delay(setup.directory_delay, slack)
+}
+
+pub fn may_lengthen_delay(delay: DelayMicros, slack: Slack) -> Bool {
+  lengthened(delay, slack) <= max_delay_micros
+}
+
+fn lengthened(micros: DelayMicros, slack: Slack) -> Size {
+  // It's longer by that percentage, rounded up to a whole microsecond.
+  claim (result - micros - 1) * 100 < micros * slack <= (result - micros) * 100
+
+  (micros * (100 + slack)).ceil_div(100)
+}
