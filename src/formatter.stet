@@ -3,14 +3,21 @@ import ./catalog { File, Setup }
 import ./disk { Disk }
 import ./image
 import ./layout { Layout }
-import ./tolerance { Tolerance, no_tolerance }
+import ./tolerance { Tolerance }
 import ./tuner
 
 // `disk` is what was read back from `bytes`.
 pub data Formatted { bytes: List<u8>, disk: Disk }
 
-// Fails if the files don't fit. Like a real formatter, it verifies what it has written.
-pub fn format(setup: Setup, files: [File], contents: [List<u8>]) -> Formatted {
+// Lays the files out for the hardest machine, and fails if they don't fit. Like a real formatter,
+// it verifies what it has written.
+pub fn format(
+  setup: Setup,
+  tolerance: Tolerance,
+  files: [File],
+  contents: [List<u8>],
+) -> Formatted {
+  proved require tolerance.suits(setup, files)
   require files.map(file => file.size) == contents.map(bytes => bytes.size)
 
   // Files that fit are always accepted, so the verification never finds a fault.
@@ -27,13 +34,17 @@ pub fn format(setup: Setup, files: [File], contents: [List<u8>]) -> Formatted {
 
   claim if succeeds { disk.read(result.bytes) == result.disk }
   claim if succeeds {
-    result.disk.setup == setup and result.disk.layout == tuner.tune(setup, files)
+    result.disk.setup == setup and result.disk.tolerance == tolerance
   }
 
-  plan = tuner.tune(setup, files)
-  bytes = image.write(setup, no_tolerance, files, contents, plan)
+  spec hardest = tolerance.hardest(setup, files)
+  claim if succeeds { result.disk.layout == tuner.tune(hardest.0, hardest.1) }
+
+  (hardest_setup, hardest_files) = tolerance.hardest(setup, files)
+  plan = tuner.tune(hardest_setup, hardest_files)
+  bytes = image.write(setup, tolerance, files, contents, plan)
   found = disk.read(bytes) catch damage { panic("a new disk is damaged: {damage.message}") }
-  if found != Disk { setup, tolerance: no_tolerance, files, contents, layout: plan } {
+  if found != Disk { setup, tolerance, files, contents, layout: plan } {
     panic("a new disk doesn't read back as it was written")
   }
 
@@ -58,14 +69,15 @@ pub proof fn reads_back(
 // If any one byte of a newly formatted disk is changed, the reader reports damage.
 pub proof fn changed_byte_is_reported(
   setup: Setup,
+  tolerance: Tolerance,
   files: [File],
   contents: [List<u8>],
   offset: Size,
   byte: u8,
 ) {
-  require setup.fits(files), image.have_sizes(files, contents)
+  require setup.fits(files), tolerance.suits(setup, files), image.have_sizes(files, contents)
 
-  spec bytes = format(setup, files, contents).bytes
+  spec bytes = format(setup, tolerance, files, contents).bytes
   claim if offset < bytes.size and byte != bytes[offset] {
     disk.read(bytes.with_item_at(offset, byte)) fails
   } by {

@@ -9,6 +9,7 @@ import ./geometry { Geometry, SectorCount, SectorSize, TrackCount }
 import ./image
 import ./report
 import ./timing { Rpm, max_delay_micros, max_step_micros }
+import ./tolerance { Tolerance, max_slack, may_drift, may_lengthen_delay, may_lengthen_step }
 
 // All that's ever written is a whole image from the formatter, by a save that's all or nothing.
 claim before io.save(_, bytes, is_durable) {
@@ -52,11 +53,22 @@ data Format {
   rpm: Rpm = 300,                 // revolutions per minute
   step: Step = 6ms,               // the time to move the head by one track
   directory_delay: Delay = 5ms,   // the time to search each sector of the directory
+  drift: Int = 0,                 // the drive may turn up to N rpm slower or faster
+  slack: Int = 0,                 // the step and each delay may be up to N% longer
   tracks: TrackCount = 40,        // tracks on the disk
   sectors: SectorCount = 16,      // sectors on each track
   sector_size: SectorSize = 256,  // bytes in each sector, of which 2 are its link
   force: Bool,                    // replace a file that isn't a disk
 }
+  // The slack's range is here, and not in its type, so that --drift is named if both are wrong.
+  where may_drift(rpm, drift),
+    "--drift: has to be 0 or more, and keep the speed from 1 to 3600 rpm",
+    0 <= slack <= max_slack, "--slack: has to be from 0 to 100",
+    may_lengthen_step(step.micros(), slack), "--slack: takes the step over 1s",
+    may_lengthen_delay(directory_delay.micros(), slack),
+    "--slack: takes the directory delay over 60s",
+    files.all(((_, delay)) => may_lengthen_delay(delay.micros(), slack)),
+    "--slack: takes a file's delay over 60s"
 
 Format is cli.Cli { files as "-f --file FILE DELAY" }
 
@@ -100,6 +112,8 @@ fn Format.setup(self) -> Setup {
   }
 }
 
+fn Format.tolerance(self) -> Tolerance { Tolerance { drift: @drift, slack: @slack } }
+
 fn Time.setup(self, stored: Setup) -> Setup {
   Setup {
     geometry: stored.geometry,
@@ -123,8 +137,9 @@ fn format(disk_path: Path, options: Format) {
   }
 
   // The formatter gets each of the files that were asked for, in order, with its own delay.
-  claim before formatter.format(given_setup, given_files, given_contents) {
+  claim before formatter.format(given_setup, given_tolerance, given_files, given_contents) {
     given_setup == options.setup()
+      and given_tolerance == options.tolerance()
       and given_files.size == options.files.size
       and given_contents.size == options.files.size
       and every index, (source, delay) in options.files {
@@ -150,7 +165,7 @@ fn format(disk_path: Path, options: Format) {
     contents.push(bytes)
   }
 
-  formatted = formatter.format(setup, files, contents)
+  formatted = formatter.format(setup, options.tolerance(), files, contents)
 
   // This comes last, so that --force isn't suggested for files that can't go on the disk.
   if not options.force and not may_replace(disk_path) {

@@ -206,6 +206,11 @@ test "a number that's out of range is refused" with scenarios {
     "--step 1001ms",
     "--step=-1ms",
     "--directory-delay 61s",
+    "--drift -1",
+    "--drift 1.5",
+    "--slack -1",
+    "--slack 101",
+    "--slack 9223372036854775807",
     "--tracks 1",
     "--tracks 256",
     "--sectors 0",
@@ -290,6 +295,141 @@ test "a disk that's tuned exactly loses revolutions on a drive that's 2% fast" w
 
     expect run_command("time exact.img --rpm 306") == CommandResult { stdout: expected }
     expect read_file_bytes("exact.img") == saved
+  })
+}
+
+test "a tolerance of 0 changes neither the report nor the image" with scenarios {
+  with_game_and_font(() => {
+    expected = """
+      Disk       4 tracks of 8 sectors of 128 bytes, with 11 free for files
+      Drive      300 rpm, and 6ms to step one track
+      Ticks      of 1us: 25000 for a sector, 200000 for a revolution, 6000 for a step
+      Directory  on track 3, and 5ms to search a sector
+
+      A2 is file A's second sector, # the directory, - kept for it, * the label and . free
+      Track |   0   1   2   3   4   5   6   7
+          0 |   *   .   .   .   .   .   .   .
+          1 | A11   . A12   .  A9   . A10   .
+          2 |  A4  A8  A1  A5  A2  A6  A3  A7
+          3 |  #1   -   -   -   -   -   -   -
+
+      Load times in ticks and in seconds, and the seconds that consecutive sectors would take
+         File      Bytes  Sectors  Delay  Gap  Offset  Predicted  Simulated  Seconds  Untuned
+      A  game.bas   1509       12   25ms    1       2     700000     700000    0.700    2.750
+         Total      1509       12                         700000     700000    0.700    2.750
+
+      """
+
+    expect run_command("format exact.img {small} --drift 0 --slack 0 -f game.bas 25ms")
+      == CommandResult { stdout: expected }
+    expect run_command("format d.img {small} -f game.bas 25ms")
+      == CommandResult { stdout: expected }
+    expect read_file_bytes("exact.img") == read_file_bytes("d.img")
+  })
+}
+
+const tolerant = "{small} --drift 6 --slack 5 -f game.bas 25ms -f font.bin 46686us -f empty 8ms"
+
+fn formatted_with(options: Str) -> disk.Disk {
+  expect run_command("format d.img {options}").exit_code == 0
+  disk.read(read_file_bytes("d.img") else panic("format saves the disk"))
+}
+
+test "a disk stores the machine as given, with the hardest machine's layout" with scenarios {
+  with_game_and_font(() => {
+    given = formatted_with("{small} -f game.bas 25ms -f font.bin 46686us -f empty 8ms")
+    drive = "--rpm 306 --step 6300us --directory-delay 5250us"
+    hardest =
+      formatted_with("{small} {drive} -f game.bas 26250us -f font.bin 49021us -f empty 8400us")
+    expect hardest.layout != given.layout
+    expect formatted_with(tolerant)
+      == disk.Disk { ..given, tolerance: Tolerance { drift: 6, slack: 5 }, layout: hardest.layout }
+  })
+}
+
+test "a tolerance may reach the limits" with scenarios {
+  options = each(
+    "--drift 299",
+    "--rpm 3000 --drift 600",
+    "--slack 100 --step 500ms --directory-delay 30s -f game 30s",
+    "--slack 1 -f game 59405940us",
+  )
+
+  with_tool(() => {
+    expect run_command("format d.img {small} {options}").exit_code == 0
+  })
+}
+
+test "a tolerance beyond the limits is refused by name, before any file is read" with scenarios {
+  (options, named) = each(
+    ("--drift 300", "--drift"),
+    ("--rpm 3000 --drift 601", "--drift"),
+    ("--drift 9223372036854775807", "--drift"),
+    ("--slack 1 --step 1s --drift 300", "--drift"),
+    ("--slack 101 --drift 300", "--drift"),
+    ("--slack 100 --step 500001us", "--slack"),
+    ("--slack 100 --directory-delay 30000001us", "--slack"),
+    ("--slack 1 -f game.bas 60s", "--slack"),
+    ("--slack 1 -f empty 59405941us", "--slack"),
+  )
+
+  with_game_and_font(() => {
+    result = run_command("format d.img {small} -f absent 1ms {options}")
+    expect result.exit_code == 2 and result.stdout == ""
+    expect result.stderr.starts_with("interleave: {named}: ")
+    expect read_file_bytes("d.img") is none
+  })
+}
+
+test "the slowest machine within the tolerance loses nothing" with scenarios {
+  with_game_and_font(() => {
+    expected = """
+      Drive      294 rpm, and 6.3ms to step one track
+      Ticks      of 1/49 us: 1250000 for a sector, 10000000 for a revolution, 308700 for a step
+      Directory  on track 2, and 5.25ms to search a sector
+
+         File         Delay  Predicted  Simulated  Seconds  Lost
+      A  game.bas   26.25ms   46286250   46286250    0.945     0
+      B  font.bin  49.021ms   51152029   51152029    1.044     0
+      C  empty          8ms    1507250    1507250    0.031     0
+         Total                98945529   98945529    2.019     0
+
+      """
+
+    expect run_command("format d.img {tolerant}").exit_code == 0
+    drive = "--rpm 294 --step 6300us --directory-delay 5250us"
+    expect run_command("time d.img {drive} --file font.bin 49021us -f game.bas 26250us")
+      == CommandResult { stdout: expected }
+  })
+}
+
+test "a slow search loses revolutions, however quick a file's delay is" with scenarios {
+  with_game_and_font(() => {
+    expected = """
+      Drive      300 rpm, and 6ms to step one track
+      Ticks      of 1us: 25000 for a sector, 200000 for a revolution, 6000 for a step
+      Directory  on track 2, and 30ms to search a sector
+
+         File      Delay  Predicted  Simulated  Seconds  Lost
+      A  game.bas   25ms    1125000    1125000    1.125     1
+      B  font.bin   10ms    1185000    1185000    1.185     1
+      C  empty       8ms      55000      55000    0.055     0
+         Total              2365000    2365000    2.365     2
+
+      """
+
+    expect run_command("format d.img {tolerant}").exit_code == 0
+    expect run_command("time d.img --directory-delay 30ms -f font.bin 10ms")
+      == CommandResult { stdout: expected }
+  })
+}
+
+// A revolution takes 200ms, so the longest delay lets one more go by than the stored one does.
+test "a loss is counted from the hardest machine, and not the stored one" with scenarios {
+  with_tool(() => {
+    expect run_command("format d.img {small} --slack 100 -f game 200ms").exit_code == 0
+    expect run_command("time d.img -f game 400ms").stdout.ends_with(" 0\n")
+    expect run_command("time d.img -f game 600ms").stdout.ends_with(" 11\n")
   })
 }
 

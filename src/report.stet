@@ -10,7 +10,7 @@ import ./trial
 import ./untuned
 
 pub fn describe(disk: Disk) -> Text {
-  proved require disk.layout.is_sound(disk.setup, disk.files)
+  proved require disk.is_sound()
   claim never panics
   claim terminates
 
@@ -19,7 +19,7 @@ pub fn describe(disk: Disk) -> Text {
 
 // Describes the disk's loads on the machine that has this setup, and these delays for its files.
 pub fn describe_trial(disk: Disk, setup: Setup, files: [File]) -> Text {
-  proved require disk.layout.is_sound(disk.setup, disk.files) and disk.layout.can_load(setup, files)
+  proved require disk.is_sound() and disk.layout.can_load(setup, files)
   claim never panics
   claim terminates
 
@@ -27,7 +27,7 @@ pub fn describe_trial(disk: Disk, setup: Setup, files: [File]) -> Text {
 }
 
 fn summary(disk: Disk) -> Text {
-  proved require disk.layout.is_sound(disk.setup, disk.files)
+  proved require disk.is_sound()
   claim never panics
 
   shape = disk.setup.geometry
@@ -52,7 +52,7 @@ fn machine(setup: Setup, directory_track: Track) -> Text {
 // A file's gap is the sectors that go by during its delay, and its offset is the same with one step
 // added. Those are its spacings on one track and from track to track, where the sectors are free.
 fn load_times(disk: Disk) -> Text {
-  proved require disk.layout.is_sound(disk.setup, disk.files)
+  proved require disk.is_sound()
   claim never panics
 
   speeds = disk.setup.timing()
@@ -104,13 +104,14 @@ fn load_times(disk: Disk) -> Text {
 }
 
 fn trial_times(disk: Disk, setup: Setup, files: [File]) -> Text {
-  proved require disk.layout.is_sound(disk.setup, disk.files) and disk.layout.can_load(setup, files)
+  proved require disk.is_sound() and disk.layout.can_load(setup, files)
   claim never panics
 
   speeds = setup.timing()
   predicted = disk.layout.predict(setup, files)
   simulated = disk.layout.simulate(setup, files)
-  lost = trial.lost_revolutions(disk.layout, setup, files, disk.setup, disk.files)
+  (hardest_setup, hardest_files) = disk.tolerance.hardest(disk.setup, disk.files)
+  lost = trial.lost_revolutions(disk.layout, setup, files, hardest_setup, hardest_files)
 
   var rows: List<List<Text>> = [["", "File", "Delay", "Predicted", "Simulated", "Seconds", "Lost"]]
   for index, file in files {

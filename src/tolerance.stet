@@ -1,6 +1,6 @@
 // How far a real machine may be from the one that's given.
 import ./catalog { File, Setup }
-import ./timing { DelayMicros, Rpm, max_delay_micros, max_rpm, max_step_micros }
+import ./timing { DelayMicros, Rpm, StepMicros, max_delay_micros, max_rpm, max_step_micros }
 
 pub const max_slack = 100
 
@@ -15,15 +15,30 @@ pub const no_tolerance = Tolerance { drift: 0, slack: 0 }
 // Whether the whole range of speeds and times is within the program's limits.
 pub fn Tolerance.suits(self, setup: Setup, files: [File]) -> Bool {
   may_drift(setup.rpm, @drift)
-    and may_lengthen_setup(setup, @slack)
+    and may_lengthen_step(setup.step, @slack)
+    and may_lengthen_delay(setup.directory_delay, @slack)
     and files.all(file => may_lengthen_delay(file.delay, @slack))
+}
+
+// The hardest machine has the fastest speed, and all the longest times.
+pub fn Tolerance.hardest(self, setup: Setup, files: [File]) -> (Setup, List<File>) {
+  proved require @suits(setup, files)
+  claim never panics
+
+  hardest_setup = Setup {
+    geometry: setup.geometry,
+    rpm: setup.rpm + @drift,
+    step: lengthened(setup.step, @slack),
+    directory_delay: lengthened(setup.directory_delay, @slack),
+  }
+
+  (hardest_setup, files.map(file => File { ..file, delay: lengthened(file.delay, @slack) }))
 }
 
 pub fn may_drift(rpm: Rpm, drift: Int) -> Bool { 0 <= drift < rpm and drift <= max_rpm - rpm }
 
-pub fn may_lengthen_setup(setup: Setup, slack: Slack) -> Bool {
-  lengthened(setup.step, slack) <= max_step_micros
-    and may_lengthen_delay(setup.directory_delay, slack)
+pub fn may_lengthen_step(step: StepMicros, slack: Slack) -> Bool {
+  lengthened(step, slack) <= max_step_micros
 }
 
 pub fn may_lengthen_delay(delay: DelayMicros, slack: Slack) -> Bool {
