@@ -270,6 +270,14 @@ test "an old image shows and reads as it did" with scenarios {
   })
 }
 
+test "an old image has no tolerance, whatever its label holds" with scenarios {
+  with_tool(() => {
+    write_file("d.img", old_image[..29] + each([u8(6), 0, 50], [u8(255); 3]) + old_image[32..])
+    expect run_command("show d.img") == CommandResult { stdout: program_report }
+    expect run_command("time d.img").stdout.ends_with("195000     195000    0.195     0\n")
+  })
+}
+
 fn with_game_and_font(scene: fn()) {
   with_tool(() => {
     write_file("game.bas", List.filled_by(115, line => "{line + 1}0 PRINT {line + 1}\n").join(""))
@@ -329,6 +337,50 @@ test "a tolerance of 0 changes neither the report nor the image" with scenarios 
 }
 
 const tolerant = "{small} --drift 6 --slack 5 -f game.bas 25ms -f font.bin 46686us -f empty 8ms"
+
+test "format and show give the tolerance, and the promised times" with scenarios {
+  with_game_and_font(() => {
+    expected = """
+      Disk       4 tracks of 8 sectors of 128 bytes, with 2 free for files
+      Drive      300 rpm, and 6ms to step one track
+      Ticks      of 1us: 25000 for a sector, 200000 for a revolution, 6000 for a step
+      Directory  on track 2, and 5ms to search a sector
+      Tolerance  294 to 306 rpm, and times up to 5% longer
+
+      A2 is file A's second sector, # the directory, - kept for it, * the label and . free
+      Track |   0   1   2   3   4   5   6   7
+          0 |   *  B6  A9  B3  B5 A10  B9  B4
+          1 |  A3  A6  A1  A4  A7  A2  A5  A8
+          2 |  #1   -   -   -   -   -   -   -
+          3 | A11  B8  B1 A12   .  B7  B2   .
+
+      Load times in ticks and in seconds, and the seconds that consecutive sectors would take
+         File      Bytes  Sectors     Delay  Gap  Offset  Predicted  Simulated  Seconds  Untuned  Promised
+      A  game.bas   1509       12      25ms    2       2     925000     925000    0.925    2.750     0.945
+      B  font.bin   1134        9  46.686ms    3       3    1021686    1021686    1.022    1.997     1.044
+      C  empty         0        0       8ms    1       1      30000      30000    0.030    0.030     0.031
+         Total      2643       21                           1976686    1976686    1.977    4.777     2.020
+
+      """
+
+    expect run_command("format d.img {tolerant}") == CommandResult { stdout: expected }
+    expect run_command("format d.img {small} --slack 1 -f game.bas 60s").exit_code == 2
+    expect run_command("show d.img") == CommandResult { stdout: expected }
+    expect run_command("read d.img game.bas").stdout == read_file("game.bas")
+  })
+}
+
+test "either number alone is a tolerance" with scenarios {
+  (option, line) = each(
+    ("--drift 1", "Tolerance  299 to 301 rpm, and times up to 0% longer"),
+    ("--slack 1", "Tolerance  300 to 300 rpm, and times up to 1% longer"),
+  )
+
+  with_tool(() => {
+    printed = run_command("format d.img {tiny} {option}").stdout
+    expect printed.lines()[4] == line and printed.contains("Untuned  Promised\n")
+  })
+}
 
 fn formatted_with(options: Str) -> disk.Disk {
   expect run_command("format d.img {options}").exit_code == 0

@@ -3,6 +3,7 @@
 // sector of the disk at each step.
 import ./catalog { File, Setup }
 import ./geometry { Address }
+import ./tolerance { Tolerance }
 
 pub data Outcome { directory: List<Address>, chains: List<List<Address>>, units: List<Int> }
 
@@ -122,10 +123,32 @@ fn Load.revolutions_before(self, position: Int, setup: Setup) -> Int {
   (@passed[position + 1] - 1 - @passed[position]) / setup.geometry.sectors
 }
 
-pub fn lost(load: Load, hardest: Load, setup: Setup) -> Int {
+pub fn lost(load: Load, on_hardest: Load, setup: Setup) -> Int {
   List
     .filled_by(load.passed.size - 1, position => {
-      max(load.revolutions_before(position, setup) - hardest.revolutions_before(position, setup), 0)
+      max(
+        load.revolutions_before(position, setup) - on_hardest.revolutions_before(position, setup),
+        0,
+      )
     })
     .sum()
+}
+
+pub fn longest(micros: Int, slack: Int) -> Int { micros + (micros * slack + 99) / 100 }
+
+pub fn hardest(setup: Setup, files: [File], tolerance: Tolerance) -> (Setup, List<File>) {
+  var machine = setup, slow_files = copy files
+  machine.rpm += tolerance.drift
+  machine.step = longest(setup.step, tolerance.slack)
+  machine.directory_delay = longest(setup.directory_delay, tolerance.slack)
+  for edit file in slow_files { file.delay = longest(file.delay, tolerance.slack) }
+  (machine, slow_files)
+}
+
+// Returns the milliseconds that are promised for these loads of the hardest machine, together.
+pub fn promised_ms(loads: [Load], setup: Setup, tolerance: Tolerance) -> Int {
+  slowest_units = (setup.rpm - tolerance.drift) * setup.geometry.sectors
+  passed = loads.sum(load => load.passed[load.passed.size - 1])
+  micros = (passed * sector_units).ceil_div(slowest_units) + loads.sum(load => load.last_delay)
+  micros.ceil_div(1000)
 }

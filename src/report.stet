@@ -5,7 +5,9 @@ import ./diagram
 import ./disk { Disk }
 import ./geometry { Track }
 import ./layout { sizes_are_limited }
+import ./promise
 import ./timing { Timing }
+import ./tolerance { no_tolerance }
 import ./trial
 import ./untuned
 
@@ -35,6 +37,13 @@ fn summary(disk: Disk) -> Text {
   used = disk.layout.chains.sum(chain => chain.size)
   "Disk       {shape.tracks} tracks of {shape.sectors.with_noun("sector", "sectors")} of {shape.sector_size} bytes, with {disk.setup.file_sectors() - used} free for files\n"
     + machine(disk.setup, disk.layout.directory_track)
+    + tolerance_line(disk)
+}
+
+fn tolerance_line(disk: Disk) -> Text {
+  if disk.tolerance == no_tolerance { return "" }
+  (rpm, drift) = (disk.setup.rpm, disk.tolerance.drift)
+  "Tolerance  {rpm - drift} to {rpm + drift} rpm, and times up to {disk.tolerance.slack}% longer\n"
 }
 
 fn machine(setup: Setup, directory_track: Track) -> Text {
@@ -51,6 +60,7 @@ fn machine(setup: Setup, directory_track: Track) -> Text {
 
 // A file's gap is the sectors that go by during its delay, and its offset is the same with one step
 // added. Those are its spacings on one track and from track to track, where the sectors are free.
+// So they're the hardest machine's, as the layout is.
 fn load_times(disk: Disk) -> Text {
   proved require disk.is_sound()
   claim never panics
@@ -60,6 +70,8 @@ fn load_times(disk: Disk) -> Text {
   simulated = disk.layout.simulate(disk.setup, disk.files)
   plain_layout = untuned.lay_out(disk.setup, disk.files, disk.layout.directory_track)
   consecutive = plain_layout.simulate(disk.setup, disk.files)
+  (hardest_setup, hardest_files) = disk.tolerance.hardest(disk.setup, disk.files)
+  hardest = hardest_setup.timing()
 
   var rows: List<List<Text>> = [
     [
@@ -75,8 +87,8 @@ fn load_times(disk: Disk) -> Text {
       "{file.size}",
       "{disk.layout.chains[index].size}",
       "{file.delay * 1us}",
-      "{speeds.missed_sectors(speeds.ticks(file.delay), 0)}",
-      "{speeds.missed_sectors(speeds.ticks(file.delay), 1)}",
+      "{hardest.missed_sectors(hardest.ticks(hardest_files[index].delay), 0)}",
+      "{hardest.missed_sectors(hardest.ticks(hardest_files[index].delay), 1)}",
       "{predicted[index]}",
       "{simulated[index]}",
       seconds(speeds, simulated[index]),
@@ -99,8 +111,25 @@ fn load_times(disk: Disk) -> Text {
     seconds(speeds, consecutive.sum()),
   ])
 
+  if disk.tolerance != no_tolerance {
+    for index, cell in promised_column(disk) { rows[index].push(cell) }
+  }
+
   "Load times in ticks and in seconds, and the seconds that consecutive sectors would take\n"
     + aligned(rows)
+}
+
+// Returns the heading, a cell for each file, and the total.
+fn promised_column(disk: Disk) -> List<Text> {
+  proved require disk.is_sound()
+  claim result.size == disk.files.size + 2
+
+  slowest = disk.tolerance.slowest(disk.setup).timing()
+  promised = promise.ticks(disk)
+  var cells: List<Text> = ["Promised"]
+  for ticks in promised { cells.push(seconds_at_most(slowest, ticks)) }
+  cells.push(seconds_at_most(slowest, promised.sum()))
+  cells
 }
 
 fn trial_times(disk: Disk, setup: Setup, files: [File]) -> Text {
@@ -148,9 +177,15 @@ fn aligned(rows: [List<Text>]) -> Text {
   unicode.format_table(rows, alignments)
 }
 
-// This is the only time that's rounded, to the nearest millisecond.
+// Rounds to the nearest millisecond.
 fn seconds(speeds: Timing, ticks: Int) -> Text {
   ticks_per_ms = 1000 * speeds.ticks_per_micro
-  ms = (ticks + ticks_per_ms / 2) / ticks_per_ms
-  "{ms / 1000}.{(ms % 1000).zero_pad(3)}"
+  ms_as_seconds((ticks + ticks_per_ms / 2) / ticks_per_ms)
 }
+
+// Rounds up, so that a promise is kept as it's printed.
+fn seconds_at_most(speeds: Timing, ticks: Int) -> Text {
+  ms_as_seconds(ticks.ceil_div(1000 * speeds.ticks_per_micro))
+}
+
+fn ms_as_seconds(ms: Int) -> Text { "{ms / 1000}.{(ms % 1000).zero_pad(3)}" }

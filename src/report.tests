@@ -4,11 +4,17 @@ import ./image
 import ./layout
 import ./model
 import ./samples { Machine, WideJob, common, contents_of }
-import ./tolerance { no_tolerance }
+import ./tolerance { Tolerance, no_tolerance }
 
-fn disk_of(setup: Setup, files: [File], directory_track: geometry.Track) -> Disk {
-  plan = layout.lay_out(setup, files, directory_track)
-  Disk { setup, tolerance: no_tolerance, files, contents: contents_of(files), layout: plan }
+fn disk_of(
+  setup: Setup,
+  files: [File],
+  directory_track: geometry.Track,
+  tolerance: Tolerance = no_tolerance,
+) -> Disk {
+  (hardest, hardest_files) = tolerance.hardest(setup, files)
+  plan = layout.lay_out(hardest, hardest_files, directory_track)
+  Disk { setup, tolerance, files, contents: contents_of(files), layout: plan }
 }
 
 const two_files: List<File> = [
@@ -55,24 +61,37 @@ fn model_times(setup: Setup, tuned: Int, consecutive: Int) -> Text {
 
 fn unpadded_rows(text: Str) -> List<Text> { text.lines().map(row => row.words().list().join(" ")) }
 
-fn compare_with_model(job: WideJob) {
+// Returns the end of a row, which is nothing unless there's a tolerance.
+fn model_promised(loads: [model.Load], setup: Setup, tolerance: Tolerance) -> Text {
+  if tolerance.drift == 0 and tolerance.slack == 0 { return "" }
+  " {(F64(model.promised_ms(loads, setup, tolerance)) / 1000.0).to_fixed(3)}"
+}
+
+fn compare_with_model(job: WideJob, wanted: Tolerance = no_tolerance) {
   (setup, files, track) = (job.setup, job.files(), job.directory_track())
-  tuned = model.lay_out(setup, files, track)
+  tolerance = job.tolerance(wanted)
+  (hardest, hardest_files) = model.hardest(setup, files, tolerance)
+  tuned = model.lay_out(hardest, hardest_files, track)
+  units = model.load_each(tuned, setup, files).map(load => load.units)
+  hardest_loads = model.load_each(tuned, hardest, hardest_files)
   consecutive = model.untuned_units(setup, files, track)
-  rows = unpadded_rows(load_times(disk_of(setup, files, track)))[2..]
+  rows = unpadded_rows(load_times(disk_of(setup, files, track, tolerance)))[2..]
 
   expect rows.size == files.size + 1
   for index, file in files {
-    gap = (file.delay * model.units_per_micro(setup)).ceil_div(60_000_000)
-    offset = ((file.delay + setup.step) * model.units_per_micro(setup)).ceil_div(60_000_000)
+    delay = hardest_files[index].delay
+    gap = (delay * model.units_per_micro(hardest)).ceil_div(60_000_000)
+    offset = ((delay + hardest.step) * model.units_per_micro(hardest)).ceil_div(60_000_000)
     entry = "{file.name} {file.size} {tuned.chains[index].size} {file.delay * 1us}"
-    times = model_times(setup, tuned.units[index], consecutive[index])
-    expect rows[index] == "{diagram.key_of(index)} {entry} {gap} {offset} {times}"
+    times = model_times(setup, units[index], consecutive[index])
+    promised = model_promised(hardest_loads[index..index + 1], setup, tolerance)
+    expect rows[index] == "{diagram.key_of(index)} {entry} {gap} {offset} {times}{promised}"
   }
 
   sizes = "{files.sum(file => file.size)} {tuned.chains.sum(chain => chain.size)}"
+  times = model_times(setup, units.sum(), consecutive.sum())
   expect rows[files.size]
-    == "Total {sizes} {model_times(setup, tuned.units.sum(), consecutive.sum())}"
+    == "Total {sizes} {times}{model_promised(hardest_loads, setup, tolerance)}"
 }
 
 test "every cell of the table is the model's" (job: WideJob) { compare_with_model(job) }
@@ -81,13 +100,20 @@ test "they're the model's on disks of evenly drawn shapes" (seed: u64) {
   compare_with_model(WideJob.drawn(seed))
 }
 
-fn compare_trial_with_model(job: WideJob, other: Machine) {
+test "they're the model's with a tolerance" (job: WideJob, seed: u64, wanted: Tolerance) {
+  compare_with_model(job, wanted)
+  compare_with_model(WideJob.drawn(seed), wanted)
+}
+
+fn compare_trial_with_model(job: WideJob, wanted: Tolerance, other: Machine) {
   (setup, files) = (other.setup(job.setup), other.files(job.files()))
-  tuned = model.lay_out(job.setup, job.files(), job.directory_track())
+  tolerance = job.tolerance(wanted)
+  (hardest, hardest_files) = model.hardest(job.setup, job.files(), tolerance)
+  tuned = model.lay_out(hardest, hardest_files, job.directory_track())
   loads = model.load_each(tuned, setup, files)
-  hardest_loads = model.load_each(tuned, job.setup, job.files())
+  hardest_loads = model.load_each(tuned, hardest, hardest_files)
   lost = List.filled_by(files.size, index => model.lost(loads[index], hardest_loads[index], setup))
-  stored = disk_of(job.setup, job.files(), job.directory_track())
+  stored = disk_of(job.setup, job.files(), job.directory_track(), tolerance)
   rows = unpadded_rows(trial_times(stored, setup, files))[1..]
 
   expect rows.size == files.size + 1
@@ -99,12 +125,20 @@ fn compare_trial_with_model(job: WideJob, other: Machine) {
   expect rows[files.size] == "Total {model_load(setup, loads.sum(load => load.units))} {lost.sum()}"
 }
 
-test "every cell of another machine's table is the model's" (job: WideJob, other: Machine) {
-  compare_trial_with_model(job, other)
+test "every cell of another machine's table is the model's" (
+  job: WideJob,
+  wanted: Tolerance,
+  other: Machine,
+) {
+  compare_trial_with_model(job, wanted, other)
 }
 
-test "they're the model's on evenly drawn machines" (seed: u64, other_seed: u64) {
-  compare_trial_with_model(WideJob.drawn(seed), Machine.drawn(other_seed))
+test "they're the model's on evenly drawn machines" (
+  seed: u64,
+  wanted: Tolerance,
+  other_seed: u64,
+) {
+  compare_trial_with_model(WideJob.drawn(seed), wanted, Machine.drawn(other_seed))
 }
 
 // Only the first bytes of a sector say anything about the disk, so the damage goes there.

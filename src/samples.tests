@@ -2,7 +2,9 @@
 import random
 import ./catalog { File, Setup }
 import ./geometry { Geometry, SectorSize, Track }
+import ./model
 import ./timing { DelayMicros, Rpm, StepMicros }
+import ./tolerance { Tolerance }
 
 // A sector passes in 12,500 ticks of a microsecond, and holds 254 bytes of a file.
 pub const common = Setup {
@@ -115,6 +117,17 @@ pub fn WideJob.files(self) -> List<File> {
   }
 
   files
+}
+
+// Returns as much of the tolerance as the job's speed and times leave room for.
+pub fn WideJob.tolerance(self, wanted: Tolerance) -> Tolerance {
+  delay = max(@setup.directory_delay, @files().map(file => file.delay).max() else 0)
+  var slack = wanted.slack
+  while model.longest(@setup.step, slack) > 1_000_000 or model.longest(delay, slack) > 60_000_000 {
+    slack -= 1
+  }
+
+  Tolerance { drift: min(wanted.drift, min(@setup.rpm - 1, 3600 - @setup.rpm)), slack }
 }
 
 // Another machine to try a disk on. The files take the delays in turn.

@@ -35,6 +35,12 @@ pub fn Tolerance.hardest(self, setup: Setup, files: [File]) -> (Setup, List<File
   (hardest_setup, files.map(file => File { ..file, delay: lengthened(file.delay, @slack) }))
 }
 
+pub fn Tolerance.slowest(self, setup: Setup) -> Setup {
+  proved require may_drift(setup.rpm, @drift)
+
+  Setup { ..setup, rpm: setup.rpm - @drift }
+}
+
 pub fn may_drift(rpm: Rpm, drift: Int) -> Bool { 0 <= drift < rpm and drift <= max_rpm - rpm }
 
 pub fn may_lengthen_step(step: StepMicros, slack: Slack) -> Bool {
