@@ -33,6 +33,27 @@ head -c $((982 * 1022)) whole > rest
 format_full --sectors 61 --rpm 3599 --step 1s --directory-delay 60s $files -f rest 60s
 grep -q '1/219539 us' report
 
+# Prints a column of the Total row, counting back from the last.
+total() { awk -v back=$1 '$1 == "Total" { print $(NF - back) }' $2; }
+
+# The widest tolerance has that drive as its hardest machine, and makes its promise at 1 rpm.
+halved=$(echo "$files" | sed 's/60s/30s/')
+format_full --sectors 61 --rpm 1800 --drift 1799 --slack 100 --step 500ms --directory-delay 30s \
+  $halved -f rest 30s
+for rpm in 1 3599; do
+  "$PROGRAM" time disk.img --rpm $rpm --step 1s --directory-delay 60s $files -f rest 60s > times
+  test "$(total 0 times)" = 0
+  test "$(total 3 times)" = "$(total 2 times)"
+  test "$(total 1 times | tr -d .)" -le "$(total 0 report | tr -d .)"
+done
+
+# A disk that's tuned for a machine that takes no time loses the most on that one.
+instant=$(echo "$files" | sed 's/60s/0s/')
+format_full --sectors 61 --rpm 1 --step 0s --directory-delay 0s $instant -f rest 0s
+"$PROGRAM" time disk.img --rpm 3599 --step 1s --directory-delay 60s $files -f rest 60s > times
+test "$(total 0 times)" -gt 0
+test "$(total 3 times)" = "$(total 2 times)"
+
 # The checksum reaches the last byte of a disk this large.
 printf '\377' | dd of=disk.img bs=1 seek=$((255 * 61 * 1024 - 1)) conv=notrunc 2> /dev/null
 code=0
