@@ -34,7 +34,7 @@ test "no machine within the tolerance loses a revolution, or takes longer than p
     }
 
     files = hardest_files.map(file => File { ..file, delay: between(edit rng, 0, file.delay) })
-    lost = trial.lost_revolutions(formatted.layout, setup, files, hardest, hardest_files)
+    lost = trial.lost_revolutions(formatted, setup, files)
     expect lost == List.filled(files.size, 0)
     for index, taken in formatted.layout.simulate(setup, files) {
       expect taken * slowest.timing().ticks_per_micro

@@ -139,8 +139,7 @@ fn trial_times(disk: Disk, setup: Setup, files: [File]) -> Text {
   speeds = setup.timing()
   predicted = disk.layout.predict(setup, files)
   simulated = disk.layout.simulate(setup, files)
-  (hardest_setup, hardest_files) = disk.tolerance.hardest(disk.setup, disk.files)
-  lost = trial.lost_revolutions(disk.layout, setup, files, hardest_setup, hardest_files)
+  lost = trial.lost_revolutions(disk, setup, files)
 
   var rows: List<List<Text>> = [["", "File", "Delay", "Predicted", "Simulated", "Seconds", "Lost"]]
   for index, file in files {

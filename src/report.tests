@@ -1,21 +1,9 @@
 import ./catalog { File }
 import ./geometry
 import ./image
-import ./layout
 import ./model
-import ./samples { Machine, WideJob, common, contents_of }
+import ./samples { Machine, WideJob, common, disk_of }
 import ./tolerance { Tolerance, no_tolerance }
-
-fn disk_of(
-  setup: Setup,
-  files: [File],
-  directory_track: geometry.Track,
-  tolerance: Tolerance = no_tolerance,
-) -> Disk {
-  (hardest, hardest_files) = tolerance.hardest(setup, files)
-  plan = layout.lay_out(hardest, hardest_files, directory_track)
-  Disk { setup, tolerance, files, contents: contents_of(files), layout: plan }
-}
 
 const two_files: List<File> = [
   File { name: "game", size: 1500, delay: 30_000 },

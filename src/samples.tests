@@ -1,10 +1,12 @@
 // Disks and files for the tests of several modules.
 import random
 import ./catalog { File, Setup }
+import ./disk { Disk }
 import ./geometry { Geometry, SectorSize, Track }
+import ./layout
 import ./model
 import ./timing { DelayMicros, Rpm, StepMicros }
-import ./tolerance { Tolerance }
+import ./tolerance { Tolerance, no_tolerance }
 
 // A sector passes in 12,500 ticks of a microsecond, and holds 254 bytes of a file.
 pub const common = Setup {
@@ -190,6 +192,17 @@ pub fn contents_of(files: [File]) -> List<List<u8>> {
   List.filled_by(files.size, index => {
     List.filled_by(files[index].size, position => u8((index * 37 + position) % 251 + 5))
   })
+}
+
+pub fn disk_of(
+  setup: Setup,
+  files: [File],
+  directory_track: Track,
+  tolerance: Tolerance = no_tolerance,
+) -> Disk {
+  (hardest, hardest_files) = tolerance.hardest(setup, files)
+  plan = layout.lay_out(hardest, hardest_files, directory_track)
+  Disk { setup, tolerance, files, contents: contents_of(files), layout: plan }
 }
 
 // Returns the same disk in the old format, which has no checksum.

@@ -1,22 +1,17 @@
-// Tries a layout on another machine than the one that it was tuned for.
+// Tries a disk on another machine than the one that it was tuned for.
 import ./catalog { File, Setup }
+import ./disk { Disk }
 import ./geometry { SectorCount }
-import ./layout { Layout }
 
 // Returns the revolutions that each file's load loses on the machine that `setup` and `files`
-// describe. Each hop is compared by itself, so that a gain never hides a loss.
-pub fn lost_revolutions(
-  plan: Layout,
-  setup: Setup,
-  files: [File],
-  tuned_setup: Setup,
-  tuned_files: [File],
-) -> List<Int> {
-  proved require plan.can_load(setup, files) and plan.can_load(tuned_setup, tuned_files)
+// describe. Each hop is compared with the hardest machine's, so that a gain never hides a loss.
+pub fn lost_revolutions(disk: Disk, setup: Setup, files: [File]) -> List<Int> {
+  proved require disk.is_sound() and disk.layout.can_load(setup, files)
 
+  (hardest_setup, hardest_files) = disk.tolerance.hardest(disk.setup, disk.files)
   List.filled_by(files.size, index => {
-    hops = plan.hops(setup, files, index)
-    tuned_hops = plan.hops(tuned_setup, tuned_files, index)
+    hops = disk.layout.hops(setup, files, index)
+    tuned_hops = disk.layout.hops(hardest_setup, hardest_files, index)
     extra_revolutions(hops, tuned_hops, setup.geometry.sectors)
   })
 }

@@ -1,5 +1,5 @@
 import ./model
-import ./samples { Machine, WideJob, common }
+import ./samples { Machine, WideJob, common, disk_of }
 import ./timing
 
 // Four of these files' entries fit in a sector of 128 bytes, so the last is in the second.
@@ -11,9 +11,8 @@ fn five_files(delay: timing.DelayMicros) -> List<File> {
 }
 
 fn lost_with(directory_delay: timing.DelayMicros, delay: timing.DelayMicros) -> List<Int> {
-  plan = layout.lay_out(tuned_for, five_files(225_000), 1)
   setup = Setup { ..tuned_for, directory_delay }
-  lost_revolutions(plan, setup, five_files(delay), tuned_for, five_files(225_000))
+  lost_revolutions(disk_of(tuned_for, five_files(225_000), 1), setup, five_files(delay))
 }
 
 test lost_with {
@@ -27,11 +26,11 @@ test lost_with {
 
 fn compare_with_model(job: WideJob, other: Machine) {
   (setup, files) = (other.setup(job.setup), other.files(job.files()))
-  plan = layout.lay_out(job.setup, job.files(), job.directory_track())
+  stored = disk_of(job.setup, job.files(), job.directory_track())
   laid_out = model.lay_out(job.setup, job.files(), job.directory_track())
   loads = model.load_each(laid_out, setup, files)
   tuned_loads = model.load_each(laid_out, job.setup, job.files())
-  expect lost_revolutions(plan, setup, files, job.setup, job.files())
+  expect lost_revolutions(stored, setup, files)
     == List.filled_by(files.size, index => model.lost(loads[index], tuned_loads[index], setup))
 }
 
