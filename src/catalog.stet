@@ -103,6 +103,23 @@ pub spec fn Setup.sectors_needed(self, files: [File]) -> Int {
   files.sum(file => @sectors_for(file.size))
 }
 
+// Whether two machines have the same disk and the same files, so that only speeds and times differ.
+pub spec fn Setup.is_same_disk(self, files: [File], other: Setup, other_files: [File]) -> Bool {
+  other.geometry == @geometry and other_files.size == files.size and every index in 0..files.size {
+    other_files[index].name == files[index].name and other_files[index].size == files[index].size
+  }
+}
+
+pub proof fn fits_on_any_machine(setup: Setup, files: [File], other: Setup, other_files: [File]) {
+  require setup.is_same_disk(files, other, other_files)
+  claim other.sectors_needed(other_files) == setup.sectors_needed(files)
+  claim other.fits(other_files) == setup.fits(files)
+
+  if files.size > 0 {
+    fits_on_any_machine(setup, files[..files.size - 1], other, other_files[..files.size - 1])
+  }
+}
+
 // Fails unless the files can all go on one disk.
 pub fn Setup.check_fit(self, files: [File]) {
   claim succeeds == @fits(files)

@@ -1,7 +1,7 @@
 // Decides which sectors the directory and each file get, and predicts the load times.
 part proofs/layout
 
-import ./catalog { File, Setup, label_address }
+import ./catalog { File, Setup, fits_on_any_machine, label_address }
 import ./drive
 import ./free_map { FreeMap }
 import ./geometry { Address, Track, max_sectors }

@@ -24,6 +24,11 @@ pub fn Tolerance.suits(self, setup: Setup, files: [File]) -> Bool {
 pub fn Tolerance.hardest(self, setup: Setup, files: [File]) -> (Setup, List<File>) {
   proved require @suits(setup, files)
   claim never panics
+  claim setup.is_same_disk(files, result.0, result.1)
+  claim result.0.rpm == setup.rpm + @drift
+  claim @is_longest(result.0.step, setup.step)
+  claim @is_longest(result.0.directory_delay, setup.directory_delay)
+  claim every index, file in files { @is_longest(result.1[index].delay, file.delay) }
 
   hardest_setup = Setup {
     geometry: setup.geometry,
@@ -51,9 +56,9 @@ pub fn may_lengthen_delay(delay: DelayMicros, slack: Slack) -> Bool {
   lengthened(delay, slack) <= max_delay_micros
 }
 
-fn lengthened(micros: DelayMicros, slack: Slack) -> Size {
-  // It's longer by that percentage, rounded up to a whole microsecond.
-  claim (result - micros - 1) * 100 < micros * slack <= (result - micros) * 100
+fn lengthened(micros: DelayMicros, slack: Slack) -> Size { (micros * (100 + slack)).ceil_div(100) }
 
-  (micros * (100 + slack)).ceil_div(100)
+// Whether the time is longer than the given one by the slack, rounded up to a whole microsecond.
+pub spec fn Tolerance.is_longest(self, micros: Int, given: Int) -> Bool {
+  (micros - given - 1) * 100 < given * @slack <= (micros - given) * 100
 }

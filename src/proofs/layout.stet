@@ -23,3 +23,16 @@ pub proof fn sizes_are_limited(setup: Setup, files: [File], plan: Layout) {
   claim plan.chains.sum(chain => chain.size) == setup.sectors_needed(files)
   claim files.sum(file => file.size) <= setup.sectors_needed(files) * 1024
 }
+
+pub proof fn is_sound_on_any_machine(
+  plan: Layout,
+  setup: Setup,
+  files: [File],
+  other: Setup,
+  other_files: [File],
+) {
+  require plan.is_sound(setup, files), setup.is_same_disk(files, other, other_files)
+  claim plan.is_sound(other, other_files)
+
+  fits_on_any_machine(setup, files, other, other_files)
+}
