@@ -62,6 +62,28 @@ pub proof fn gap_is_right_in_real_time(
   claim busy_micros * sectors_per_minute > (gap - setup.geometry.sectors) * 60_000_000
 }
 
+// How many sectors pass the head from the end of `last` to the end of `next`.
+pub spec fn Setup.hop(self, delay: DelayMicros, last: Address, next: Address) -> Int {
+  opaque
+
+  claim result >= 1
+
+  @timing().gap(@timing().ticks(delay), last, next) + 1
+}
+
+// A hop stays within the limits on ticks, even if its sectors pass at another drive's speed.
+pub proof fn hop_limit(setup: Setup, delay: DelayMicros, last: Address, next: Address) {
+  claim setup.hop(delay, last, next) * 60_000_000
+    <= if last.track == next.track { timing.max_track_hop_ticks } else { timing.max_hop_ticks }
+
+  gap_is_right_in_real_time(setup, delay, last, next)
+}
+
+// An empty file's load ends with the search of the directory.
+pub fn Setup.last_delay(self, file: File) -> DelayMicros {
+  if file.size == 0 { @directory_delay } else { file.delay }
+}
+
 // Returns the bytes of a sector that are left after its link.
 pub fn Setup.payload_size(self) -> Size { @geometry.sector_size - link_size }
 

@@ -5,7 +5,9 @@ import ./catalog { File, Setup, fits_on_any_machine, label_address }
 import ./drive
 import ./free_map { FreeMap }
 import ./geometry { Address, Track, max_sectors }
-import ./timing { DelayTicks, Stop, Timing, max_hop_ticks, max_track_hop_ticks, route_limit }
+import ./timing {
+  DelayMicros, DelayTicks, Stop, Timing, max_hop_ticks, max_track_hop_ticks, route_limit,
+}
 
 // `chains` has each file's sectors in the order that they're read, as `directory` has its own.
 pub data Layout { directory_track: Track, directory: List<Address>, chains: List<List<Address>> }
@@ -186,8 +188,26 @@ pub fn Layout.simulate(self, setup: Setup, files: [File]) -> List<Int> {
 pub fn Layout.hops(self, setup: Setup, files: [File], index: Size) -> List<Int> {
   require index < files.size
   proved require @can_load(setup, files)
+  claim never panics
+  claim result.size == index / setup.entries_per_sector() + 1 + @chains[index].size
+  claim every position, hop in result {
+    hop >= 1 and hop == @hop(setup, files[index], index, position)
+  }
 
-  setup.timing().hops(@directory_track, @route(setup, files, index))
+  claim 0 <= result.sum() * 60_000_000 <= load_limit(setup, files[index]) - max_track_hop_ticks by {
+    hops_limit(self, setup, files, index, result)
+  }
+
+  // With the last sector's delay, they make up the whole load.
+  claim @predict(setup, files)[index]
+    == result.sum() * setup.timing().sector_ticks
+      + setup.timing().ticks(setup.last_delay(files[index]))
+
+  route = @route(setup, files, index)
+  prove setup.timing().last_stop(@directory_track, route).delay
+    == setup.timing().ticks(setup.last_delay(files[index]))
+  prove @predict(setup, files)[index] == setup.timing().predict(@directory_track, route)
+  setup.timing().hops(@directory_track, route)
 }
 
 // The claims above are written in these terms.
@@ -256,6 +276,36 @@ pub spec fn is_unused(
     and address != label_address
     and address.track != directory_track
     and every chain in earlier { not chain.has(address) }
+}
+
+// The sector that a file's load reads at this position. Before the first, it's where a load begins.
+pub spec fn Layout.address_at(self, setup: Setup, index: Size, position: Int) -> Address {
+  searched = index / setup.entries_per_sector() + 1
+  found = if position < searched {
+    @directory.get(position)
+  } else {
+    @chains.get(index)?.get(position - searched)
+  }
+
+  found else Address { track: @directory_track, sector: setup.geometry.sectors - 1 }
+}
+
+// The time that it takes to process the sector before that one.
+pub spec fn delay_before(setup: Setup, file: File, index: Size, position: Int) -> DelayMicros {
+  if position == 0 { return 0 }
+  if position <= index / setup.entries_per_sector() + 1 {
+    setup.directory_delay
+  } else {
+    file.delay
+  }
+}
+
+pub spec fn Layout.hop(self, setup: Setup, file: File, index: Size, position: Int) -> Int {
+  setup.hop(
+    delay_before(setup, file, index, position),
+    @address_at(setup, index, position - 1),
+    @address_at(setup, index, position),
+  )
 }
 
 spec fn stop_before(start: Stop, delay: DelayTicks, chain: [Address], position: Int) -> Stop {

@@ -21,7 +21,7 @@ pub fn describe(disk: Disk) -> Text {
 
 // Describes the disk's loads on the machine that has this setup, and these delays for its files.
 pub fn describe_trial(disk: Disk, setup: Setup, files: [File]) -> Text {
-  proved require disk.is_sound() and disk.layout.can_load(setup, files)
+  proved require disk.is_sound() and disk.setup.is_same_disk(disk.files, setup, files)
   claim never panics
   claim terminates
 
@@ -96,6 +96,8 @@ fn load_times(disk: Disk) -> Text {
     ])
   }
 
+  prove simulated.sum() <= 1 << 62 and every ticks in simulated { ticks >= 0 }
+  prove consecutive.sum() <= 1 << 62 and every ticks in consecutive { ticks >= 0 }
   proof sizes_are_limited(disk.setup, disk.files, disk.layout)
   rows.push([
     "",
@@ -133,10 +135,11 @@ fn promised_column(disk: Disk) -> List<Text> {
 }
 
 fn trial_times(disk: Disk, setup: Setup, files: [File]) -> Text {
-  proved require disk.is_sound() and disk.layout.can_load(setup, files)
+  proved require disk.is_sound() and disk.setup.is_same_disk(disk.files, setup, files)
   claim never panics
 
   speeds = setup.timing()
+  proof layout.is_sound_on_any_machine(disk.layout, disk.setup, disk.files, setup, files)
   predicted = disk.layout.predict(setup, files)
   simulated = disk.layout.simulate(setup, files)
   lost = trial.lost_revolutions(disk, setup, files)

@@ -119,10 +119,23 @@ pub fn Timing.predict(self, track: Track, route: [Stop]) -> Int {
 
 // Returns how many sectors pass the head on the way to each stop, counting the stop's own.
 pub fn Timing.hops(self, track: Track, route: [Stop]) -> List<Int> {
+  claim never panics
+  claim @are_hops(track, route, result)
+  claim result.sum() * @sector_ticks == @read_ticks(track, route) by {
+    hops_add_up(self, track, route, result)
+  }
+
   List.filled_by(route.size, position => {
     last = if position == 0 { @start(track) } else { route[position - 1] }
     @gap(last.delay, last.address, route[position].address) + 1
   })
+}
+
+pub spec fn Timing.are_hops(self, track: Track, route: [Stop], hops: [Int]) -> Bool {
+  hops.size == route.size and every position, hop in hops {
+    last = @last_stop(track, route[..position])
+    hop == @gap(last.delay, last.address, route[position].address) + 1
+  }
 }
 
 pub spec fn Timing.last_stop(self, track: Track, route: [Stop]) -> Stop {

@@ -2,13 +2,20 @@
 import ./catalog { File, Setup }
 import ./disk { Disk }
 import ./geometry { SectorCount }
+import ./layout { is_sound_on_any_machine, total_limit }
 
 // Returns the revolutions that each file's load loses on the machine that `setup` and `files`
 // describe. Each hop is compared with the hardest machine's, so that a gain never hides a loss.
 pub fn lost_revolutions(disk: Disk, setup: Setup, files: [File]) -> List<Int> {
-  proved require disk.is_sound() and disk.layout.can_load(setup, files)
+  proved require disk.is_sound() and disk.setup.is_same_disk(disk.files, setup, files)
+  claim never panics
+  claim result.size == files.size
+  claim every lost in result { lost >= 0 }
+  claim result.sum() <= 1 << 62 by { total_limit(setup, files, result) }
 
   (hardest_setup, hardest_files) = disk.tolerance.hardest(disk.setup, disk.files)
+  proof is_sound_on_any_machine(disk.layout, disk.setup, disk.files, setup, files)
+  proof is_sound_on_any_machine(disk.layout, disk.setup, disk.files, hardest_setup, hardest_files)
   List.filled_by(files.size, index => {
     hops = disk.layout.hops(setup, files, index)
     tuned_hops = disk.layout.hops(hardest_setup, hardest_files, index)
@@ -18,7 +25,21 @@ pub fn lost_revolutions(disk: Disk, setup: Setup, files: [File]) -> List<Int> {
 
 // Two hops between the same sectors differ by whole revolutions.
 fn extra_revolutions(hops: [Int], tuned_hops: [Int], sectors: SectorCount) -> Int {
+  proved require hops.size == tuned_hops.size and hops.sum() <= 1 << 62
+  proved require every position in 0..hops.size {
+    hops[position] >= 0 and tuned_hops[position] >= 0
+  }
+
+  claim never panics
+  claim 0 <= result <= hops.sum()
+  claim if every position, hop in hops { hop <= tuned_hops[position] } { result == 0 }
+
   var lost = 0
-  for position, hop in hops { lost += max(hop - tuned_hops[position], 0) / sectors }
+  for position, hop in hops {
+    invariant 0 <= lost <= hops[..position].sum()
+
+    lost += max(hop - tuned_hops[position], 0) / sectors
+  }
+
   lost
 }

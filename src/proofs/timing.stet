@@ -14,3 +14,12 @@ pub proof fn route_limit(timing: Timing, track: Track, route: [Stop], searched: 
     route_limit(timing, track, route[..route.size - 1], searched)
   }
 }
+
+proof fn hops_add_up(timing: Timing, track: Track, route: [Stop], hops: [Int]) {
+  require timing.are_hops(track, route, hops)
+  claim hops.sum() * timing.sector_ticks == timing.read_ticks(track, route)
+
+  if route.size > 0 {
+    hops_add_up(timing, track, route[..route.size - 1], hops[..route.size - 1])
+  }
+}
