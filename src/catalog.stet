@@ -1,4 +1,6 @@
 // What's to go on a disk, and how much room it takes.
+part proofs/catalog
+
 import ./geometry { Address, Geometry }
 import ./timing { DelayMicros, Rpm, StepMicros, Timing }
 
@@ -67,16 +69,9 @@ pub spec fn Setup.hop(self, delay: DelayMicros, last: Address, next: Address) ->
   opaque
 
   claim result >= 1
+  claim if @geometry.has(next) { (last.sector + result) % @geometry.sectors == next.sector }
 
   @timing().gap(@timing().ticks(delay), last, next) + 1
-}
-
-// A hop stays within the limits on ticks, even if its sectors pass at another drive's speed.
-pub proof fn hop_limit(setup: Setup, delay: DelayMicros, last: Address, next: Address) {
-  claim setup.hop(delay, last, next) * 60_000_000
-    <= if last.track == next.track { timing.max_track_hop_ticks } else { timing.max_hop_ticks }
-
-  gap_is_right_in_real_time(setup, delay, last, next)
 }
 
 // An empty file's load ends with the search of the directory.
@@ -129,16 +124,6 @@ pub spec fn Setup.sectors_needed(self, files: [File]) -> Int {
 pub spec fn Setup.is_same_disk(self, files: [File], other: Setup, other_files: [File]) -> Bool {
   other.geometry == @geometry and other_files.size == files.size and every index in 0..files.size {
     other_files[index].name == files[index].name and other_files[index].size == files[index].size
-  }
-}
-
-pub proof fn fits_on_any_machine(setup: Setup, files: [File], other: Setup, other_files: [File]) {
-  require setup.is_same_disk(files, other, other_files)
-  claim other.sectors_needed(other_files) == setup.sectors_needed(files)
-  claim other.fits(other_files) == setup.fits(files)
-
-  if files.size > 0 {
-    fits_on_any_machine(setup, files[..files.size - 1], other, other_files[..files.size - 1])
   }
 }
 

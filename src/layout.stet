@@ -189,7 +189,7 @@ pub fn Layout.hops(self, setup: Setup, files: [File], index: Size) -> List<Int> 
   require index < files.size
   proved require @can_load(setup, files)
   claim never panics
-  claim result.size == index / setup.entries_per_sector() + 1 + @chains[index].size
+  claim result.size == hop_count(setup, files[index], index)
   claim every position, hop in result {
     hop >= 1 and hop == @hop(setup, files[index], index, position)
   }
@@ -207,6 +207,15 @@ pub fn Layout.hops(self, setup: Setup, files: [File], index: Size) -> List<Int> 
   prove setup.timing().last_stop(@directory_track, route).delay
     == setup.timing().ticks(setup.last_delay(files[index]))
   prove @predict(setup, files)[index] == setup.timing().predict(@directory_track, route)
+  prove route.size == hop_count(setup, files[index], index)
+  prove every position, stop in route { stop.address == @address_at(setup, index, position) }
+  prove every position in 0..route.size {
+    setup.timing().last_stop(@directory_track, route[..position]) == Stop {
+      address: @address_at(setup, index, position - 1),
+      delay: setup.timing().ticks(delay_before(setup, files[index], index, position)),
+    }
+  }
+
   setup.timing().hops(@directory_track, route)
 }
 
@@ -306,6 +315,24 @@ pub spec fn Layout.hop(self, setup: Setup, file: File, index: Size, position: In
     @address_at(setup, index, position - 1),
     @address_at(setup, index, position),
   )
+}
+
+pub spec fn hop_count(setup: Setup, file: File, index: Size) -> Int {
+  index / setup.entries_per_sector() + 1 + setup.sectors_for(file.size)
+}
+
+// Whether no hop of a file's load is longer on the first machine than on the other.
+pub spec fn Layout.keeps_up(
+  self,
+  setup: Setup,
+  file: File,
+  other: Setup,
+  other_file: File,
+  index: Size,
+) -> Bool {
+  every position in 0..hop_count(setup, file, index) {
+    @hop(setup, file, index, position) <= @hop(other, other_file, index, position)
+  }
 }
 
 spec fn stop_before(start: Stop, delay: DelayTicks, chain: [Address], position: Int) -> Stop {

@@ -214,16 +214,37 @@ fn print_file(disk_path: Path, name: Str) {
 }
 
 fn time(disk_path: Path, options: Time) {
+  // The disk is timed with each delay that was given, and the stored ones for the other files.
+  claim before report.describe_trial(timed, given_setup, given_files) {
+    given_setup == options.setup(timed.setup)
+      and has_delays(given_files, timed.files, options.files)
+  }
+
   var names = Set<Text>()
-  for (name, _) in options.files {
+  for done, (name, _) in options.files {
+    invariant options.files[..done].all_distinct(given => given.0)
+    invariant every given in options.files[..done] { names.has(given.0) }
+
     if names.has(name) { fail NamedTwice { name } }
     names.add(name)
   }
 
   opened = open(disk_path)
   var files = copy opened.files
-  for (name, delay) in options.files { files[index_of(opened.files, name)].delay = delay.micros() }
+  for done, (name, delay) in options.files {
+    invariant has_delays(files, opened.files, options.files[..done])
+
+    files[index_of(opened.files, name)].delay = delay.micros()
+  }
+
   print(report.describe_trial(opened, options.setup(opened.setup), files))
+}
+
+spec fn has_delays(files: [File], stored: [File], delays: [(Text, Delay)]) -> Bool {
+  files.size == stored.size and every index, file in stored {
+    (every (name, delay) in delays { name != file.name or files[index].delay == delay.micros() })
+      and (files[index] == file or any (name, _) in delays { name == file.name })
+  }
 }
 
 fn index_of(files: [File], name: Str) -> Size {

@@ -42,6 +42,7 @@ pub fn Tolerance.hardest(self, setup: Setup, files: [File]) -> (Setup, List<File
 
 pub fn Tolerance.slowest(self, setup: Setup) -> Setup {
   proved require may_drift(setup.rpm, @drift)
+  claim result.geometry == setup.geometry and result.rpm + @drift == setup.rpm
 
   Setup { ..setup, rpm: setup.rpm - @drift }
 }
@@ -61,4 +62,24 @@ fn lengthened(micros: DelayMicros, slack: Slack) -> Size { (micros * (100 + slac
 // Whether the time is longer than the given one by the slack, rounded up to a whole microsecond.
 pub spec fn Tolerance.is_longest(self, micros: Int, given: Int) -> Bool {
   (micros - given - 1) * 100 < given * @slack <= (micros - given) * 100
+}
+
+// Whether the other machine's speed is within the range, and its times are no longer than the
+// hardest machine's.
+pub spec fn Tolerance.covers(
+  self,
+  setup: Setup,
+  files: [File],
+  other: Setup,
+  other_files: [File],
+) -> Bool {
+  setup.is_same_disk(files, other, other_files)
+    and (other.rpm - setup.rpm).abs() <= @drift
+    and @allows(other.step, setup.step)
+    and @allows(other.directory_delay, setup.directory_delay)
+    and every index, file in files { @allows(other_files[index].delay, file.delay) }
+}
+
+spec fn Tolerance.allows(self, micros: Int, given: Int) -> Bool {
+  (micros - given - 1) * 100 < given * @slack
 }

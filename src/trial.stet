@@ -13,6 +13,12 @@ pub fn lost_revolutions(disk: Disk, setup: Setup, files: [File]) -> List<Int> {
   claim every lost in result { lost >= 0 }
   claim result.sum() <= 1 << 62 by { total_limit(setup, files, result) }
 
+  // A load loses nothing exactly when none of its hops is longer than on the hardest machine.
+  spec hardest = disk.tolerance.hardest(disk.setup, disk.files)
+  claim every index, lost in result {
+    (lost == 0) == disk.layout.keeps_up(setup, files[index], hardest.0, hardest.1[index], index)
+  }
+
   (hardest_setup, hardest_files) = disk.tolerance.hardest(disk.setup, disk.files)
   proof is_sound_on_any_machine(disk.layout, disk.setup, disk.files, setup, files)
   proof is_sound_on_any_machine(disk.layout, disk.setup, disk.files, hardest_setup, hardest_files)
@@ -27,19 +33,26 @@ pub fn lost_revolutions(disk: Disk, setup: Setup, files: [File]) -> List<Int> {
 fn extra_revolutions(hops: [Int], tuned_hops: [Int], sectors: SectorCount) -> Int {
   proved require hops.size == tuned_hops.size and hops.sum() <= 1 << 62
   proved require every position in 0..hops.size {
-    hops[position] >= 0 and tuned_hops[position] >= 0
+    hops[position] >= 0
+      and tuned_hops[position] >= 0
+      and (hops[position] - tuned_hops[position]) % sectors == 0
   }
 
   claim never panics
   claim 0 <= result <= hops.sum()
-  claim if every position, hop in hops { hop <= tuned_hops[position] } { result == 0 }
+  claim (result == 0) == none_is_longer(hops, tuned_hops)
 
   var lost = 0
   for position, hop in hops {
     invariant 0 <= lost <= hops[..position].sum()
+    invariant (lost == 0) == none_is_longer(hops[..position], tuned_hops)
 
     lost += max(hop - tuned_hops[position], 0) / sectors
   }
 
   lost
+}
+
+spec fn none_is_longer(hops: [Int], tuned_hops: [Int]) -> Bool {
+  hops.size <= tuned_hops.size and every position, hop in hops { hop <= tuned_hops[position] }
 }
