@@ -41,7 +41,6 @@ pub fn format(
   claim if succeeds { result.disk.layout == tuner.tune(hardest.0, hardest.1) }
 
   (hardest_setup, hardest_files) = tolerance.hardest(setup, files)
-  proof catalog.fits_on_any_machine(setup, files, hardest_setup, hardest_files)
   plan = tuner.tune(hardest_setup, hardest_files)
   proof layout.is_sound_on_any_machine(plan, hardest_setup, hardest_files, setup, files)
   bytes = image.write(setup, tolerance, files, contents, plan)

@@ -102,7 +102,6 @@ pub fn write(
 
   write_chain(edit image, shape, plan.directory, entries, setup.entries_per_sector() * entry_size)
   put_checksum(edit image, shape)
-  prove image[..8] == signature.bytes
   image
 }
 

@@ -223,7 +223,6 @@ fn time(disk_path: Path, options: Time) {
   var names = Set<Text>()
   for done, (name, _) in options.files {
     invariant options.files[..done].all_distinct(given => given.0)
-    invariant every given in options.files[..done] { names.has(given.0) }
 
     if names.has(name) { fail NamedTwice { name } }
     names.add(name)

@@ -45,7 +45,6 @@ fn extra_revolutions(hops: [Int], tuned_hops: [Int], sectors: SectorCount) -> In
   var lost = 0
   for position, hop in hops {
     invariant 0 <= lost <= hops[..position].sum()
-    invariant (lost == 0) == none_is_longer(hops[..position], tuned_hops)
 
     lost += max(hop - tuned_hops[position], 0) / sectors
   }

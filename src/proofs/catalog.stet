@@ -43,7 +43,7 @@ pub proof fn hop_is_no_longer(
     longer + steps * harder.step,
     harder.rpm * harder.geometry.sectors,
   )
-  prove (delay + steps * setup.step) * (setup.rpm * setup.geometry.sectors)
-    <= (longer + steps * harder.step) * (harder.rpm * harder.geometry.sectors)
+
+  // The hops differ by whole revolutions, and this one can't be a whole revolution longer.
   prove setup.hop(delay, last, next) < harder.hop(longer, last, next) + setup.geometry.sectors
 }

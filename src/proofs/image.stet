@@ -15,6 +15,7 @@ pub proof fn one_change_is_caught(image: [u8], offset: Int, byte: u8) {
     // The stored checksum has changed, and the bytes that it covers haven't.
     prove damaged[..25] + [0, 0, 0, 0] + damaged[29..] == summed
   } else {
+    // One of the bytes that the checksum covers has changed.
     prove damaged[..25] + [0, 0, 0, 0] + damaged[29..] == summed.with_item_at(offset, byte)
 
     // The stored checksum is the same, and the CRC of the bytes that it covers isn't.

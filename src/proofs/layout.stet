@@ -56,5 +56,6 @@ pub proof fn is_sound_on_any_machine(
   require plan.is_sound(setup, files), setup.is_same_disk(files, other, other_files)
   claim plan.is_sound(other, other_files)
 
+  // The room that files take doesn't depend on any speed or time.
   fits_on_any_machine(setup, files, other, other_files)
 }
