@@ -47,27 +47,74 @@ If the disk's path leads to an ordinary file, `format` replaces it only if it's 
 disk does, with `FLOPCRC1` or `FLOPTUN1`. `--force` skips that check and no other.
 
 It exits with 1 if the files can't go on the disk, the file to be replaced isn't a disk, or a disk
-lacks the file or is damaged. It exits with 2 for a wrong command line or a file that can't be read
-or written. The image's format is at the top of src/image.stet, and NOTES.md has the limits and the
-finer rules.
+lacks the file or is damaged. It exits with 2 for a file that can't be read or written, or a wrong
+command line, such as a tolerance beyond the limits or a name that's given to `time` twice. The image's
+format is at the top of src/image.stet, and NOTES.md has the limits and the finer rules.
+
+## Tuning for a real machine
+A disk that's tuned exactly has no time to spare. `time` times a disk, as it's laid out, on another
+machine. This file loads in 2.513 s at 300 rpm, but not on a drive that turns 2% fast:
+
+    seq 1 4000 | head -c 16384 > level.dat
+    ./interleave format exact.img -f level.dat 25ms
+    ./interleave time exact.img --rpm 306
+
+    Drive      306 rpm, and 6ms to step one track
+    Ticks      of 1/51 us: 625000 for a sector, 10000000 for a revolution, 306000 for a step
+    Directory  on track 20, and 5ms to search a sector
+
+       File       Delay  Predicted  Simulated  Seconds  Lost
+    A  level.dat   25ms  725650000  725650000   14.228    60
+       Total             725650000  725650000   14.228    60
+
+**Choose a tolerance.** `--drift` is how many rpm slower or faster the drive may turn, so 2% of 300 is
+6. `--slack` is how many percent longer the step, the directory delay and each file's delay may be, up
+to 100. The disk is then laid out for the *hardest machine*, which has the fastest speed and all the
+longest times, each rounded up to a microsecond.
+
+    ./interleave format real.img --drift 6 --slack 5 -f level.dat 25ms
+
+The report gains a line and a column:
+
+    Tolerance  294 to 306 rpm, and times up to 5% longer
+
+       File       Bytes  Sectors  Delay  Gap  Offset  Predicted  Simulated  Seconds  Untuned  Promised
+    A  level.dat  16384       65   25ms    3       3    3262500    3262500    3.263   13.838     3.330
+
+The load now takes 3.263 s on the machine as given, and at most the *promised* 3.330 s on any machine
+within the tolerance. The gap and the offset are the hardest machine's.
+
+**Check it,** at both ends of the range and beyond. Whatever is left out is as the disk stores it.
+
+    longest='--step 6300us --directory-delay 5250us -f level.dat 26250us'
+    ./interleave time real.img --rpm 306 $longest  # 3.200 s, and 0 lost
+    ./interleave time real.img --rpm 294 $longest  # 3.330 s, and 0 lost
+    ./interleave time real.img -f level.dat 40ms   # 16.078 s, and 64 lost
+
+*Lost* counts, for each sector of a load, the revolutions that pass before it beyond those on the
+hardest machine. Fewer counts as 0. Without a tolerance, the hardest machine is the stored one.
 
 ## Damaged disks
-Every image that `format` writes begins with `FLOPCRC1`, and has a CRC-32 of the whole image. `show`
-and `read` refuse it if the checksum is wrong, even for damage in a free sector. There are two limits:
-- An old image, which begins with `FLOPTUN1`, has no checksum. It's still read, and only damage that
-  breaks its format is noticed. A changed byte of a file, or another speed or delay, isn't.
+Every image that `format` writes begins with `FLOPCRC1`, and has a CRC-32 of the whole image. `show`,
+`read` and `time` refuse it if the checksum is wrong, even for damage in a free sector, or if it has a
+tolerance that `format` would refuse. There are two limits:
+- An old image, which begins with `FLOPTUN1`, has no checksum and no tolerance. It's still read, and
+  only damage that breaks its format is noticed. A changed byte of a file, or another speed or delay, isn't.
 - Several changes may happen to leave the checksum right, as about one in four billion random ones do.
   Changes that turn `FLOPCRC1` into `FLOPTUN1` make it an old image.
 
 ## What's proved
-These hold for every disk, drive and list of files within the limits in NOTES.md, given enough memory.
+These hold for every disk, drive, tolerance and list of files within the limits in NOTES.md, given
+enough memory.
 
 **Formatting**
 - The formatter gets every file that was listed, in order, with the bytes read from it and its own delay.
 - It accepts them exactly when their names differ and the disk has room for their bytes and their
   entries. It then can't crash or hang.
-- What's written is what the reader finds: the same drive, names, delays, bytes and chains. Each
-  format still reads its disk back before saving it, and that check is proved never to fail.
+- What's written is what the reader finds: the same drive, tolerance, names, delays, bytes and chains.
+  Each format still reads its disk back before saving it, and that check is proved never to fail.
+- The layout is the one that the hardest machine would get with no tolerance. The rules below about
+  what's soonest, and about the directory's track, speak of that machine.
 - No sector is in two files or twice in one, and no file has the label or any of the directory's track.
 - Each sector of a file arrives no later than any other that was still free for files, counting the
   delay, the stepping and the rotation. The first follows the directory's sector that has its entry.
@@ -81,22 +128,31 @@ These hold for every disk, drive and list of files within the limits in NOTES.md
 - A sector's time, a step and a delay are turned into ticks exactly. So in real time too, the computer
   is never late for a sector, and couldn't have caught it a revolution earlier.
 - A load reads the directory as far as the file's entry, and then the file's chain, each with its own
-  delay. Its predicted time equals the simulated drive's.
-- No count of ticks overflows 64 bits, including the totals and the untuned times.
+  delay. Its predicted time equals the simulated drive's, on every machine.
+- On any machine whose speed is within a disk's range, and whose times are no longer than the hardest
+  machine's, no load loses a revolution or takes longer than promised. That holds for every disk that
+  the reader accepts.
+- A promised time is exactly that of the hardest machine's sectors at the slowest speed, plus the
+  longest delay of the last one.
+- A load's Lost is 0 exactly when no more sectors pass before any of its own than on the hardest machine.
+- `time` uses each file's delay that it's given, and the stored one for any other file.
+- No count of ticks or revolutions overflows 64 bits, including the totals and the untuned and promised
+  times.
 
 **Reading and saving**
-- No image, however damaged, can crash or hang the reader or the report, and none is accepted that
-  gives a sector two uses.
+- No image, however damaged, can crash or hang the reader or either report, and none is accepted that
+  gives a sector two uses, or whose tolerance takes a speed or a time beyond the limits.
 - An image that's accepted has just what the reader reports in its label's fields, its directory and
   its chains, with only zeros after the end of each name and chain. Unless it's an old image, its
   checksum is right.
 - Every new image begins with `FLOPCRC1` and has the right checksum. If any one of its bytes is
   changed, to any other value, the reader refuses it.
-- An old image that holds a sound disk is read as that disk, whatever is where the checksum would be.
+- An old image that holds a sound disk is read as that disk, whatever is where the checksum and the
+  tolerance would be.
 - `read` prints exactly the bytes that the reader found for the file of that name.
 - The only thing that's ever written is the formatter's whole image, by the library's all-or-nothing
-  save, at the disk's path, and only after checking that it's none of the input files. `show` and
-  `read` write no file.
+  save, at the disk's path, and only after checking that it's none of the input files. `show`,
+  `read` and `time` write no file.
 - Without `--force`, nothing is saved until the path has been found to lead to no ordinary file, an
   empty one, or one that begins as a disk does. That doesn't cover what another program puts there
   between the check and the save.
@@ -108,6 +164,7 @@ lists them, and the lemmas are in src/proofs/.
 ## What's only tested
 - Parsing the command line, turning its options into a drive, naming a file after its path, and
   refusing a file or an image that's too large to be worth reading.
+- That `format` refuses a tolerance only if it's beyond the limits, and which option it names.
 - That `format` does replace an empty file, a disk, or with `--force` any other file, and what it
   does with links, folders, pipes and devices.
 - Which of two sectors that arrive together is taken. That, the layouts and the times agree with a slow
@@ -118,6 +175,8 @@ lists them, and the lemmas are in src/proofs/.
 - That the old format is what earlier versions wrote. A test shows and reads an image from one of them.
 - Which damage is reported, with what message, and that a crash or a failing disk leaves the old image
   or the new one.
-- The diagram, the messages, the exit codes and the table. Each of the table's cells, including the
-  gaps, the seconds and the untuned times, is compared with the slow model's.
-- The largest disk (16 MB, which takes under a second), filled to its last sector and its last entry.
+- The diagram, the messages, the exit codes and the tables. Each of their cells, including the gaps,
+  the seconds, the untuned times, the rounding of Promised and how many revolutions are lost, is compared
+  with the slow model's.
+- The largest disk (16 MB, which takes under a second), filled to its last sector and its last entry,
+  and a full one with the widest tolerance, timed at both ends of its range.
