@@ -99,7 +99,8 @@ Every image that `format` writes begins with `FLOPCRC1`, and has a CRC-32 of the
 `read` and `time` refuse it if the checksum is wrong, even for damage in a free sector, or if it has a
 tolerance that `format` would refuse. There are two limits:
 - An old image, which begins with `FLOPTUN1`, has no checksum and no tolerance. It's still read, and
-  only damage that breaks its format is noticed. A changed byte of a file, or another speed or delay, isn't.
+  only damage that breaks its format is noticed. A changed byte of a file, or another speed or delay,
+  isn't.
 - Several changes may happen to leave the checksum right, as about one in four billion random ones do.
   Changes that turn `FLOPCRC1` into `FLOPTUN1` make it an old image.
 
@@ -134,7 +135,8 @@ enough memory.
   the reader accepts.
 - A promised time is exactly that of the hardest machine's sectors at the slowest speed, plus the
   longest delay of the last one.
-- A load's Lost is 0 exactly when no more sectors pass before any of its own than on the hardest machine.
+- A load's Lost is 0 exactly when none of its sectors is kept waiting for more revolutions than on the
+  hardest machine.
 - `time` uses each file's delay that it's given, and the stored one for any other file.
 - No count of ticks or revolutions overflows 64 bits, including the totals and the untuned and promised
   times.
