@@ -1,7 +1,10 @@
 # Notes
 
 ## Open questions about the spec
-None.
+- Should `format --map` replace an earlier map without `--force`? An old map has something in it and
+  isn't a disk, so rule 9 protects it, and the map's ticket doesn't change that rule. For now a build
+  script has to remove the old map first, or pass `--force`. Rule 9 could instead let a map replace a
+  file that begins with the map's heading.
 
 ## Rules that must always hold
 1. Each sector belongs to at most one file, and no file is put on the label or the directory track.
@@ -20,6 +23,9 @@ None.
     as it did. With no tolerance, every image and report is what it was before there were tolerances.
 11. On any machine whose speed is within a disk's range, and whose times are no longer than the hardest
     machine's, no load loses a revolution or takes longer than promised.
+12. After a format that succeeds, the map lists exactly the sectors of each file's chain on that disk,
+    in order. A job that's refused writes no map.
+13. A format that succeeds gives the same image and the same report with `--map` as without it.
 
 ## Other rules
 - A tick is the longest time that divides both a microsecond and the passing of one sector. At 300 rpm
@@ -69,7 +75,15 @@ None.
   as not a disk.
 - A folder or a pipe is refused as the disk, except that a device or a pipe in /dev is written
   directly. At any path in /dev, a failure can leave a part of the image.
-- `format` saves before it prints. If the report can't be written, it fails with the new disk in place.
+- `format` saves the disk, then any map, and then prints. If the map or the report can't be written, it
+  fails with the new disk in place.
+- The map's path is looked at after the disk's, and before anything is saved. If it leads to an input
+  file, or without `--force` to a file that rule 9 protects, the job is refused with 1. If it leads to
+  the disk itself, `format` exits with 2, even with `--force`. Where that only shows once the disk
+  exists, the new disk stays.
+- A map's path that can't be looked at counts as one that can't be written, so the disk is still saved.
+- The map is saved as the disk is: all or nothing, through links, and not to a folder or a named pipe.
+  So it may replace an empty file, or another disk, without `--force`.
 - Any damage makes the whole disk unreadable, even if it's only a byte of padding that isn't zero. In
   an old image, free sectors, the directory's spare ones and the rest of the label's may hold anything.
 - A wrong checksum is reported only if the label's fields, the directory and the chains are in order.
