@@ -152,3 +152,17 @@ pub fn promised_ms(loads: [Load], setup: Setup, tolerance: Tolerance) -> Int {
   micros = (passed * sector_units).ceil_div(slowest_units) + loads.sum(load => load.last_delay)
   micros.ceil_div(1000)
 }
+
+pub fn map(files: [File], laid_out: Outcome) -> Text {
+  var text = "file,number,track,sector\n"
+  for index, file in files {
+    var name: Text = file.name, number = 0
+    if name.contains(",") or name.contains(`"`) { name = `"` + name.replace(`"`, `""`) + `"` }
+    for address in laid_out.chains[index] {
+      number += 1
+      text.add("{name},{number},{address.track},{address.sector}\n")
+    }
+  }
+
+  text
+}
