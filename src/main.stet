@@ -8,6 +8,7 @@ import ./formatter
 import ./geometry { Geometry, SectorCount, SectorSize, TrackCount }
 import ./image
 import ./report
+import ./sector_map
 import ./timing { Rpm, max_delay_micros, max_step_micros }
 import ./tolerance { Tolerance, max_slack, may_drift, may_lengthen_delay, may_lengthen_step }
 
@@ -58,7 +59,8 @@ data Format {
   tracks: TrackCount = 40,        // tracks on the disk
   sectors: SectorCount = 16,      // sectors on each track
   sector_size: SectorSize = 256,  // bytes in each sector, of which 2 are its link
-  force: Bool,                    // replace a file that isn't a disk
+  map: cli.File?,                 // also write each file's sectors to FILE, as CSV
+  force: Bool,                    // replace a file that isn't a disk, such as an old map
 }
   // The slack's range is here, and not in its type, so that --drift is named if both are wrong.
   where may_drift(rpm, drift),
@@ -70,7 +72,7 @@ data Format {
     files.all(((_, delay)) => may_lengthen_delay(delay.micros(), slack)),
     "--slack: takes a file's delay over 60s"
 
-Format is cli.Cli { files as "-f --file FILE DELAY" }
+Format is cli.Cli { files as "-f --file FILE DELAY", map as "--map FILE" }
 
 // Whatever is left out is as the disk stores it.
 data Time {
@@ -87,13 +89,18 @@ type Delay = Duration where 0 <= it.micros() <= max_delay_micros, "has to be fro
 type Step = Duration where 0 <= it.micros() <= max_step_micros, "has to be from 0s to 1s"
 
 // A file that can't be put on a disk, whatever else is there.
-type BadInput = bad_name(path: Text) | is_the_disk(path: Text) | too_large(path: Text)
+type BadInput =
+  | bad_name(path: Text)
+  | is_the_disk(path: Text)
+  | is_the_map(path: Text)
+  | too_large(path: Text)
 
 BadInput is Shown {
   fn text(self) -> Text {
     match self {
       :bad_name(path) => "{path}: a name has to be 1 to {max_name_size} printable ASCII characters"
       :is_the_disk(path) => "{path}: the disk would overwrite this file"
+      :is_the_map(path) => "{path}: the map would overwrite this file"
       :too_large(path) => "{path}: it's larger than the disk"
     }
   }
@@ -102,6 +109,7 @@ BadInput is Shown {
 data NoSuchFile { name: Text }
 data NamedTwice { name: Text }
 data NotADisk { path: Text }
+data MapIsTheDisk { path: Text }
 
 fn Format.setup(self) -> Setup {
   Setup {
@@ -172,8 +180,39 @@ fn format(disk_path: Path, options: Format) {
     fail NotADisk { path: disk_path.display() }
   }
 
+  // A map that can't be written doesn't refuse the job, so that's left for save_map to report.
+  if options.map is some(map) {
+    check_map(map.path(), disk_path, options) catch io.Error(_) {}
+  }
+
   io.save(disk_path, formatted.bytes)
+  if options.map is some(map) { save_map(map.path(), disk_path, options, formatted.disk) }
   print(report.describe(formatted.disk))
+}
+
+// Fails if a map at this path would overwrite something that has to be kept.
+fn check_map(map_path: Path, disk_path: Path, options: Format) {
+  // The disk may not exist yet, and then only the paths can be compared.
+  is_same_path = io.is_within(map_path, disk_path) and io.is_within(disk_path, map_path)
+  if is_same_path or io.is_same_file(map_path, disk_path) {
+    fail MapIsTheDisk { path: map_path.display() }
+  }
+
+  for (source, _) in options.files {
+    if io.is_same_file(source.path(), map_path) { fail BadInput.is_the_map(source.text()) }
+  }
+
+  if not options.force and not may_replace(map_path) { fail NotADisk { path: map_path.display() } }
+}
+
+fn save_map(map_path: Path, disk_path: Path, options: Format, saved: disk.Disk) {
+  // Two paths may only turn out to be one file once the disk exists, as where case is ignored.
+  check_map(map_path, disk_path, options) catch NotADisk(_) | BadInput(_) {
+    // A file has appeared since the first check, and it's too late to refuse the job.
+    fail io.error(map_path, :exists)
+  }
+
+  io.save(map_path, sector_map.write(saved))
 }
 
 // An ordinary file has to be empty or begin as a disk does. Anything else is left for the save to
@@ -275,6 +314,7 @@ fn main() -> u8 {
       BadInput(input) => complain(1, input.text())
       NotADisk(file) =>
         complain(1, "{file.path}: it isn't a disk, so it's only replaced with --force")
+      MapIsTheDisk(map) => complain(2, "{map.path}: the map would overwrite the disk")
       NoSuchFile(missing) => complain(1, "the disk has no file named {missing.name}")
       NamedTwice(file) => complain(2, "--file: {file.name} is given twice")
       Damage(damage) => complain(1, "the disk can't be read: {damage.message}")

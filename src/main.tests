@@ -543,6 +543,145 @@ test "time fails as read does, for a bad disk or a name that isn't on it" with s
   })
 }
 
+const heading = "file,number,track,sector\n"
+
+test "--map lists each file's sectors, and changes neither the image nor the report"
+    with scenarios {
+  with_tool(() => {
+    write_file(
+      "src/game.bas",
+      List.filled_by(24, line => "{line + 1}0 PRINT {line + 1}\n").join(""),
+    )
+    write_file("hi,\"lo\"", "0123456789\n".repeat(12))
+    job = "{small} --drift 6 --slack 5 -f src/game.bas 25ms -f empty 10ms -f 'hi,\"lo\"' 60ms"
+    expected = """
+      Disk       4 tracks of 8 sectors of 128 bytes, with 18 free for files
+      Drive      300 rpm, and 6ms to step one track
+      Ticks      of 1us: 25000 for a sector, 200000 for a revolution, 6000 for a step
+      Directory  on track 2, and 5ms to search a sector
+      Tolerance  294 to 306 rpm, and times up to 5% longer
+
+      A2 is file A's second sector, # the directory, - kept for it, * the label and . free
+      Track |  0  1  2  3  4  5  6  7
+          0 |  *  .  .  .  .  .  .  .
+          1 | A3  . A1  .  . A2  .  .
+          2 | #1  -  -  -  -  -  -  -
+          3 |  .  . C1  .  .  . C2  .
+
+      Load times in ticks and in seconds, and the seconds that consecutive sectors would take
+         File      Bytes  Sectors  Delay  Gap  Offset  Predicted  Simulated  Seconds  Untuned  Promised
+      A  game.bas    294        3   25ms    2       2     250000     250000    0.250    0.700     0.256
+      B  empty         0        0   10ms    1       1      30000      30000    0.030    0.030     0.031
+      C  hi,"lo"     132        2   60ms    3       3     235000     235000    0.235    0.385     0.242
+         Total       426        5                         515000     515000    0.515    1.115     0.529
+
+      """
+
+    map = """
+      file,number,track,sector
+      game.bas,1,1,2
+      game.bas,2,1,5
+      game.bas,3,1,0
+      "hi,""lo""\",1,3,2
+      "hi,""lo""\",2,3,6
+
+      """
+
+    expect run_command("format a.img --map a.csv {job}") == CommandResult { stdout: expected }
+    expect read_file("a.csv") == map
+    expect run_command("format d.img {job}") == CommandResult { stdout: expected }
+    expect read_file_bytes("a.img") == read_file_bytes("d.img")
+
+    expect run_command("format b.img {small} -f a.csv 10ms").stdout.contains(
+      "A  a.csv    106        1   10ms    1       1      85000      85000    0.085    0.235"
+    )
+    expect run_command("read b.img a.csv") == CommandResult { stdout: map }
+  })
+}
+
+test "a job that's refused, or whose disk can't be saved, writes no map" with scenarios {
+  (job, expected) = each(
+    (
+      "d.img --tracks 2 --sectors 2 -f notes 10ms -f two 10ms",
+      refused(1, "the files need 2 sectors, and the disk holds 1"),
+    ),
+    ("d.img -f absent 1ms", refused(2, "absent: no such file or folder")),
+    ("notes", not_a_disk("notes")),
+    ("nowhere/d.img", refused(2, "nowhere/d.img: no such file or folder")),
+  )
+
+  with_tool(() => {
+    write_file("two", "2\n")
+    expect run_command("format {job} --map a.csv") == expected
+    expect read_file("a.csv") is none
+  })
+}
+
+test "a map that can't be written leaves the new disk, and no report" with scenarios {
+  (path, reason) = each(
+    ("nowhere/a.csv", "no such file or folder"),
+    ("notes/a.csv", "it isn't a folder"),
+    ("empty", "access is denied"),
+    ("game", "access is denied"),
+  )
+
+  with_tool(() => {
+    main_host().run_function(() => file_details.chmod("empty", 0o400))
+    main_host().run_function(() => file_details.chmod("game", 0o200))
+    expect run_command("format d.img {small} --map {path} -f notes 10ms")
+      == refused(2, "{path}: {reason}")
+    expect run_command("read d.img notes") == CommandResult { stdout: "hello\n" }
+  })
+}
+
+test "a map replaces a file that isn't a disk, even an old map, only with --force" with scenarios {
+  contents = each(program, heading)
+  with_tool(() => {
+    write_file("a.csv", contents)
+    job = "format d.img {tiny} --map a.csv -f notes 1ms"
+    expect run_command(job) == not_a_disk("a.csv")
+    expect read_file("a.csv") == contents and read_file_bytes("d.img") is none
+    expect run_command("{job} --force").exit_code == 0
+    expect read_file("a.csv") == "{heading}notes,1,0,2\n"
+  })
+}
+
+test "a map replaces an empty file, or another disk" with scenarios {
+  with_tool(() => {
+    write_file("a.csv", each("", "FLOPCRC1"))
+    expect run_command("format d.img {tiny} --map a.csv").exit_code == 0
+    expect read_file("a.csv") == heading
+  })
+}
+
+test "a map never overwrites an input or its own disk" with scenarios {
+  job = "format d.img {small} {each("", "--force")} -f notes 1ms -f empty 1ms"
+  is_the_disk = refused(2, "./d.img: the map would overwrite the disk")
+  with_tool(() => {
+    for input in ["notes", "empty"] {
+      expect run_command("{job} --map ./{input}")
+        == refused(1, "{input}: the map would overwrite this file")
+    }
+
+    expect read_file("notes") == "hello\n" and read_file("empty") == ""
+    expect run_command("{job} --map ./d.img") == is_the_disk
+    expect read_file_bytes("d.img") is none
+
+    write_file("d.img", old_image)
+    expect run_command("{job} --map ./d.img") == is_the_disk
+    expect read_file_bytes("d.img") == old_image
+  })
+}
+
+test "only format takes --map, and its help lists it" with scenarios {
+  with_tool(() => {
+    expect run_command("format --help").stdout.contains("--map FILE")
+    for command in ["show d.img", "read d.img notes", "time d.img"] {
+      expect run_command("{command} --map a.csv") == refused(2, "unknown option --map (see --help)")
+    }
+  })
+}
+
 test "whatever fails, the disk is the old one or the new one" with scenarios {
   with_tool(() => {
     expect run_command("format d.img {small} -f notes 1ms").exit_code == 0
@@ -550,9 +689,20 @@ test "whatever fails, the disk is the old one or the new one" with scenarios {
   })
 }
 
+// They're saved one after the other, so a crash can leave the new disk with the old map.
+test "whatever fails, the disk and the map are each the old one or the new one" with scenarios {
+  ignored = each("d.img", "a.csv")
+  with_tool(() => {
+    job = "format d.img {small} --map a.csv --force"
+    expect run_command("{job} -f notes 1ms").exit_code == 0
+    check_all_or_nothing("{job} -f game 30ms", ignored_files: [ignored])
+  })
+}
+
 table Concurrent | arguments: Str {
   format_game    | "format d.img --tracks 4 -f game 30ms"
   format_notes   | "format d.img --tracks 3 -f notes 5ms"
+  format_and_map | "format d.img --tracks 5 --map a.csv --force -f game 1ms"
   show           | "show d.img"
   time           | "time d.img --rpm 306"
 }

@@ -69,6 +69,36 @@ expect_text err "pipe: it's a pipe"
 expect_exit 2 "$PROGRAM" format loop
 expect_text err 'loop: access is denied'
 
+# A map overwrites neither an input nor its disk under another name, even one that led nowhere until
+# the disk was saved.
+ln numbers hard.csv
+ln -s numbers soft.csv
+for path in hard.csv soft.csv; do
+  expect_exit 1 "$PROGRAM" format mapped.img --force --map $path --file numbers 1ms
+  expect_text err 'numbers: the map would overwrite this file'
+done
+ln -s mapped.img early.csv
+expect_exit 2 "$PROGRAM" format mapped.img --force --map early.csv --file numbers 1ms
+expect_text err 'early.csv: the map would overwrite the disk'
+expect_exit 0 "$PROGRAM" read mapped.img numbers
+seq 1 2000 | cmp - out
+
+for path in folder pipe loop /dev/full; do
+  rm mapped.img
+  expect_exit 2 "$PROGRAM" format mapped.img --map $path
+  expect_text err "$path: "
+  test ! -s out
+  expect_exit 0 "$PROGRAM" show mapped.img
+done
+
+# A file that appears at the map's path while the disk is being saved is kept. This disk is far more
+# than a pipe holds, so its save can't end before the file is there.
+{ "$PROGRAM" format /dev/stdout --sectors 64 --sector-size 1024 --map late.csv 2> err || echo $? > code; } |
+  { head -c 1 > /dev/null; echo mine > late.csv; cat > /dev/null; }
+test "$(cat code)" = 2
+test "$(cat late.csv)" = mine
+expect_text err 'late.csv: '
+
 expect_exit 1 "$PROGRAM" show /dev/zero
 expect_text err 'larger than any disk'
 
