@@ -2,9 +2,23 @@
 # Fills the largest disk that the format allows, at the limits of each time, and reads it back.
 set -e
 
-# Formats a disk of 255 tracks with sectors of 1,024 bytes, and checks that it came out full.
+# Copies a map from the report's diagram, for files that have plain names.
+map_from_report() {
+  awk '
+    BEGIN { print "file,number,track,sector" }
+    $2 == "|" { for (column = 3; column <= NF; column++) place[$column] = $1 "," column - 3 }
+    ($1 1) in place && $1 ~ /^[A-Z]+$/ {
+      for (number = 1; number <= $4; number++) print $2 "," number "," place[$1 number]
+    }
+  ' report
+}
+
+# Formats a disk of 255 tracks with sectors of 1,024 bytes, and checks that it came out full, and
+# that its map agrees with its diagram.
 format_full() {
-  "$PROGRAM" format disk.img --tracks 255 --sector-size 1024 "$@" > report
+  rm -f map.csv
+  "$PROGRAM" format disk.img --tracks 255 --sector-size 1024 --map map.csv "$@" > report
+  map_from_report | cmp - map.csv
   grep -q 'with 0 free for files' report
   "$PROGRAM" show disk.img | cmp - report
 }
