@@ -12,9 +12,16 @@ import ./sector_map
 import ./timing { Rpm, max_delay_micros, max_step_micros }
 import ./tolerance { Tolerance, max_slack, may_drift, may_lengthen_delay, may_lengthen_step }
 
-// All that's ever written is a whole image from the formatter, by a save that's all or nothing.
+// All that's ever written is a whole image from the formatter, and then its map, each by a save
+// that's all or nothing.
 claim before io.save(_, bytes, is_durable) {
-  is_durable and last formatter.format returned formatted and bytes == formatted.bytes
+  is_durable
+    and last formatter.format returned formatted
+    and if io.save never called {
+      bytes == formatted.bytes
+    } else {
+      bytes == sector_map.text_of(formatted.disk)
+    }
 }
 
 // Without --force, nothing is saved over a file that has something in it and isn't a disk.
@@ -136,12 +143,45 @@ fn name_of(path: Path) -> Name? { Name.of(try (try path.name()).bytes.utf8()) }
 
 fn format(disk_path: Path, options: Format) {
   claim if succeeds { io.save(path: disk_path) returned _ }
+  claim io.save.calls.size <= 2
 
-  // The disk is saved only at its own path, and never over one of its files.
+  // The disk is saved first, at its own path. Once that has succeeded, the map is saved at its own,
+  // and never over the disk.
   claim before io.save(path, _, _) {
-    path == disk_path and every (source, _) in options.files {
-      io.is_same_file(source.path(), disk_path) returned false
+    if io.save never called {
+      path == disk_path
+    } else {
+      options.map is some(map)
+        and path == map.path()
+        and io.save(path: disk_path) returned _
+        and last io.is_same_file(path, disk_path) returned false
     }
+  }
+
+  // Neither is saved over one of the disk's files.
+  claim before io.save(path, _, _) {
+    every (source, _) in options.files { io.is_same_file(source.path(), path) returned false }
+  }
+
+  // The map is that of the disk which the reader finds in the saved image.
+  claim if succeeds and options.map is some(map) {
+    any io.save(image_path, saved, _) returned _ {
+      image_path == disk_path and any io.save(map_path, listed, _) returned _ {
+        map_path == map.path() and any formatter.format returned formatted {
+          formatted.disk.is_in(saved) and listed == sector_map.text_of(formatted.disk)
+        }
+      }
+    }
+  }
+
+  // Nothing is printed until the disk and any map have been saved.
+  claim before print(_) {
+    io.save never failed and io.save.calls.size == if options.map is none { 1 } else { 2 }
+  }
+
+  // The report depends only on the formatter's disk, so a map can't change it.
+  claim before print(bytes) {
+    last formatter.format returned formatted and bytes == report.describe(formatted.disk).bytes
   }
 
   // The formatter gets each of the files that were asked for, in order, with its own delay.
@@ -206,6 +246,8 @@ fn check_map(map_path: Path, disk_path: Path, options: Format) {
 }
 
 fn save_map(map_path: Path, disk_path: Path, options: Format, saved: disk.Disk) {
+  proved require saved.is_sound()
+
   // Two paths may only turn out to be one file once the disk exists, as where case is ignored.
   check_map(map_path, disk_path, options) catch NotADisk(_) | BadInput(_) {
     // A file has appeared since the first check, and it's too late to refuse the job.
