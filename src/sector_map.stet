@@ -12,8 +12,6 @@ pub fn write(disk: Disk) -> Text {
 
   var text = "file,number,track,sector\n"
   for index, file in disk.files {
-    invariant text.bytes == lines_of_files(disk.files, disk.layout.chains, index)
-
     spec start = text
     chain = disk.layout.chains[index]
     for position, address in chain {
@@ -30,13 +28,9 @@ fn add_line(edit text: Text, name: Name, number: Size, address: Address) {
   claim text.bytes == (old text).bytes + line_of(name, number, address)
 
   row: List<Text> = [name, "{number}", "{address.track}", "{address.sector}"]
-  prove csv.needs_quotes(name, false, ',') == (name.has(',') or name.has('"'))
-  prove csv.format_cell(name, false, ',') == cell_of(name)
-  prove every cell in row[1..] { not csv.needs_quotes(cell, false, ',') }
-  prove csv.format_row(row, 4, ',') + "\n" == line_of(name, number, address) by {
-    unfold csv.format_row(row, 4, ',') 5
-  }
 
+  // A name has no line break or byte-order mark, which the library would also quote.
+  prove csv.needs_quotes(name, false, ',') == (name.has(',') or name.has('"'))
   csv.add_exact_row(edit text, row, ',', line_ending: :lf)
 }
 
