@@ -82,6 +82,8 @@
   the disk itself, `format` exits with 2, even with `--force`. Where that only shows once the disk
   exists, the new disk stays.
 - A map's path that can't be looked at counts as one that can't be written, so the disk is still saved.
+  So does one where a protected file appears while the disk is being saved.
+- The disk and its map are two saves, with no lock. Rule 12 is about the disk that the same run saved.
 - The map is saved as the disk is: all or nothing, through links, and not to a folder or a named pipe.
   So it may replace an empty file, or another disk, without `--force`.
 - Any damage makes the whole disk unreadable, even if it's only a byte of padding that isn't zero. In

@@ -43,13 +43,36 @@ is free. A load runs from the first sector of the directory until the file's las
     ./interleave read demo.img game.bas | cmp - game.bas # follows the file's chain
     ./interleave format --help                           # lists the options and their defaults
 
-If the disk's path leads to an ordinary file, `format` replaces it only if it's empty or begins as a
-disk does, with `FLOPCRC1` or `FLOPTUN1`. `--force` skips that check and no other.
+If the disk's or the map's path leads to an ordinary file, `format` replaces it only if it's empty or
+begins as a disk does, with `FLOPCRC1` or `FLOPTUN1`. `--force` skips that check and no other.
 
 It exits with 1 if the files can't go on the disk, the file to be replaced isn't a disk, or a disk
 lacks the file or is damaged. It exits with 2 for a file that can't be read or written, or a wrong
 command line, such as a tolerance beyond the limits or a name that's given to `time` twice. The image's
 format is at the top of src/image.stet, and NOTES.md has the limits and the finer rules.
+
+## A map for your loader
+`--map FILE` also writes each file's sectors as CSV, for a build script to read.
+
+    rm -f demo.csv
+    ./interleave format demo.img --tracks 6 --map demo.csv -f game.bas 45ms -f font.bin 8ms
+    head -n 4 demo.csv
+
+    file,number,track,sector
+    game.bas,1,2,2
+    game.bas,2,2,7
+    game.bas,3,2,12
+
+The files come in the order given, and their sectors in the order of the chain, numbered as in the
+diagram. An empty file has no line, and a disk with no files has just the heading. A name that has a
+comma or a double quote is put in double quotes, with its own doubled. Each line ends with a line feed.
+
+- **Remove the old map first,** as above, or pass `--force`. It isn't a disk, so otherwise the job is
+  refused and nothing is written. A map never overwrites an input file or its own disk.
+- **Check the exit code.** The disk is saved first, then the map, and then the report is printed. If the
+  map can't be written, `format` exits with 2 and prints no report, and the new disk stays. After that
+  or a crash, an old map that's still there doesn't match the disk.
+- **Run one format of a disk at a time.** Two at once can leave the disk of one with the map of the other.
 
 ## Tuning for a real machine
 A disk that's tuned exactly has no time to spare. `time` times a disk, as it's laid out, on another
@@ -152,12 +175,19 @@ enough memory.
 - An old image that holds a sound disk is read as that disk, whatever is where the checksum and the
   tolerance would be.
 - `read` prints exactly the bytes that the reader found for the file of that name.
-- The only thing that's ever written is the formatter's whole image, by the library's all-or-nothing
-  save, at the disk's path, and only after checking that it's none of the input files. `show`,
-  `read` and `time` write no file.
+- All that's ever written is the formatter's whole image at the disk's path, and then any map at its
+  own. Each is written by the library's all-or-nothing save, and only after checking that its path is
+  none of the input files, and that the map's isn't the disk. `show`, `read` and `time` write no file.
 - Without `--force`, nothing is saved until the path has been found to lead to no ordinary file, an
   empty one, or one that begins as a disk does. That doesn't cover what another program puts there
   between the check and the save.
+
+**The map**
+- A format that succeeds with `--map` has saved, byte for byte, the heading and a line for each sector of
+  each file's chain in the image that it saved, in order.
+- No map is saved until the disk has been, and no report is printed until both have been.
+- What the formatter is given doesn't depend on `--map`, and the image and the report come only from
+  what it returns.
 
 The proofs begin once the command line has been parsed, and end at the layouts and counts of ticks
 that the report is made from. They rely on the claims of Stet's libraries. `stet prove --list-claims`
@@ -169,6 +199,8 @@ lists them, and the lemmas are in src/proofs/.
 - That `format` refuses a tolerance only if it's beyond the limits, and which option it names.
 - That `format` does replace an empty file, a disk, or with `--force` any other file, and what it
   does with links, folders, pipes and devices.
+- That a map at a protected path refuses the job before the disk is saved, and that one which can't be
+  written still leaves the new disk.
 - Which of two sectors that arrive together is taken. That, the layouts and the times agree with a slow
   model: on small disks, on disks and drives drawn from the whole range, and on six full disks of up to
   616 sectors, among which are every sector size, 255 tracks, and 64 sectors to a track.
@@ -176,9 +208,10 @@ lists them, and the lemmas are in src/proofs/.
   of the format, and a test has an image that's worked out by hand.
 - That the old format is what earlier versions wrote. A test shows and reads an image from one of them.
 - Which damage is reported, with what message, and that a crash or a failing disk leaves the old image
-  or the new one.
+  or the new one, and likewise the map.
 - The diagram, the messages, the exit codes and the tables. Each of their cells, including the gaps,
   the seconds, the untuned times, the rounding of Promised and how many revolutions are lost, is compared
   with the slow model's.
 - The largest disk (16 MB, which takes under a second), filled to its last sector and its last entry,
-  and a full one with the widest tolerance, timed at both ends of its range.
+  and a full one with the widest tolerance, timed at both ends of its range. Each one's map is compared
+  with its diagram.
