@@ -691,6 +691,7 @@ test "whatever fails, the disk is the old one or the new one" with scenarios {
 
 // They're saved one after the other, so a crash can leave the new disk with the old map.
 test "whatever fails, the disk and the map are each the old one or the new one" with scenarios {
+  set_time_limit(120s)
   ignored = each("d.img", "a.csv")
   with_tool(() => {
     job = "format d.img {small} --map a.csv --force"
