@@ -132,21 +132,21 @@ These hold for every disk, drive, tolerance and list of files within the limits 
 enough memory.
 
 **Formatting**
-- The formatter gets every file that was listed, in order, with the bytes read from it and its own delay.
-- It accepts them exactly when their names differ and the disk has room for their bytes and their
-  entries. It then can't crash or hang.
+- Every file that was listed is passed on to be laid out, in order, with its bytes and its own delay.
+- They're laid out exactly when their names differ and the disk has room for their bytes and their
+  entries. Laying them out can't crash or hang.
 - What's written is what the reader finds: the same drive, tolerance, names, delays, bytes and chains.
   Each format still reads its disk back before saving it, and that check is proved never to fail.
-- The layout is the one that the hardest machine would get with no tolerance. The rules below about
-  what's soonest, and about the directory's track, speak of that machine.
+- The layout is the one that the hardest machine would get with no tolerance. Wherever a rule in this
+  list compares times, they're that machine's.
 - No sector is in two files or twice in one, and no file has the label or any of the directory's track.
 - Each sector of a file arrives no later than any other that was still free for files, counting the
   delay, the stepping and the rotation. The first follows the directory's sector that has its entry.
 - The directory begins at sector 0 and stays on its track. Its sectors are distinct, just enough for
   the entries, and each the soonest that was left on that track.
-- No other directory track, from track 1 on, gives these files a smaller total when they're laid out
-  in the same way, and a tie goes to the one nearest the middle, and then the lower. That doesn't make
-  it the best of all possible layouts.
+- No other directory track, from track 1 on, loads these files sooner in total when they're laid out in
+  the same way. That doesn't make it the best of all possible layouts. A tie goes to the track nearest
+  the middle (half the number of tracks, rounded down), and then to the lower.
 
 **Times**
 - A sector's time, a step and a delay are turned into ticks exactly. So in real time too, the computer
@@ -174,28 +174,33 @@ enough memory.
   changed, to any other value, the reader refuses it.
 - An old image that holds a sound disk is read as that disk, whatever is where the checksum and the
   tolerance would be.
-- `read` prints exactly the bytes that the reader found for the file of that name.
-- All that's ever written is the formatter's whole image at the disk's path, and then any map at its
-  own. Each is written by the library's all-or-nothing save, and only after checking that its path is
-  none of the input files, and that the map's isn't the disk. `show`, `read` and `time` write no file.
-- Without `--force`, nothing is saved until the path has been found to lead to no ordinary file, an
-  empty one, or one that begins as a disk does. That doesn't cover what another program puts there
-  between the check and the save.
+- A `read` that succeeds has printed exactly the bytes that the disk has for the file of that name.
+- `format` saves only the whole image at the disk's path, and then any map at its own. `show`, `read`
+  and `time` write no file.
+- Before each save, `format` checks that the path isn't an input file, and that the map's isn't the disk.
+- Without `--force`, it also checks that any ordinary file there is empty or begins as a disk does.
 
 **The map**
 - A format that succeeds with `--map` has saved, byte for byte, the heading and a line for each sector of
   each file's chain in the image that it saved, in order.
 - No map is saved until the disk has been, and no report is printed until both have been.
-- What the formatter is given doesn't depend on `--map`, and the image and the report come only from
-  what it returns.
+- A format that succeeds gives the same image and the same report with `--map` as without it.
 
-The proofs begin once the command line has been parsed, and end at the layouts and counts of ticks
-that the report is made from. They rely on the claims of Stet's libraries. `stet prove --list-claims`
-lists them, and the lemmas are in src/proofs/.
+**Where the proofs stop**
+- They begin once the command line has been turned into a drive, a tolerance and a list of files. They
+  end at the layouts and counts of ticks that the report is made from.
+- They cover one run. Another program, or another format, can change a file between its check and its
+  save, or afterwards.
+- That a save is all or nothing is up to Stet's library. A path in /dev, such as a device or
+  /dev/stdout, is written directly, so a failure can leave a part of the disk or the map there.
+- They rely on the claims of Stet's libraries.
+
+`stet prove --list-claims` lists this program's claims, and the lemmas are in src/proofs/.
 
 ## What's only tested
-- Parsing the command line, turning its options into a drive, naming a file after its path, and
-  refusing a file or an image that's too large to be worth reading.
+- Parsing the command line, turning its options into a drive and a tolerance, naming a file after its
+  path, and refusing a file or an image that's too large to be worth reading.
+- That `read` and `time` find a name that's on the disk.
 - That `format` refuses a tolerance only if it's beyond the limits, and which option it names.
 - That `format` does replace an empty file, a disk, or with `--force` any other file, and what it
   does with links, folders, pipes and devices.
