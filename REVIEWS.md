@@ -46,3 +46,53 @@ Each was seen, and each is allowed by README.md or NOTES.md, but could hurt a us
   and inputs and images from pipes.
 - Delays at and beyond the limits, and in odd spellings. The largest disk with a map took 0.1 s.
 - Not tried: permissions, since this ran as root, and a file system that ignores case.
+
+## 2027-01-08, a second look at the same program (f66c06a)
+No new bug was found. This review looked where the one above didn't, and that one's bug and five gaps
+are still open. The commands use the same game.bas.
+
+### For the owner to decide
+Each was seen. README.md or NOTES.md allows it or leaves it open, but it could hurt a user.
+
+6. **A disk can be new while its map is still the old one,** and nothing in either file shows that. A
+   loader that's built from that map loads the wrong sectors. With `--force --map a.csv`, it happened
+   after Ctrl-C, a kill or a full disk between the two saves. It also happened when the last sync of the
+   disk's own save failed. That exits with 2 and says "a.img: the system reported an error", as a failure
+   that keeps the old disk does. None of these exits with 0, so a script that checks the code is safe.
+7. **An ordinary file that's named as /dev/fd/N can be left half written.** With a good disk in a.img,
+   `(trap '' XFSZ; ulimit -f 8; interleave format /dev/fd/3 -f game.bas 9ms 3<> a.img)` exits with 2,
+   and leaves 8,192 of its 163,840 bytes. Also, `--force --map /dev/fd/3 3>> log` empties the log first,
+   with exit 0, though `--force --map /dev/stderr 2>> log` appends. NOTES.md allows a part of an image
+   at a path in /dev, but its rule 6 has no such exception.
+8. **A link to /dev/stdout is refused, as the map or as the disk.** After `ln -s /dev/stdout a.csv`,
+   `--map a.csv` exits with 2, though /dev/stdout itself and a link to /dev/null both work. NOTES.md says
+   that saves go through links. The message says what to do, and nothing is lost. It may be worth
+   settling along with the bug above.
+9. **A later file can load more slowly than it would untuned,** since earlier files get the better
+   places. With `big` of 98,552 bytes and `boot` of 254, `--sectors 10 --step 20ms -f big 5ms -f boot 25ms`
+   loads boot in 0.445 s, against 0.225 s untuned, and 0.105 s if it's listed first. Some file was slower
+   than untuned on 206 of 2,500 common disks that were at least half full, but the total never was.
+   Only NOTES.md says that the order matters.
+
+### What was tried
+- Five earlier versions, built from the history, on 250 random jobs each. Today's program shows, reads
+  and times their images as it does its own. Their reports match too, except for two versions from
+  before the directory's spare sectors were drawn as `-`. Each new checksum agreed with zlib's.
+- 800 formats with a map, each with an error, a kill or Ctrl-C injected at one system call. The disk and
+  the map were each wholly old or wholly new, the map was never ahead of the disk, and exit 0 always
+  meant that both were new. A kill can leave a hidden `.saving~` file, which the next save removes.
+- Permissions, as root without its right to override them: read-only and write-only files, and folders
+  that can't be written, listed or entered. No protected file was changed.
+- The check of rule 9 lets a path through if looking at it fails as invalid. An injected error of that
+  kind did lose a file, but no real path did: paths near and over 4,096 bytes, chains of up to 60 links,
+  and `..` after a missing name or a file were all refused.
+- 600 reads of a disk while it was being formatted again and again. Each gave one whole version. A file
+  that appeared at the disk's path while an input was still being read was kept.
+- A disk inside a disk, read back through pipes, and a disk piped into its own next format. Also slow and
+  non-blocking pipes, named pipes as inputs, and a terminal or a socket for the map.
+- Names such as `-`, `--`, `--help` and a single space, through `format`, `read` and `time`. Options in
+  other orders, repeated (the last wins), and at the ends of 64 bits.
+- The largest disk on one core, with steps and delays chosen to slow the search, took at most 0.25 s.
+  A job of 100 such files used 1.6 GB before it was refused, since every input is read first.
+- README.md's examples print what it shows.
+- Not tried: a file system that ignores case, a real block device, and files of another user.
