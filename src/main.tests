@@ -82,6 +82,10 @@ fn not_a_disk(path: Str) -> CommandResult {
   refused(1, "{path}: it isn't a disk, so it's only replaced with --force")
 }
 
+fn not_a_map(path: Str) -> CommandResult {
+  refused(1, "{path}: it isn't a map, so it's only replaced with --force")
+}
+
 const program = "10 PRINT \"HELLO\"\n20 GOTO 10\n"
 const tiny = "--tracks 2 --sectors 4 --sector-size 128"
 const font = "ABCDEFGHIJKLMNOPQRSTUVWXYZ\n".repeat(5)
@@ -548,10 +552,7 @@ const heading = "file,number,track,sector\n"
 test "--map lists each file's sectors, and changes neither the image nor the report"
     with scenarios {
   with_tool(() => {
-    write_file(
-      "src/game.bas",
-      List.filled_by(24, line => "{line + 1}0 PRINT {line + 1}\n").join(""),
-    )
+    write_file("src/game.bas", listing)
     write_file("hi,\"lo\"", "0123456789\n".repeat(12))
     job = "{small} --drift 6 --slack 5 -f src/game.bas 25ms -f empty 10ms -f 'hi,\"lo\"' 60ms"
     expected = """
@@ -646,11 +647,51 @@ test "a map replaces a file that isn't a disk, even an old map, only with --forc
   })
 }
 
-test "a map replaces an empty file, or another disk" with scenarios {
+test "a map replaces an empty file" with scenarios {
   with_tool(() => {
-    write_file("a.csv", each("", "FLOPCRC1"))
+    write_file("a.csv", "")
     expect run_command("format d.img {tiny} --map a.csv").exit_code == 0
     expect read_file("a.csv") == heading
+  })
+}
+
+const listing = List.filled_by(24, line => "{line + 1}0 PRINT {line + 1}\n").join("")
+
+const listing_report = """
+  Disk       4 tracks of 8 sectors of 128 bytes, with 20 free for files
+  Drive      300 rpm, and 6ms to step one track
+  Ticks      of 1us: 25000 for a sector, 200000 for a revolution, 6000 for a step
+  Directory  on track 2, and 5ms to search a sector
+
+  A2 is file A's second sector, # the directory, - kept for it, * the label and . free
+  Track |  0  1  2  3  4  5  6  7
+      0 |  *  .  .  .  .  .  .  .
+      1 |  .  . A1  . A2  . A3  .
+      2 | #1  -  -  -  -  -  -  -
+      3 |  .  .  .  .  .  .  .  .
+
+  Load times in ticks and in seconds, and the seconds that consecutive sectors would take
+     File      Bytes  Sectors  Delay  Gap  Offset  Predicted  Simulated  Seconds  Untuned
+  A  game.bas    294        3   25ms    1       2     200000     200000    0.200    0.700
+     Total       294        3                         200000     200000    0.200    0.700
+
+  """
+
+fn with_disk_and_map(scene: fn()) {
+  with_tool(() => {
+    write_file("game.bas", listing)
+    write_file("font.bin", "0123456789\n".repeat(12))
+    expect run_command("format keep.img {small} --map a.csv -f game.bas 25ms")
+      == CommandResult { stdout: listing_report }
+    scene()
+  })
+}
+
+test "swapping the disk's and the map's paths doesn't destroy the disk" with scenarios {
+  with_disk_and_map(() => {
+    result = run_command("format keep.csv {small} --map keep.img -f font.bin 60ms")
+    expect run_command("read keep.img game.bas") == CommandResult { stdout: listing }
+    expect result == not_a_map("keep.img") and read_file_bytes("keep.csv") is none
   })
 }
 
