@@ -635,12 +635,12 @@ test "a map that can't be written leaves the new disk, and no report" with scena
   })
 }
 
-test "a map replaces a file that isn't a disk, even an old map, only with --force" with scenarios {
-  contents = each(program, heading)
+test "a map replaces a file that isn't a map only with --force" with scenarios {
+  contents = each(program, "FLOPCRC1", "file,number,track,sector,notes\nboot,1,1,2,keep this\n")
   with_tool(() => {
     write_file("a.csv", contents)
     job = "format d.img {tiny} --map a.csv -f notes 1ms"
-    expect run_command(job) == not_a_disk("a.csv")
+    expect run_command(job) == not_a_map("a.csv")
     expect read_file("a.csv") == contents and read_file_bytes("d.img") is none
     expect run_command("{job} --force").exit_code == 0
     expect read_file("a.csv") == "{heading}notes,1,0,2\n"
@@ -692,6 +692,44 @@ test "swapping the disk's and the map's paths doesn't destroy the disk" with sce
     result = run_command("format keep.csv {small} --map keep.img -f font.bin 60ms")
     expect run_command("read keep.img game.bas") == CommandResult { stdout: listing }
     expect result == not_a_map("keep.img") and read_file_bytes("keep.csv") is none
+  })
+}
+
+test "a build script can run again, and its map replaces the old one" with scenarios {
+  with_disk_and_map(() => {
+    expected = """
+      Disk       4 tracks of 8 sectors of 128 bytes, with 21 free for files
+      Drive      300 rpm, and 6ms to step one track
+      Ticks      of 1us: 25000 for a sector, 200000 for a revolution, 6000 for a step
+      Directory  on track 2, and 5ms to search a sector
+
+      A2 is file A's second sector, # the directory, - kept for it, * the label and . free
+      Track |  0  1  2  3  4  5  6  7
+          0 |  *  .  .  .  .  .  .  .
+          1 |  .  . A1  .  .  . A2  .
+          2 | #1  -  -  -  -  -  -  -
+          3 |  .  .  .  .  .  .  .  .
+
+      Load times in ticks and in seconds, and the seconds that consecutive sectors would take
+         File      Bytes  Sectors  Delay  Gap  Offset  Predicted  Simulated  Seconds  Untuned
+      A  font.bin    132        2   60ms    3       3     235000     235000    0.235    0.510
+         Total       132        2                         235000     235000    0.235    0.510
+
+      """
+
+    expect run_command("format keep.img {small} --map a.csv -f font.bin 60ms")
+      == CommandResult { stdout: expected }
+    expect read_file("a.csv") == "{heading}font.bin,1,1,2\nfont.bin,2,1,6\n"
+  })
+}
+
+test "an old map is kept if it's an input, or at the disk's path" with scenarios {
+  with_disk_and_map(() => {
+    old_map = read_file("a.csv")
+    expect run_command("format b.img {small} {each("", "--force")} --map a.csv -f a.csv 10ms")
+      == refused(1, "a.csv: the map would overwrite this file")
+    expect run_command("format a.csv {small}") == not_a_disk("a.csv")
+    expect read_file("a.csv") == old_map and read_file_bytes("b.img") is none
   })
 }
 
