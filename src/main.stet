@@ -24,26 +24,34 @@ claim before io.save(_, bytes, is_durable) {
     }
 }
 
-// Without --force, nothing is saved over a file that has something in it and isn't a disk.
-claim before io.save(path, _, _) {
+// Without --force, a file that has something in it is only replaced by its own kind.
+claim before io.save(path, bytes, _) {
   (any cli.read<Command>(_, _, _, _, _) returned command {
     command is :format(_, options) and options.force
-  }) or has_nothing_to_lose(path)
+  }) or has_nothing_to_lose(path, bytes)
 }
 
 claim never uses files except [files.read, io.save]
 
-// Whether the path was found to lead to no ordinary file, an empty one, or one that begins as a
-// disk does.
-spec fn has_nothing_to_lose(path: Path) -> Bool {
+// Whether the path was found to lead to no ordinary file, an empty one, or one of the same kind as
+// the bytes.
+spec fn has_nothing_to_lose(path: Path, bytes: [u8]) -> Bool {
   (any io.stat(seen) returned found { seen == path and found?.kind != :file })
     or io.stat(path) failed io.Error { reason: :invalid, .. }
     or every contents: List<u8> {
       if io.holds(path.display(), contents) {
-        contents.is_empty() or contents.starts_with("FLOPTUN1") or contents.starts_with("FLOPCRC1")
+        contents.is_empty()
+          or (is_disk(contents) and is_disk(bytes))
+          or (is_map(contents) and is_map(bytes))
       }
     }
 }
+
+spec fn is_disk(bytes: [u8]) -> Bool {
+  bytes.starts_with("FLOPTUN1") or bytes.starts_with("FLOPCRC1")
+}
+
+spec fn is_map(bytes: [u8]) -> Bool { bytes.starts_with("file,number,track,sector\n") }
 
 // Formats a simulated floppy disk, spacing each file's sectors so that the next one arrives just as
 // a slow computer is ready for it.

@@ -733,6 +733,36 @@ test "an old map is kept if it's an input, or at the disk's path" with scenarios
   })
 }
 
+test "without --force, a file is replaced exactly when it's of the same kind" with scenarios {
+  (contents, kind) = each(
+    ("FLOPCRC1", "disk"),
+    ("FLOPTUN1file,number,track,sector\n", "disk"),
+    ("file,number,track,sector\n", "map"),
+    ("file,number,track,sector\nFLOPCRC1\0", "map"),
+    ("file,number,track,sector", "other"),
+    ("file,number,track,sector\r\n", "other"),
+    ("File,number,track,sector\n", "other"),
+    ("\nfile,number,track,sector\n", "other"),
+    ("file,num", "other"),
+  )
+
+  (paths, written, refusal) = each(
+    ("found --map a.csv", "disk", not_a_disk("found")),
+    ("d.img --map found", "map", not_a_map("found")),
+  )
+
+  with_tool(() => {
+    write_file("found", contents)
+    result = run_command("format {paths} {tiny} -f notes 1ms")
+    if kind == written {
+      expect result.exit_code == 0 and read_file_bytes("found") != contents.bytes
+    } else {
+      expect result == refusal and read_file("found") == contents
+      expect read_file_bytes("d.img") is none and read_file("a.csv") is none
+    }
+  })
+}
+
 test "a map never overwrites an input or its own disk" with scenarios {
   job = "format d.img {small} {each("", "--force")} -f notes 1ms -f empty 1ms"
   is_the_disk = refused(2, "./d.img: the map would overwrite the disk")
