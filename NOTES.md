@@ -1,10 +1,7 @@
 # Notes
 
 ## Open questions about the spec
-- Should `format --map` replace an earlier map without `--force`? An old map has something in it and
-  isn't a disk, so rule 9 protects it, and the map's ticket doesn't change that rule. For now a build
-  script has to remove the old map first, or pass `--force`. Rule 9 could instead let a map replace a
-  file that begins with the map's heading.
+None.
 
 ## Rules that must always hold
 1. Each sector belongs to at most one file, and no file is put on the label or the directory track.
@@ -17,8 +14,8 @@
 7. A damaged disk is reported, within the limits in README.md, and no damage crashes or hangs the
    program. If any one byte of a newly formatted disk is changed, `show` and `read` report damage.
 8. No count of ticks is rounded, or overflows 64 bits.
-9. Without `--force`, `format` never changes a file that has something in it and doesn't begin as a
-   disk does. It never overwrites one of its input files, even with `--force`.
+9. Without `--force`, a file with something in it is only replaced by its own kind: a disk by a disk, or
+   a map by a map. `format` never overwrites one of its input files, even with `--force`.
 10. Every disk that `format` wrote before images had a checksum, or a tolerance, still shows and reads
     as it did. With no tolerance, every image and report is what it was before there were tolerances.
 11. On any machine whose speed is within a disk's range, and whose times are no longer than the hardest
@@ -85,7 +82,6 @@
   So does one where a protected file appears while the disk is being saved.
 - The disk and its map are two saves, with no lock. Rule 12 is about the disk that the same run saved.
 - The map is saved as the disk is: all or nothing, through links, and not to a folder or a named pipe.
-  So it may replace an empty file, or another disk, without `--force`.
 - Any damage makes the whole disk unreadable, even if it's only a byte of padding that isn't zero. In
   an old image, free sectors, the directory's spare ones and the rest of the label's may hold anything.
 - A wrong checksum is reported only if the label's fields, the directory and the chains are in order.

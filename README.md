@@ -43,10 +43,11 @@ is free. A load runs from the first sector of the directory until the file's las
     ./interleave read demo.img game.bas | cmp - game.bas # follows the file's chain
     ./interleave format --help                           # lists the options and their defaults
 
-If the disk's or the map's path leads to an ordinary file, `format` replaces it only if it's empty or
-begins as a disk does, with `FLOPCRC1` or `FLOPTUN1`. `--force` skips that check and no other.
+If the disk's or the map's path leads to an ordinary file, `format` replaces it only if it's empty or of
+the same kind. A disk begins with `FLOPCRC1` or `FLOPTUN1`, and a map with `file,number,track,sector`
+and a line feed. `--force` skips that check.
 
-It exits with 1 if the files can't go on the disk, the file to be replaced isn't a disk, or a disk
+It exits with 1 if the files can't go on the disk, the file to be replaced has to be kept, or a disk
 lacks the file or is damaged. It exits with 2 for a file that can't be read or written, or a wrong
 command line, such as a tolerance beyond the limits or a name that's given to `time` twice. The image's
 format is at the top of src/image.stet, and NOTES.md has the limits and the finer rules.
@@ -54,7 +55,6 @@ format is at the top of src/image.stet, and NOTES.md has the limits and the fine
 ## A map for your loader
 `--map FILE` also writes each file's sectors as CSV, for a build script to read.
 
-    rm -f demo.csv
     ./interleave format demo.img --tracks 6 --map demo.csv -f game.bas 45ms -f font.bin 8ms
     head -n 4 demo.csv
 
@@ -67,8 +67,8 @@ The files come in the order given, and their sectors in the order of the chain, 
 diagram. An empty file has no line, and a disk with no files has just the heading. A name that has a
 comma or a double quote is put in double quotes, with its own doubled. Each line ends with a line feed.
 
-- **Remove the old map first,** as above, or pass `--force`. It isn't a disk, so otherwise the job is
-  refused and nothing is written. A map never overwrites an input file or its own disk.
+- **An old map is replaced,** so the script needs no `--force` to run again. A map never overwrites an
+  input file or its own disk.
 - **Check the exit code.** The disk is saved first, then the map, and then the report is printed. If the
   map can't be written, `format` exits with 2 and prints no report, and the new disk stays. After that
   or a crash, an old map that's still there doesn't match the disk.
@@ -178,7 +178,8 @@ enough memory.
 - `format` saves only the whole image at the disk's path, and then any map at its own. `show`, `read`
   and `time` write no file.
 - Before each save, `format` checks that the path isn't an input file, and that the map's isn't the disk.
-- Without `--force`, it also checks that any ordinary file there is empty or begins as a disk does.
+- Without `--force`, it also checks that any ordinary file there is empty, or is of the same kind as
+  what's being saved: a disk for a disk, or a map for a map.
 
 **The map**
 - A format that succeeds with `--map` has saved, byte for byte, the heading and a line for each sector of
@@ -202,8 +203,8 @@ enough memory.
   path, and refusing a file or an image that's too large to be worth reading.
 - That `read` and `time` find a name that's on the disk.
 - That `format` refuses a tolerance only if it's beyond the limits, and which option it names.
-- That `format` does replace an empty file, a disk, or with `--force` any other file, and what it
-  does with links, folders, pipes and devices.
+- That `format` does replace an empty file, one of the same kind, or with `--force` any other, and what
+  it does with links, folders, pipes and devices.
 - That a map at a protected path refuses the job before the disk is saved, and that one which can't be
   written still leaves the new disk.
 - Which of two sectors that arrive together is taken. That, the layouts and the times agree with a slow

@@ -75,7 +75,7 @@ data Format {
   sectors: SectorCount = 16,      // sectors on each track
   sector_size: SectorSize = 256,  // bytes in each sector, of which 2 are its link
   map: cli.File?,                 // also write each file's sectors to FILE, as CSV
-  force: Bool,                    // replace a file that isn't a disk, such as an old map
+  force: Bool,                    // let the disk or the map replace another kind of file
 }
   // The slack's range is here, and not in its type, so that --drift is named if both are wrong.
   where may_drift(rpm, drift),
@@ -121,9 +121,12 @@ BadInput is Shown {
   }
 }
 
+// What `format` writes.
+type Output = disk | map
+
 data NoSuchFile { name: Text }
 data NamedTwice { name: Text }
-data NotADisk { path: Text }
+data WrongKind { path: Text, output: Output }
 data MapIsTheDisk { path: Text }
 
 fn Format.setup(self) -> Setup {
@@ -224,9 +227,7 @@ fn format(disk_path: Path, options: Format) {
   formatted = formatter.format(setup, options.tolerance(), files, contents)
 
   // This comes last, so that --force isn't suggested for files that can't go on the disk.
-  if not options.force and not may_replace(disk_path) {
-    fail NotADisk { path: disk_path.display() }
-  }
+  check_path(disk_path, :disk, options.force)
 
   // A map that can't be written doesn't refuse the job, so that's left for save_map to report.
   if options.map is some(map) {
@@ -250,14 +251,14 @@ fn check_map(map_path: Path, disk_path: Path, options: Format) {
     if io.is_same_file(source.path(), map_path) { fail BadInput.is_the_map(source.text()) }
   }
 
-  if not options.force and not may_replace(map_path) { fail NotADisk { path: map_path.display() } }
+  check_path(map_path, :map, options.force)
 }
 
 fn save_map(map_path: Path, disk_path: Path, options: Format, saved: disk.Disk) {
   proved require saved.is_sound()
 
   // Two paths may only turn out to be one file once the disk exists, as where case is ignored.
-  check_map(map_path, disk_path, options) catch NotADisk(_) | BadInput(_) {
+  check_map(map_path, disk_path, options) catch WrongKind(_) | BadInput(_) {
     // A file has appeared since the first check, and it's too late to refuse the job.
     fail io.error(map_path, :exists)
   }
@@ -265,15 +266,23 @@ fn save_map(map_path: Path, disk_path: Path, options: Format, saved: disk.Disk) 
   io.save(map_path, sector_map.write(saved))
 }
 
-// An ordinary file has to be empty or begin as a disk does. Anything else is left for the save to
-// write or refuse, including an invalid path such as a loop of links.
-fn may_replace(path: Path) -> Bool {
+// Fails if the file that's at the path has to be kept.
+fn check_path(path: Path, output: Output, force: Bool) {
+  if not force and not may_replace(path, output) { fail WrongKind { path: path.display(), output } }
+}
+
+// An ordinary file has to be empty or begin as the output does. Anything else is left for the save
+// to write or refuse, including an invalid path such as a loop of links.
+fn may_replace(path: Path, output: Output) -> Bool {
   found = io.stat(path) catch io.Error { reason: :invalid, .. } { none }
   if found?.kind != :file { return true }
 
-  var start = [u8(0); image.signature_size]
+  var start = List.filled(max(image.signature_size, sector_map.heading.size), u8(0))
   size = io.open(path).read_at(0, edit start)
-  size == 0 or image.has_signature(start[..size])
+  size == 0 or match output {
+    :disk => image.has_signature(start[..size])
+    :map => start[..size].starts_with(sector_map.heading)
+  }
 }
 
 fn open(disk_path: Path) -> disk.Disk {
@@ -362,8 +371,10 @@ fn main() -> u8 {
     return match failure {
       Refusal(refusal) => complain(1, refusal.text())
       BadInput(input) => complain(1, input.text())
-      NotADisk(file) =>
-        complain(1, "{file.path}: it isn't a disk, so it's only replaced with --force")
+      WrongKind(file) => complain(
+        1,
+        "{file.path}: it isn't a {file.output.name}, so it's only replaced with --force",
+      )
       MapIsTheDisk(map) => complain(2, "{map.path}: the map would overwrite the disk")
       NoSuchFile(missing) => complain(1, "the disk has no file named {missing.name}")
       NamedTwice(file) => complain(2, "--file: {file.name} is given twice")

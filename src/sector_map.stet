@@ -4,13 +4,16 @@ import ./catalog { File, Name }
 import ./disk { Disk }
 import ./geometry { Address }
 
+pub const heading = "file,number,track,sector\n"
+
 pub fn write(disk: Disk) -> Text {
   proved require disk.is_sound()
   claim never panics
   claim terminates
   claim result.bytes == text_of(disk)
+  claim result.bytes.starts_with(heading)
 
-  var text = "file,number,track,sector\n"
+  var text: Text = heading
   for index, file in disk.files {
     spec start = text
     chain = disk.layout.chains[index]
