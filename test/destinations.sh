@@ -26,3 +26,95 @@ cp old.log log
 expect_exit 1 'format a.img --force --map /dev/fd/3 3>> log'
 cmp log old.log
 cmp a.img old.disk
+
+# A log on standard output is added to, even if it's open at its start. A disk there isn't.
+expect_exit 0 'format b.img --force --map /dev/stdout 1<> log'
+cat old.log new.map > expected
+cmp -n "$(wc -c < expected)" log expected
+expect_exit 1 'format /dev/stdout --force >> a.img'
+cmp a.img old.disk
+
+# The ways to lead to the file named found: by a name, a descriptor or a standard stream. Each has a
+# path, and any redirections.
+ln -s found link
+ln -s /dev/fd/3 link-to-3
+ln -s /dev/fd descriptors
+routes=(
+  'name found'
+  'name found 3< found'
+  'name link'
+  'name /dev/..$PWD/found'
+  'descriptor /dev/fd/3 3<> found'
+  'descriptor /dev/fd/3 3>> found'
+  'descriptor //dev/./fd/3 3<> found'
+  'descriptor /dev/../dev/fd/3 3<> found'
+  'descriptor /proc/self/fd/3 3<> found'
+  'descriptor link-to-3 3<> found'
+  'descriptor descriptors/3 3<> found'
+  'descriptor /dev/fd/3/found 3< .'
+  'descriptor /dev/stdin <> found'
+  'stderr /dev/stderr 2>> found'
+  'stderr /dev/fd/2 2>> found'
+)
+
+# Prints what should become of the file.
+outcome() {
+  case $way,$output,$contents,$force in
+    *,empty,* | name,disk,disk,* | name,map,map,* | name,*,--force) echo replaced ;;
+    std*,map,log,--force | std*,map,map,--force) echo appended ;;
+    *) echo kept ;;
+  esac
+}
+
+# Calls a function with each output, route and kind of file, with and without --force.
+for_each_case() {
+  for route in "${routes[@]}"; do
+    read -r way path redirections <<< "$route"
+    for choice in {disk,map},{empty,disk,map,log},{,--force}; do
+      IFS=, read -r output contents force <<< "$choice"
+      cp old.$contents found
+      rm -f other
+      $1
+    done
+  done
+}
+
+# Prints the command for the case, given a path for the other output.
+job() {
+  case $output in
+    disk) echo "format $path --map $1 $force $redirections # over old.$contents" ;;
+    map) echo "format $1 --map $path $force $redirections # over old.$contents" ;;
+  esac
+}
+
+check_outcome() {
+  case $(outcome) in
+    replaced) expect_exit 0 "$(job other)"; cmp found new.$output ;;
+    appended) expect_exit 0 "$(job other)"; cat old.$contents new.map | cmp found - ;;
+    kept)
+      expect_exit 1 "$(job other)"
+      test ! -e other
+      if [ $way = stderr ]; then
+        tail -c +$(($(wc -c < old.$contents) + 1)) found > err
+        cat old.$contents err | cmp found -
+      else
+        cmp found old.$contents
+      fi
+      [[ $(wc -l < err) -eq 1 && $(< err) = "interleave: "*"${path##*/}: "* ]]
+      ;;
+  esac
+}
+
+check_failed_write() {
+  if [ $contents = empty ] || [ "$(outcome)" != replaced ]; then return 0; fi
+  expect_exit 2 "trap '' XFSZ; ulimit -f 1; $(job /dev/null)"
+  cmp found old.$contents
+}
+
+: > old.empty
+for_each_case check_outcome
+
+# Whatever may be replaced is still whole after a write that stops part of the way. This file makes
+# the map longer than the limit too.
+seq 1 9000 > game.bas
+for_each_case check_failed_write
