@@ -1,7 +1,10 @@
 # Notes
 
 ## Open questions about the spec
-None.
+- What counts as a log, which a map may be appended to with `--force`? For now it's any file on standard
+  output or standard error that isn't seen to be a disk. That includes one that begins with a map, as a
+  log of maps does. A failure there keeps all that it had, but can leave a part of the new map after
+  that, so rule 6 makes an exception for it.
 
 ## Rules that must always hold
 1. Each sector belongs to at most one file, and no file is put on the label or the directory track.
@@ -10,7 +13,8 @@ None.
    hardest machine. That has the fastest speed and all the longest times that the tolerance allows.
 4. The predicted load times equal those of the simulated drive, to the tick, on every machine.
 5. No other directory track would load the files sooner in total, on the hardest machine.
-6. Files that fit are never refused, and a format that fails never leaves a half-written disk.
+6. Files that fit are never refused. A format that fails leaves a disk or map that was already in an
+   ordinary file, other than a log, wholly old or wholly new, however its path is given.
 7. A damaged disk is reported, within the limits in README.md, and no damage crashes or hangs the
    program. If any one byte of a newly formatted disk is changed, `show` and `read` report damage.
 8. No count of ticks is rounded, or overflows 64 bits.
@@ -71,7 +75,12 @@ None.
   save. So a fault in the job is reported first, and a read-only file that isn't a disk is reported
   as not a disk.
 - A folder or a pipe is refused as the disk, except that a device or a pipe in /dev is written
-  directly. At any path in /dev, a failure can leave a part of the image.
+  directly.
+- An ordinary file counts as named by a descriptor if its path is in /dev, other than /dev/shm, as
+  /dev/fd/3/a.img is. So does one behind a link that a save won't follow, such as /proc/self/fd/3, a
+  link to /dev/stdout, or another user's link in /tmp.
+- Without `--force`, a descriptor that leads to the wrong kind of file is reported as that.
+- Messages always go to standard error, even if that's the file which was refused.
 - `format` saves the disk, then any map, and then prints. If the map or the report can't be written, it
   fails with the new disk in place.
 - The map's path is looked at after the disk's, and before anything is saved. If it leads to an input

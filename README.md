@@ -74,6 +74,15 @@ comma or a double quote is put in double quotes, with its own doubled. Each line
   or a crash, an old map that's still there doesn't match the disk.
 - **Run one format of a disk at a time.** Two at once can leave the disk of one with the map of the other.
 
+## Descriptors, pipes and devices
+The disk's or the map's path may name an open descriptor, such as /dev/fd/3 or /dev/stdout.
+
+- **If that leads to an ordinary file, the file has to be empty.** Otherwise the job is refused with 1
+  before anything is saved, even with `--force`, so give the file's own name. The exception is that with
+  `--force`, a map is appended to a log on standard output or standard error. A disk isn't a log.
+- **A failure can leave a part** of the disk or the map in such an empty file or at the end of a log, as
+  it can in a pipe or a device.
+
 ## Tuning for a real machine
 A disk that's tuned exactly has no time to spare. `time` times a disk, as it's laid out, on another
 machine. This file loads in 2.513 s at 300 rpm, but not on a drive that turns 2% fast:
@@ -192,8 +201,8 @@ enough memory.
   end at the layouts and counts of ticks that the report is made from.
 - They cover one run. Another program, or another format, can change a file between its check and its
   save, or afterwards.
-- That a save is all or nothing is up to Stet's library. A path in /dev, such as a device or
-  /dev/stdout, is written directly, so a failure can leave a part of the disk or the map there.
+- That a save is all or nothing is up to Stet's library. A descriptor, a pipe or a device is written
+  directly, and telling those from other paths is only tested.
 - They rely on the claims of Stet's libraries.
 
 `stet prove --list-claims` lists this program's claims, and the lemmas are in src/proofs/.
@@ -205,6 +214,7 @@ enough memory.
 - That `format` refuses a tolerance only if it's beyond the limits, and which option it names.
 - That `format` does replace an empty file, one of the same kind, or with `--force` any other, and what
   it does with links, folders, pipes and devices.
+- That a descriptor whose file has something in it is refused, and that a log is only added to.
 - That a map at a protected path refuses the job before the disk is saved, and that one which can't be
   written still leaves the new disk.
 - Which of two sectors that arrive together is taken. That, the layouts and the times agree with a slow

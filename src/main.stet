@@ -1,5 +1,6 @@
 // The command line. This is the only module that touches files.
 import cli
+import file_details
 import io
 import system
 import ./catalog { File, Name, Refusal, Setup, max_name_size }
@@ -12,12 +13,10 @@ import ./sector_map
 import ./timing { Rpm, max_delay_micros, max_step_micros }
 import ./tolerance { Tolerance, max_slack, may_drift, may_lengthen_delay, may_lengthen_step }
 
-// All that's ever written is a whole image from the formatter, and then its map, each by a save
-// that's all or nothing.
-claim before io.save(_, bytes, is_durable) {
-  is_durable
-    and last formatter.format returned formatted
-    and if io.save never called {
+// All that's ever written is a whole image from the formatter, and then its map.
+claim before save(_, bytes) {
+  last formatter.format returned formatted
+    and if save never called {
       bytes == formatted.bytes
     } else {
       bytes == sector_map.text_of(formatted.disk)
@@ -25,13 +24,13 @@ claim before io.save(_, bytes, is_durable) {
 }
 
 // Without --force, a file that has something in it is only replaced by its own kind.
-claim before io.save(path, bytes, _) {
+claim before save(path, bytes) {
   (any cli.read<Command>(_, _, _, _, _) returned command {
     command is :format(_, options) and options.force
   }) or has_nothing_to_lose(path, bytes)
 }
 
-claim never uses files except [files.read, io.save]
+claim never uses files except [files.read, save]
 
 // Whether the path was found to lead to no ordinary file, an empty one, or one of the same kind as
 // the bytes.
@@ -127,6 +126,7 @@ type Output = disk | map
 data NoSuchFile { name: Text }
 data NamedTwice { name: Text }
 data WrongKind { path: Text, output: Output }
+data NotEmpty { path: Text }
 data MapIsTheDisk { path: Text }
 
 fn Format.setup(self) -> Setup {
@@ -153,31 +153,31 @@ fn Time.setup(self, stored: Setup) -> Setup {
 fn name_of(path: Path) -> Name? { Name.of(try (try path.name()).bytes.utf8()) }
 
 fn format(disk_path: Path, options: Format) {
-  claim if succeeds { io.save(path: disk_path) returned _ }
-  claim io.save.calls.size <= 2
+  claim if succeeds { save(path: disk_path) returned _ }
+  claim save.calls.size <= 2
 
   // The disk is saved first, at its own path. Once that has succeeded, the map is saved at its own,
   // and never over the disk.
-  claim before io.save(path, _, _) {
-    if io.save never called {
+  claim before save(path, _) {
+    if save never called {
       path == disk_path
     } else {
       options.map is some(map)
         and path == map.path()
-        and io.save(path: disk_path) returned _
+        and save(path: disk_path) returned _
         and last io.is_same_file(path, disk_path) returned false
     }
   }
 
   // Neither is saved over one of the disk's files.
-  claim before io.save(path, _, _) {
+  claim before save(path, _) {
     every (source, _) in options.files { io.is_same_file(source.path(), path) returned false }
   }
 
   // The map is that of the disk which the reader finds in the saved image.
   claim if succeeds and options.map is some(map) {
-    any io.save(image_path, saved, _) returned _ {
-      image_path == disk_path and any io.save(map_path, listed, _) returned _ {
+    any save(image_path, saved) returned _ {
+      image_path == disk_path and any save(map_path, listed) returned _ {
         map_path == map.path() and any formatter.format returned formatted {
           formatted.disk.is_in(saved) and listed == sector_map.text_of(formatted.disk)
         }
@@ -187,7 +187,7 @@ fn format(disk_path: Path, options: Format) {
 
   // Nothing is printed until the disk and any map have been saved.
   claim before print(_) {
-    io.save never failed and io.save.calls.size == if options.map is none { 1 } else { 2 }
+    save never failed and save.calls.size == if options.map is none { 1 } else { 2 }
   }
 
   // The report depends only on the formatter's disk, so a map can't change it.
@@ -234,13 +234,20 @@ fn format(disk_path: Path, options: Format) {
     check_map(map.path(), disk_path, options) catch io.Error(_) {}
   }
 
-  io.save(disk_path, formatted.bytes)
+  save(disk_path, formatted.bytes)
   if options.map is some(map) { save_map(map.path(), disk_path, options, formatted.disk) }
   print(report.describe(formatted.disk))
 }
 
 // Fails if a map at this path would overwrite something that has to be kept.
 fn check_map(map_path: Path, disk_path: Path, options: Format) {
+  claim if succeeds {
+    last io.is_same_file(map_path, disk_path) returned false
+      and every (source, _) in options.files {
+        io.is_same_file(source.path(), map_path) returned false
+      }
+  }
+
   // The disk may not exist yet, and then only the paths can be compared.
   is_same_path = io.is_within(map_path, disk_path) and io.is_within(disk_path, map_path)
   if is_same_path or io.is_same_file(map_path, disk_path) {
@@ -258,30 +265,88 @@ fn save_map(map_path: Path, disk_path: Path, options: Format, saved: disk.Disk) 
   proved require saved.is_sound()
 
   // Two paths may only turn out to be one file once the disk exists, as where case is ignored.
-  check_map(map_path, disk_path, options) catch WrongKind(_) | BadInput(_) {
+  check_map(map_path, disk_path, options) catch WrongKind(_) | NotEmpty(_) | BadInput(_) {
     // A file has appeared since the first check, and it's too late to refuse the job.
     fail io.error(map_path, :exists)
   }
 
-  io.save(map_path, sector_map.write(saved))
+  save(map_path, sector_map.write(saved))
 }
 
 // Fails if the file that's at the path has to be kept.
 fn check_path(path: Path, output: Output, force: Bool) {
-  if not force and not may_replace(path, output) { fail WrongKind { path: path.display(), output } }
+  is_refused = is_nonempty_descriptor(path) and not (force and output is :map and is_log(path))
+  if not force {
+    // Such a descriptor refuses the job even if its file can't be read.
+    check_kind(path, output) catch io.Error(error) {
+      if not is_refused { fail error }
+    }
+  }
+
+  if is_refused { fail NotEmpty { path: path.display() } }
+}
+
+fn check_kind(path: Path, output: Output) {
+  if not may_replace(path, output) { fail WrongKind { path: path.display(), output } }
 }
 
 // An ordinary file has to be empty or begin as the output does. Anything else is left for the save
-// to write or refuse, including an invalid path such as a loop of links.
+// to write or refuse.
 fn may_replace(path: Path, output: Output) -> Bool {
-  found = io.stat(path) catch io.Error { reason: :invalid, .. } { none }
-  if found?.kind != :file { return true }
+  if look_at(path)?.kind != :file { return true }
 
   var start = List.filled(max(image.signature_size, sector_map.heading.size), u8(0))
   size = io.open(path).read_at(0, edit start)
   size == 0 or match output {
     :disk => image.has_signature(start[..size])
     :map => start[..size].starts_with(sector_map.heading)
+  }
+}
+
+// A log is the file on standard output or standard error, unless it's seen to be a disk.
+fn is_log(path: Path) -> Bool {
+  (leads_to(path, "/dev/stdout") or leads_to(path, "/dev/stderr"))
+    and not (may_replace(path, :disk) catch io.Error { reason: :denied, .. } { false })
+}
+
+fn leads_to(path: Path, stream: Path) -> Bool {
+  look_at(path) is some(found) and look_at(stream) is some(other) and found.is_same_file(other)
+}
+
+fn is_nonempty_descriptor(path: Path) -> Bool {
+  look_at(path) is some(found) and found.kind == :file and found.size > 0 and is_descriptor(path)
+}
+
+// Whether a file is reached by an open descriptor, and so has no name for io.save to replace. That
+// writes a path in /dev in place, and refuses any other link to a descriptor.
+fn is_descriptor(path: Path) -> Bool {
+  target = file_details.resolve_link(path) catch io.Error { reason: :denied, .. } { return true }
+  is_in_dev(target.display())
+}
+
+// This goes by the spelling, as io.save does. /dev/shm is an ordinary folder.
+fn is_in_dev(path: Str) -> Bool {
+  names = path.split('/').filter(name => name != "" and name != ".")
+  path.starts_with("/") and names is ["dev", second, ..] and second != "shm" and not names.has("..")
+}
+
+// An invalid path, such as a loop of links, is left for the save to refuse.
+fn look_at(path: Path) -> io.Stat? {
+  io.stat(path) catch io.Error { reason: :invalid, .. } { none }
+}
+
+fn save(path: Path, bytes: [u8]) {
+  // Exactly these bytes are written to this path, once.
+  claim before io.save(to, data, is_durable) { to == path and data == bytes and is_durable }
+  claim before file_details.append(to, data, _) { to == path and data == bytes }
+  claim io.save.calls.size + file_details.append.calls.size <= 1
+  claim if succeeds { io.save returned _ or file_details.append returned _ }
+  claim never uses files except [files.read, io.save, file_details.append]
+
+  match look_at(path)?.kind {
+    // It's empty or a log, and appending keeps a log whole wherever its descriptor points.
+    some(:file) if is_descriptor(path) => file_details.append(path, bytes, 0o666)
+    else => io.save(path, bytes)
   }
 }
 
@@ -351,7 +416,7 @@ fn index_of(files: [File], name: Str) -> Size {
 fn print(bytes: [u8]) { io.with_stdout(add => add(bytes)) }
 
 fn run(command: Command) {
-  claim if command is not :format(_, _) { io.save never called }
+  claim if command is not :format(_, _) { save never called }
 
   match command {
     :format(disk_file, options) => format(disk_file.path(), options)
@@ -375,6 +440,8 @@ fn main() -> u8 {
         1,
         "{file.path}: it isn't a {file.output.name}, so it's only replaced with --force",
       )
+      NotEmpty(file) =>
+        complain(1, "{file.path}: it isn't empty, so it's only replaced by its own name")
       MapIsTheDisk(map) => complain(2, "{map.path}: the map would overwrite the disk")
       NoSuchFile(missing) => complain(1, "the disk has no file named {missing.name}")
       NamedTwice(file) => complain(2, "--file: {file.name} is given twice")

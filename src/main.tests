@@ -782,6 +782,16 @@ test "a map never overwrites an input or its own disk" with scenarios {
   })
 }
 
+test is_in_dev {
+  "/dev/stdout"     => true
+  "//dev/./fd/3"    => true
+  "/dev/fd/3/a.img" => true
+  "/dev/shm/a.img"  => false
+  "/dev/../a.img"   => false
+  "/devices/a.img"  => false
+  "dev/fd/3"        => false
+}
+
 test "only format takes --map, and its help lists it" with scenarios {
   with_tool(() => {
     expect run_command("format --help").stdout.contains("--map FILE")
