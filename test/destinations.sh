@@ -27,6 +27,19 @@ expect_exit 1 'format a.img --force --map /dev/fd/3 3>> log'
 cmp log old.log
 cmp a.img old.disk
 
+# The report doesn't follow a disk or a map on standard output.
+expect_exit 0 'format /dev/stdout > b.img'
+cmp b.img new.disk
+
+mkdir small
+for line in $(seq 1 24); do echo "${line}0 PRINT $line"; done > small/game.bas
+for line in $(seq 1 12); do echo 0123456789; done > small/font.bin
+format_small() { "$PROGRAM" format b.img --tracks 4 --sectors 8 --sector-size 128 "$@"; }
+expect_map() { printf '%s\n' file,number,track,sector "$@" | cmp out -; }
+
+expect_exit 0 'format_small --map /dev/stdout -f small/game.bas 25ms -f small/font.bin 60ms | cat'
+expect_map game.bas,1,1,2 game.bas,2,1,4 game.bas,3,1,6 font.bin,1,3,2 font.bin,2,3,6
+
 # A log on standard output is added to, even if it's open at its start. A disk there isn't.
 expect_exit 0 'format b.img --force --map /dev/stdout 1<> log'
 cat old.log new.map > expected
