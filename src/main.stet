@@ -190,6 +190,13 @@ fn format(disk_path: Path, options: Format) {
     save never failed and save.calls.size == if options.map is none { 1 } else { 2 }
   }
 
+  // The report is printed exactly when nothing was saved to standard output.
+  claim before print(_) {
+    every save(path, _) returned _ { is_standard_output(path) returned false }
+  }
+
+  claim if succeeds { print called or is_standard_output returned true }
+
   // The report depends only on the formatter's disk, so a map can't change it.
   claim before print(bytes) {
     last formatter.format returned formatted and bytes == report.describe(formatted.disk).bytes
@@ -305,9 +312,11 @@ fn may_replace(path: Path, output: Output) -> Bool {
 
 // A log is the file on standard output or standard error, unless it's seen to be a disk.
 fn is_log(path: Path) -> Bool {
-  (leads_to(path, "/dev/stdout") or leads_to(path, "/dev/stderr"))
+  (is_standard_output(path) or leads_to(path, "/dev/stderr"))
     and not (may_replace(path, :disk) catch io.Error { reason: :denied, .. } { false })
 }
+
+fn is_standard_output(path: Path) -> Bool { leads_to(path, "/dev/stdout") }
 
 fn leads_to(path: Path, stream: Path) -> Bool {
   look_at(path) is some(found) and look_at(stream) is some(other) and found.is_same_file(other)

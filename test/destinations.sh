@@ -16,6 +16,7 @@ expect_exit() {
 seq 1 1200 > game.bas
 expect_exit 0 'format old.disk --map old.map --rpm 200'
 expect_exit 0 'format new.disk --map new.map'
+mv out new.report
 seq 1 100 > old.log
 
 # A format that can't finish doesn't ruin the disk, and a map doesn't erase a log.
@@ -40,21 +41,38 @@ expect_map() { printf '%s\n' file,number,track,sector "$@" | cmp out -; }
 expect_exit 0 'format_small --map /dev/stdout -f small/game.bas 25ms -f small/font.bin 60ms | cat'
 expect_map game.bas,1,1,2 game.bas,2,1,4 game.bas,3,1,6 font.bin,1,3,2 font.bin,2,3,6
 
-# A log on standard output is added to, even if it's open at its start. A disk there isn't.
-expect_exit 0 'format b.img --force --map /dev/stdout 1<> log'
-cat old.log new.map > expected
-cmp -n "$(wc -c < expected)" log expected
-expect_exit 1 'format /dev/stdout --force >> a.img'
-cmp a.img old.disk
+# That holds under each of its names, and the report is still printed if they go anywhere else.
+for path in /dev/stdout '/dev/stderr 2>&1'; do
+  expect_exit 0 "format $path --map b.csv | cat"
+  cmp out new.disk
+  expect_exit 0 "format b.img --map $path | cat"
+  cmp out new.map
+  expect_exit 2 "format /dev/stdout --map $path | cat"
+  test "$(cat out err)" = "interleave: ${path%% *}: the map would overwrite the disk"
+done
+expect_exit 0 'format /dev/null --map /dev/stderr'
+cmp out new.report
+cmp err new.map
+
+# A terminal has a second name.
+if command -v script > /dev/null; then
+  export -f format
+  on_terminal() { SHELL=$BASH script -qec "$*" /dev/null < /dev/null | tr -d '\r'; }
+  expect_exit 0 'on_terminal format b.img --map /dev/tty'
+  cmp out new.map
+  expect_exit 2 'on_terminal format /dev/stdout --map /dev/tty'
+fi
 
 # The ways to lead to the file named found: by a name, a descriptor or a standard stream. Each has a
 # path, and any redirections.
 ln -s found link
 ln -s /dev/fd/3 link-to-3
+ln -s /dev/stdout link-to-stdout
 ln -s /dev/fd descriptors
 routes=(
   'name found'
   'name found 3< found'
+  'name found >> found'
   'name link'
   'name /dev/..$PWD/found'
   'descriptor /dev/fd/3 3<> found'
@@ -66,6 +84,13 @@ routes=(
   'descriptor descriptors/3 3<> found'
   'descriptor /dev/fd/3/found 3< .'
   'descriptor /dev/stdin <> found'
+  'stdout /dev/stdout >> found'
+  'stdout /dev/stdout 1<> found'
+  'stdout /dev/fd/1 >> found'
+  'stdout /dev/fd/3 >> found 3>&1'
+  'stdout /dev/fd/3 >> found 3<> found'
+  'stdout /proc/self/fd/1 >> found'
+  'stdout link-to-stdout >> found'
   'stderr /dev/stderr 2>> found'
   'stderr /dev/fd/2 2>> found'
 )
