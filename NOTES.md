@@ -26,7 +26,10 @@
     machine's, no load loses a revolution or takes longer than promised.
 12. After a format that succeeds, the map lists exactly the sectors of each file's chain on that disk,
     in order. A job that's refused writes no map.
-13. A format that succeeds gives the same image and the same report with `--map` as without it.
+13. A format that succeeds gives the same image and the same report with `--map` as without it, except
+    that there's no report when the disk or the map goes where standard output goes.
+14. After a format that succeeds, the disk's destination has received exactly the image, and the map's
+    exactly the map.
 
 ## Other rules
 - A tick is the longest time that divides both a microsecond and the passing of one sector. At 300 rpm
@@ -80,6 +83,7 @@
   /dev/fd/3/a.img is. So does one behind a link that a save won't follow, such as /proc/self/fd/3, a
   link to /dev/stdout, or another user's link in /tmp.
 - Without `--force`, a descriptor that leads to the wrong kind of file is reported as that.
+- /dev/tty counts as standard output whenever that's a terminal.
 - Messages always go to standard error, even if that's the file which was refused.
 - `format` saves the disk, then any map, and then prints. If the map or the report can't be written, it
   fails with the new disk in place.

@@ -80,6 +80,8 @@ The disk's or the map's path may name an open descriptor, such as /dev/fd/3 or /
 - **If that leads to an ordinary file, the file has to be empty.** Otherwise the job is refused with 1
   before anything is saved, even with `--force`, so give the file's own name. The exception is that with
   `--force`, a map is appended to a log on standard output or standard error. A disk isn't a log.
+- **There's no report** if the disk or the map goes where standard output goes, by whatever name.
+  Sending both there is refused with 2.
 - **A failure can leave a part** of the disk or the map in such an empty file or at the end of a log, as
   it can in a pipe or a device.
 
@@ -194,7 +196,8 @@ enough memory.
 - A format that succeeds with `--map` has saved, byte for byte, the heading and a line for each sector of
   each file's chain in the image that it saved, in order.
 - No map is saved until the disk has been, and no report is printed until both have been.
-- A format that succeeds gives the same image and the same report with `--map` as without it.
+- A format that succeeds gives the same image with `--map` as without it, and the same report if it
+  prints one. It does so exactly when neither path was found to lead to standard output.
 
 **Where the proofs stop**
 - They begin once the command line has been turned into a drive, a tolerance and a list of files. They
@@ -215,6 +218,7 @@ enough memory.
 - That `format` does replace an empty file, one of the same kind, or with `--force` any other, and what
   it does with links, folders, pipes and devices.
 - That a descriptor whose file has something in it is refused, and that a log is only added to.
+- Which paths lead to standard output, and that it gets nothing but the disk or the map.
 - That a map at a protected path refuses the job before the disk is saved, and that one which can't be
   written still leaves the new disk.
 - Which of two sectors that arrive together is taken. That, the layouts and the times agree with a slow

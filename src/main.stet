@@ -236,14 +236,21 @@ fn format(disk_path: Path, options: Format) {
   // This comes last, so that --force isn't suggested for files that can't go on the disk.
   check_path(disk_path, :disk, options.force)
 
-  // A map that can't be written doesn't refuse the job, so that's left for save_map to report.
+  // A map that can't be written doesn't refuse the job, so that's reported after the disk is saved.
   if options.map is some(map) {
     check_map(map.path(), disk_path, options) catch io.Error(_) {}
   }
 
+  // This is asked before each save, which may put another file at the path.
+  var is_output_taken = is_standard_output(disk_path)
   save(disk_path, formatted.bytes)
-  if options.map is some(map) { save_map(map.path(), disk_path, options, formatted.disk) }
-  print(report.describe(formatted.disk))
+  if options.map is some(map) {
+    recheck_map(map.path(), disk_path, options)
+    if is_standard_output(map.path()) { is_output_taken = true }
+    save(map.path(), sector_map.write(formatted.disk))
+  }
+
+  if not is_output_taken { print(report.describe(formatted.disk)) }
 }
 
 // Fails if a map at this path would overwrite something that has to be kept.
@@ -257,7 +264,8 @@ fn check_map(map_path: Path, disk_path: Path, options: Format) {
 
   // The disk may not exist yet, and then only the paths can be compared.
   is_same_path = io.is_within(map_path, disk_path) and io.is_within(disk_path, map_path)
-  if is_same_path or io.is_same_file(map_path, disk_path) {
+  are_both_printed = is_standard_output(map_path) and is_standard_output(disk_path)
+  if is_same_path or are_both_printed or io.is_same_file(map_path, disk_path) {
     fail MapIsTheDisk { path: map_path.display() }
   }
 
@@ -268,16 +276,12 @@ fn check_map(map_path: Path, disk_path: Path, options: Format) {
   check_path(map_path, :map, options.force)
 }
 
-fn save_map(map_path: Path, disk_path: Path, options: Format, saved: disk.Disk) {
-  proved require saved.is_sound()
-
-  // Two paths may only turn out to be one file once the disk exists, as where case is ignored.
+// Two paths may only turn out to be one file once the disk exists, as where case is ignored.
+fn recheck_map(map_path: Path, disk_path: Path, options: Format) {
   check_map(map_path, disk_path, options) catch WrongKind(_) | NotEmpty(_) | BadInput(_) {
     // A file has appeared since the first check, and it's too late to refuse the job.
     fail io.error(map_path, :exists)
   }
-
-  save(map_path, sector_map.write(saved))
 }
 
 // Fails if the file that's at the path has to be kept.
@@ -316,7 +320,13 @@ fn is_log(path: Path) -> Bool {
     and not (may_replace(path, :disk) catch io.Error { reason: :denied, .. } { false })
 }
 
-fn is_standard_output(path: Path) -> Bool { leads_to(path, "/dev/stdout") }
+fn is_standard_output(path: Path) -> Bool {
+  // /dev/tty stands for the terminal, though it's a device of its own.
+  leads_to(path, "/dev/stdout")
+    or (Terminal.is_terminal(:output)
+      and look_at(path)?.kind == :char_device
+      and io.real_path(path) == "/dev/tty")
+}
 
 fn leads_to(path: Path, stream: Path) -> Bool {
   look_at(path) is some(found) and look_at(stream) is some(other) and found.is_same_file(other)
