@@ -63,6 +63,14 @@ if command -v script > /dev/null; then
   expect_exit 2 'on_terminal format /dev/stdout --map /dev/tty'
 fi
 
+# A pipe gets the whole map or image.
+expect_exit 0 'format b.img --map >(cat > table.csv) && wait $!'
+cmp table.csv new.map
+expect_exit 0 'format >(cat > c.img) && wait $!'
+cmp c.img new.disk
+expect_exit 0 'format_small --map /dev/fd/1 -f small/font.bin 60ms | cat'
+expect_map font.bin,1,1,2 font.bin,2,1,6
+
 # The ways to lead to the file named found: by a name, a descriptor or a standard stream. Each has a
 # path, and any redirections.
 ln -s found link
