@@ -18,6 +18,10 @@ expect_exit 0 'format old.disk --map old.map --rpm 200'
 expect_exit 0 'format new.disk --map new.map'
 mv out new.report
 seq 1 100 > old.log
+ln -s found link
+ln -s /dev/fd/3 link-to-3
+ln -s /dev/stdout link-to-stdout
+ln -s /dev/fd descriptors
 
 # A format that can't finish doesn't ruin the disk, and a map doesn't erase a log.
 cp old.disk a.img
@@ -42,7 +46,7 @@ expect_exit 0 'format_small --map /dev/stdout -f small/game.bas 25ms -f small/fo
 expect_map game.bas,1,1,2 game.bas,2,1,4 game.bas,3,1,6 font.bin,1,3,2 font.bin,2,3,6
 
 # That holds under each of its names, and the report is still printed if they go anywhere else.
-for path in /dev/stdout '/dev/stderr 2>&1'; do
+for path in /dev/{stdout,fd/1} /proc/self/fd/1 link-to-stdout '/dev/stderr 2>&1' '/dev/fd/3 3>&1'; do
   expect_exit 0 "format $path --map b.csv | cat"
   cmp out new.disk
   expect_exit 0 "format b.img --map $path | cat"
@@ -71,12 +75,37 @@ cmp c.img new.disk
 expect_exit 0 'format_small --map /dev/fd/1 -f small/font.bin 60ms | cat'
 expect_map font.bin,1,1,2 font.bin,2,1,6
 
+# So does a pipe on any descriptor, by any name, but never both. The image is more than a pipe holds.
+for path in /dev/fd/3 /proc/self/fd/3 link-to-3 descriptors/3; do
+  for force in '' --force; do
+    expect_exit 0 "format $path --map b.csv $force 3>&1 > report | cat"
+    cmp out new.disk
+    cmp report new.report
+    expect_exit 0 "format b.img --map $path $force 3>&1 > report | cat"
+    cmp out new.map
+    cmp report new.report
+    expect_exit 0 "{ format $path --map /dev/fd/4 $force 3>&1 > report | cat > c.img; } 4>&1 | cat"
+    cmp c.img new.disk
+    cmp out new.map
+    expect_exit 2 "format $path --map /dev/fd/4 $force 3>&1 4>&1 > report | cat"
+    test "$(cat out report err)" = 'interleave: /dev/fd/4: the map would overwrite the disk'
+  done
+done
+
+# It's a failure if the reader leaves early, or if the path is the end that's for reading.
+expect_exit 2 'format >(head -c 1 > /dev/null)'
+expect_exit 2 'format /dev/stdout | head -c 1'
+expect_exit 2 'format b.img --map <(true)'
+expect_exit 2 'true | format b.img --map /dev/stdin'
+
+# A file that has been removed has no path either, and is checked like any other.
+expect_exit 0 'exec 3<> gone; rm gone; format b.img --map /dev/fd/3 > report; cat <&3'
+cmp out new.map
+expect_exit 1 'exec 3<> log; rm log; format unsaved.img --force --map /dev/fd/3'
+test ! -e unsaved.img
+
 # The ways to lead to the file named found: by a name, a descriptor or a standard stream. Each has a
 # path, and any redirections.
-ln -s found link
-ln -s /dev/fd/3 link-to-3
-ln -s /dev/stdout link-to-stdout
-ln -s /dev/fd descriptors
 routes=(
   'name found'
   'name found 3< found'
