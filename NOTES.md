@@ -77,8 +77,9 @@
 - `format` looks at what's at the disk's path once the job has been accepted, and before it tries to
   save. So a fault in the job is reported first, and a read-only file that isn't a disk is reported
   as not a disk.
-- A folder or a pipe is refused as the disk, except that a device or a pipe in /dev is written
-  directly.
+- A folder is refused as the disk, and a device or a named pipe in /dev is written directly.
+- The end of a pipe that's for reading, as with `<(…)` or standard input's pipe, can't be written. That
+  exits with 2, as does a pipe that's closed before it has taken the whole disk or map.
 - An ordinary file counts as named by a descriptor if its path is in /dev, other than /dev/shm, as
   /dev/fd/3/a.img is. So does one behind a link that a save won't follow, such as /proc/self/fd/3, a
   link to /dev/stdout, or another user's link in /tmp.

@@ -80,6 +80,9 @@ The disk's or the map's path may name an open descriptor, such as /dev/fd/3 or /
 - **If that leads to an ordinary file, the file has to be empty.** Otherwise the job is refused with 1
   before anything is saved, even with `--force`, so give the file's own name. The exception is that with
   `--force`, a map is appended to a log on standard output or standard error. A disk isn't a log.
+- **A pipe,** such as `>(gzip > demo.img.gz)`, gets the whole image or map, and needs no `--force`.
+- **A link to standard output** is written by the same rules.
+- **A named pipe** is refused with 2, unless you open it as a descriptor: `--map /dev/fd/3 3> fifo`.
 - **There's no report** if the disk or the map goes where standard output goes, by whatever name.
   Sending both there is refused with 2.
 - **A failure can leave a part** of the disk or the map in such an empty file or at the end of a log, as

@@ -1,5 +1,6 @@
 // The command line. This is the only module that touches files.
 import cli
+import file_changes
 import file_details
 import io
 import system
@@ -262,10 +263,9 @@ fn check_map(map_path: Path, disk_path: Path, options: Format) {
       }
   }
 
-  // The disk may not exist yet, and then only the paths can be compared.
-  is_same_path = io.is_within(map_path, disk_path) and io.is_within(disk_path, map_path)
-  are_both_printed = is_standard_output(map_path) and is_standard_output(disk_path)
-  if is_same_path or are_both_printed or io.is_same_file(map_path, disk_path) {
+  if is_same_path(map_path, disk_path)
+      or io.is_same_file(map_path, disk_path)
+      or (is_standard_output(map_path) and is_standard_output(disk_path)) {
     fail MapIsTheDisk { path: map_path.display() }
   }
 
@@ -274,6 +274,15 @@ fn check_map(map_path: Path, disk_path: Path, options: Format) {
   }
 
   check_path(map_path, :map, options.force)
+}
+
+// The disk may not exist yet, and then only the paths can be compared. That's denied for what has
+// no path, such as a pipe.
+fn is_same_path(first: Path, second: Path) -> Bool {
+  (io.is_within(first, second) and io.is_within(second, first)) catch error {
+    if error.reason is not :denied { fail error }
+    false
+  }
 }
 
 // Two paths may only turn out to be one file once the disk exists, as where case is ignored.
@@ -316,8 +325,12 @@ fn may_replace(path: Path, output: Output) -> Bool {
 
 // A log is the file on standard output or standard error, unless it's seen to be a disk.
 fn is_log(path: Path) -> Bool {
-  (is_standard_output(path) or leads_to(path, "/dev/stderr"))
+  is_output_or_error(path)
     and not (may_replace(path, :disk) catch io.Error { reason: :denied, .. } { false })
+}
+
+fn is_output_or_error(path: Path) -> Bool {
+  is_standard_output(path) or leads_to(path, "/dev/stderr")
 }
 
 fn is_standard_output(path: Path) -> Bool {
@@ -358,15 +371,46 @@ fn save(path: Path, bytes: [u8]) {
   // Exactly these bytes are written to this path, once.
   claim before io.save(to, data, is_durable) { to == path and data == bytes and is_durable }
   claim before file_details.append(to, data, _) { to == path and data == bytes }
-  claim io.save.calls.size + file_details.append.calls.size <= 1
-  claim if succeeds { io.save returned _ or file_details.append returned _ }
-  claim never uses files except [files.read, io.save, file_details.append]
-
-  match look_at(path)?.kind {
-    // It's empty or a log, and appending keeps a log whole wherever its descriptor points.
-    some(:file) if is_descriptor(path) => file_details.append(path, bytes, 0o666)
-    else => io.save(path, bytes)
+  claim before file_changes.create(to, _) { to == path }
+  claim before io.File.add(_, data) { data == bytes }
+  claim io.save.calls.size + file_details.append.calls.size + io.File.add.calls.size <= 1
+  claim if succeeds {
+    io.save returned _ or file_details.append returned _ or io.File.add returned _
   }
+
+  claim never uses files except [
+    files.read,
+    io.save,
+    file_details.append,
+    file_changes.create,
+    io.File.add,
+  ]
+
+  if look_at(path)?.kind == :file and is_descriptor(path) {
+    // It's empty or a log, and appending keeps a log whole wherever its descriptor points.
+    file_details.append(path, bytes, 0o666)
+  } else if is_stream(path) {
+    file_changes.create(path).add(bytes)
+  } else {
+    io.save(path, bytes)
+  }
+}
+
+// Whether the path names an open pipe or a standard stream. io.save refuses most such names.
+fn is_stream(path: Path) -> Bool {
+  match look_at(path)?.kind {
+    some(:pipe) => is_descriptor(path) and not is_read_end(path)
+    some(:char_device | :socket) => is_descriptor(path) and is_output_or_error(path)
+    else => false
+  }
+}
+
+// Linux would let this end of a pipe be written too, but nobody would read that. A descriptor's own
+// mode says which end it is.
+fn is_read_end(pipe: Path) -> Bool {
+  leads_to(pipe, "/dev/stdin")
+    or (file_details.metadata(pipe, follow: false) is some(descriptor)
+      and (descriptor.mode & 0o200) == 0)
 }
 
 fn open(disk_path: Path) -> disk.Disk {

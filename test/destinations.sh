@@ -57,13 +57,16 @@ done
 expect_exit 0 'format /dev/null --map /dev/stderr'
 cmp out new.report
 cmp err new.map
+for path in /dev/null link-to-stdout; do expect_exit 0 "format $path > /dev/null"; done
 
 # A terminal has a second name.
 if command -v script > /dev/null; then
   export -f format
   on_terminal() { SHELL=$BASH script -qec "$*" /dev/null < /dev/null | tr -d '\r'; }
-  expect_exit 0 'on_terminal format b.img --map /dev/tty'
-  cmp out new.map
+  for path in /dev/tty /dev/stdout link-to-stdout; do
+    expect_exit 0 "on_terminal format b.img --map $path"
+    cmp out new.map
+  done
   expect_exit 2 'on_terminal format /dev/stdout --map /dev/tty'
 fi
 
@@ -91,6 +94,10 @@ for path in /dev/fd/3 /proc/self/fd/3 link-to-3 descriptors/3; do
     test "$(cat out report err)" = 'interleave: /dev/fd/4: the map would overwrite the disk'
   done
 done
+
+mkfifo fifo
+expect_exit 0 'cat fifo & format b.img --map /dev/fd/3 3> fifo > report && wait $!'
+cmp out new.map
 
 # It's a failure if the reader leaves early, or if the path is the end that's for reading.
 expect_exit 2 'format >(head -c 1 > /dev/null)'

@@ -16,7 +16,6 @@ map_from_report() {
 # Formats a disk of 255 tracks with sectors of 1,024 bytes, and checks that it came out full, and
 # that its map agrees with its diagram.
 format_full() {
-  rm -f map.csv
   "$PROGRAM" format disk.img --tracks 255 --sector-size 1024 --map map.csv "$@" > report
   map_from_report | cmp - map.csv
   grep -q 'with 0 free for files' report
@@ -29,6 +28,11 @@ for drive in '--step 0s -f whole 30ms' '--rpm 3599 --step 1s --directory-delay 6
   format_full --sectors 64 $drive
   "$PROGRAM" read disk.img whole | cmp - whole
 done
+
+# The image and its map also go through pipes whole.
+{ "$PROGRAM" format /dev/stdout --tracks 255 --sector-size 1024 --sectors 64 $drive --map /dev/fd/3 |
+  cat > piped.img; } 3>&1 | cmp - map.csv
+cmp piped.img disk.img
 
 # The directory's 2,176 entries are all used: 2,175 files of 7 sectors, and one of the rest.
 head -c $((2175 * 7 * 1022)) whole | split -b $((7 * 1022)) -a 4 -d - part
