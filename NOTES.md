@@ -82,7 +82,7 @@
   exits with 2, as does a pipe that's closed before it has taken the whole disk or map.
 - An ordinary file counts as named by a descriptor if its path is in /dev, other than /dev/shm, as
   /dev/fd/3/a.img is. So does one behind a link that a save won't follow, such as /proc/self/fd/3, a
-  link to /dev/stdout, or another user's link in /tmp.
+  link to /dev/stdout, or another user's link in /tmp. A new file in /dev is written directly.
 - Without `--force`, a descriptor that leads to the wrong kind of file is reported as that.
 - /dev/tty counts as standard output whenever that's a terminal.
 - Messages always go to standard error, even if that's the file which was refused.
@@ -95,7 +95,7 @@
 - A map's path that can't be looked at counts as one that can't be written, so the disk is still saved.
   So does one where a protected file appears while the disk is being saved.
 - The disk and its map are two saves, with no lock. Rule 12 is about the disk that the same run saved.
-- The map is saved as the disk is: all or nothing, through links, and not to a folder or a named pipe.
+- The map is saved as the disk is: through links, and not to a folder.
 - Any damage makes the whole disk unreadable, even if it's only a byte of padding that isn't zero. In
   an old image, free sectors, the directory's spare ones and the rest of the label's may hold anything.
 - A wrong checksum is reported only if the label's fields, the directory and the chains are in order.

@@ -75,7 +75,8 @@ data Format {
   sectors: SectorCount = 16,      // sectors on each track
   sector_size: SectorSize = 256,  // bytes in each sector, of which 2 are its link
   map: cli.File?,                 // also write each file's sectors to FILE, as CSV
-  force: Bool,                    // let the disk or the map replace another kind of file
+  // let a disk or a map replace another kind of file, or a map be appended to a log
+  force: Bool,
 }
   // The slack's range is here, and not in its type, so that --drift is named if both are wrong.
   where may_drift(rpm, drift),
@@ -196,7 +197,11 @@ fn format(disk_path: Path, options: Format) {
     every save(path, _) returned _ { is_standard_output(path) returned false }
   }
 
-  claim if succeeds { print called or is_standard_output returned true }
+  claim if succeeds {
+    print called
+      or is_standard_output(disk_path) returned true
+      or (options.map is some(map) and is_standard_output(map.path()) returned true)
+  }
 
   // The report depends only on the formatter's disk, so a map can't change it.
   claim before print(bytes) {
