@@ -1,11 +1,14 @@
 # Floppy Interleave Tuner
 
-A slow computer that's still processing one sector misses the next, and waits a whole revolution for
-it. `interleave` formats a simulated floppy disk so that each file's next sector arrives just as the
-computer is ready, on the same track or another, and puts the directory on the track that makes the
-loads quickest. It saves the disk image, draws every track, and counts each load in exact ticks.
+`interleave` is a command for builders of hobby computers, whose files load slowly from a floppy disk.
+A slow computer that's still processing one sector misses the next, and waits a whole revolution for it.
 
-## Using it
+The command formats a simulated disk so that each file's next sector arrives just as the computer is
+ready, on the same track or another, and puts the directory on the track that makes the loads quickest.
+It saves the disk image, draws every track, and counts each load in exact ticks.
+
+## Formatting a disk
+Run these from the top of the project. They build the command, make two files and put them on a disk.
 
     stet build -o tmp/interleave
     cd tmp
@@ -13,7 +16,8 @@ loads quickest. It saves the disk image, draws every track, and counts each load
     seq 1 700 > font.bin
     ./interleave format demo.img --tracks 6 --rpm 300 --step 6ms -f game.bas 45ms -f font.bin 8ms
 
-Each `-f` gives a file, and the time that the computer takes to process one of its sectors.
+Each `-f` gives a file, and its *delay*, which is the time that the computer takes to process one of its
+sectors. `--step` is the time to move the head by one track. The command saves demo.img, and prints this:
 
     Disk       6 tracks of 16 sectors of 256 bytes, with 48 free for files
     Drive      300 rpm, and 6ms to step one track
@@ -38,6 +42,17 @@ Each `-f` gives a file, and the time that the computer takes to process one of i
 A file's *gap* is the sectors that go by during its delay, and its *offset* is the same with one step
 of the head added. Those are its spacings along a track and from track to track, wherever the sector
 is free. A load runs from the first sector of the directory until the file's last has been processed.
+*Predicted* is its time by a formula, and *Simulated* is its time on a simulated drive.
+
+**List the most urgent file first.** Files are laid out in the order given, so earlier files get the
+better places. Here a one-sector file loads in 0.105 s if it's first, and in 0.445 s after a long one:
+
+    head -c 254 game.bas > boot
+    seq 1 20000 | head -c 98552 > big
+    ./interleave format order.img --sectors 10 --step 20ms -f boot 25ms -f big 5ms  # boot: 0.105 s
+    ./interleave format order.img --sectors 10 --step 20ms -f big 5ms -f boot 25ms  # boot: 0.445 s
+
+You can look at a disk again later, and read its files back.
 
     ./interleave show demo.img                           # prints the same report, from the image
     ./interleave read demo.img game.bas | cmp - game.bas # follows the file's chain
@@ -47,50 +62,15 @@ If the disk's or the map's path leads to an ordinary file, `format` replaces it 
 the same kind. A disk begins with `FLOPCRC1` or `FLOPTUN1`, and a map with `file,number,track,sector`
 and a line feed. `--force` skips that check.
 
-It exits with 1 if the files can't go on the disk, the file to be replaced has to be kept, or a disk
-lacks the file or is damaged. It exits with 2 for a file that can't be read or written, or a wrong
+The command exits with 1 if the files can't go on the disk, the file to be replaced has to be kept, or
+a disk lacks the file or is damaged. It exits with 2 for a file that can't be read or written, or a wrong
 command line, such as a tolerance beyond the limits or a name that's given to `time` twice. The image's
 format is at the top of src/image.stet, and NOTES.md has the limits and the finer rules.
 
-## A map for your loader
-`--map FILE` also writes each file's sectors as CSV, for a build script to read.
-
-    ./interleave format demo.img --tracks 6 --map demo.csv -f game.bas 45ms -f font.bin 8ms
-    head -n 4 demo.csv
-
-    file,number,track,sector
-    game.bas,1,2,2
-    game.bas,2,2,7
-    game.bas,3,2,12
-
-The files come in the order given, and their sectors in the order of the chain, numbered as in the
-diagram. An empty file has no line, and a disk with no files has just the heading. A name that has a
-comma or a double quote is put in double quotes, with its own doubled. Each line ends with a line feed.
-
-- **An old map is replaced,** so the script needs no `--force` to run again. A map never overwrites an
-  input file or its own disk.
-- **Check the exit code.** The disk is saved first, then the map, and then the report is printed. If the
-  map can't be written, `format` exits with 2 and prints no report, and the new disk stays. After that
-  or a crash, an old map that's still there doesn't match the disk.
-- **Run one format of a disk at a time.** Two at once can leave the disk of one with the map of the other.
-
-## Descriptors, pipes and devices
-The disk's or the map's path may name an open descriptor, such as /dev/fd/3 or /dev/stdout.
-
-- **If that leads to an ordinary file, the file has to be empty.** Otherwise the job is refused with 1
-  before anything is saved, even with `--force`, so give the file's own name. The exception is that with
-  `--force`, a map is appended to a log on standard output or standard error. A disk isn't a log.
-- **A pipe,** such as `>(gzip > demo.img.gz)`, gets the whole image or map, and needs no `--force`.
-- **A link to standard output** is written by the same rules.
-- **A named pipe** is refused with 2, unless you open it as a descriptor: `--map /dev/fd/3 3> fifo`.
-- **There's no report** if the disk or the map goes where standard output goes, by whatever name.
-  Sending both there is refused with 2.
-- **A failure can leave a part** of the disk or the map in such an empty file or at the end of a log, as
-  it can in a pipe or a device.
-
 ## Tuning for a real machine
-A disk that's tuned exactly has no time to spare. `time` times a disk, as it's laid out, on another
-machine. This file loads in 2.513 s at 300 rpm, but not on a drive that turns 2% fast:
+A *machine* is a drive's speed and step, together with a computer's delays for the directory and for
+each file. A disk that's tuned exactly for one has no time to spare. `time` times a disk, as it's laid
+out, on another machine. This file loads in 2.513 s at 300 rpm, but not on a drive that turns 2% fast:
 
     seq 1 4000 | head -c 16384 > level.dat
     ./interleave format exact.img -f level.dat 25ms
@@ -130,6 +110,43 @@ within the tolerance. The gap and the offset are the hardest machine's.
 
 *Lost* counts, for each sector of a load, the revolutions that pass before it beyond those on the
 hardest machine. Fewer counts as 0. Without a tolerance, the hardest machine is the stored one.
+
+## A map for your loader
+`--map FILE` also writes each file's sectors as CSV, for a build script to read.
+
+    ./interleave format demo.img --tracks 6 --map demo.csv -f game.bas 45ms -f font.bin 8ms
+    head -n 4 demo.csv
+
+    file,number,track,sector
+    game.bas,1,2,2
+    game.bas,2,2,7
+    game.bas,3,2,12
+
+The files come in the order given, and their sectors in the order of the chain, numbered as in the
+diagram. An empty file has no line, and a disk with no files has just the heading. A name that has a
+comma or a double quote is put in double quotes, with its own doubled. Each line ends with a line feed.
+
+- **An old map is replaced,** so the script needs no `--force` to run again. A map never overwrites an
+  input file or its own disk.
+- **Check the exit code.** The disk is saved first, then the map, and then the report is printed. If the
+  map can't be written, `format` exits with 2 and prints no report, and the new disk stays. After that
+  or a crash, an old map that's still there doesn't match the disk.
+- **Run one format of a disk at a time.** Two at once can leave the disk of one with the map of the other.
+
+## Descriptors, pipes and devices
+The disk's or the map's path may name an open descriptor, such as /dev/fd/3 or /dev/stdout.
+
+- **If that leads to an ordinary file, the file has to be empty.** Otherwise the job is refused with 1
+  before anything is saved, even with `--force`, so give the file's own name. The exception is that with
+  `--force`, a map is appended to a *log*, which is any file on standard output or standard error that
+  isn't seen to be a disk.
+- **A pipe,** such as `>(gzip > demo.img.gz)`, gets the whole image or map, and needs no `--force`.
+- **A link to standard output** is written by the same rules.
+- **A named pipe** is refused with 2, unless you open it as a descriptor: `--map /dev/fd/3 3> fifo`.
+- **There's no report** if the disk or the map goes where standard output goes, by whatever name.
+  Sending both there is refused with 2.
+- **A failure can leave a part** of the disk or the map in such an empty file or at the end of a log, as
+  it can in a pipe or a device.
 
 ## Damaged disks
 Every image that `format` writes begins with `FLOPCRC1`, and has a CRC-32 of the whole image. `show`,
@@ -214,27 +231,38 @@ enough memory.
 `stet prove --list-claims` lists this program's claims, and the lemmas are in src/proofs/.
 
 ## What's only tested
-- Parsing the command line, turning its options into a drive and a tolerance, naming a file after its
+The rest has tests, but no proof.
+
+**The command line**
+- Tests cover parsing it, turning its options into a drive and a tolerance, naming a file after its
   path, and refusing a file or an image that's too large to be worth reading.
-- That `read` and `time` find a name that's on the disk.
-- That `format` refuses a tolerance only if it's beyond the limits, and which option it names.
-- That `format` does replace an empty file, one of the same kind, or with `--force` any other, and what
-  it does with links, folders, pipes and devices.
-- That a descriptor whose file has something in it is refused, and that a log is only added to.
-- Which paths lead to standard output, and that it gets nothing but the disk or the map.
-- That a map at a protected path refuses the job before the disk is saved, and that one which can't be
-  written still leaves the new disk.
-- Which of two sectors that arrive together is taken. That, the layouts and the times agree with a slow
-  model: on small disks, on disks and drives drawn from the whole range, and on six full disks of up to
-  616 sectors, among which are every sector size, 255 tracks, and 64 sectors to a track.
-- That the bytes are where the top of src/image.stet says. The proofs use that file's own definition
-  of the format, and a test has an image that's worked out by hand.
-- That the old format is what earlier versions wrote. A test shows and reads an image from one of them.
-- Which damage is reported, with what message, and that a crash or a failing disk leaves the old image
-  or the new one, and likewise the map.
-- The diagram, the messages, the exit codes and the tables. Each of their cells, including the gaps,
-  the seconds, the untuned times, the rounding of Promised and how many revolutions are lost, is compared
-  with the slow model's.
-- The largest disk (16 MB, which takes under a second), filled to its last sector and its last entry,
-  and a full one with the widest tolerance, timed at both ends of its range. Each one's map is compared
+- `read` and `time` find a name that's on the disk.
+- `format` refuses a tolerance only if it's beyond the limits, and names the option at fault.
+
+**Saving**
+- `format` does replace an empty file, one of the same kind, or with `--force` any other. Tests also
+  cover what it does with links, folders, pipes and devices.
+- A descriptor whose file has something in it is refused, and a log is only added to.
+- The paths that lead to standard output are recognized, and it then gets nothing but the disk or the map.
+- A map at a protected path refuses the job before the disk is saved, and one that can't be written
+  still leaves the new disk.
+- A crash or a failing disk leaves the old image or the new one, and likewise the map.
+
+**Layouts and reports**
+- Which of two sectors that arrive together is taken agrees with a slow model, as do the layouts and the
+  times. They're compared on small disks, on disks and drives drawn from the whole range, and on six full
+  disks of up to 616 sectors, among which are every sector size, 255 tracks, and 64 sectors to a track.
+- Tests check the diagram, the messages and the exit codes. Each cell of the tables is compared with the
+  slow model's, including the gaps, the seconds, the untuned times, the rounding of Promised and how many
+  revolutions are lost.
+- The largest disk (16 MB, which takes under a second) is filled to its last sector and its last entry,
+  and a full one with the widest tolerance is timed at both ends of its range. Each one's map is compared
   with its diagram.
+
+**Images**
+- The bytes are where the top of src/image.stet says. The proofs use that file's own definition of the
+  format, and a test has an image that's worked out by hand.
+- The old format is what earlier versions wrote. A test shows and reads an image from one of them.
+- Each kind of damage is reported with its own message.
+
+To check all of this, run `stet prove --thorough`, and then `stet test --thorough --scripts`.
