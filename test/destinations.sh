@@ -1,17 +1,78 @@
 #!/usr/bin/env bash
-# Sends the disk and the map to open descriptors, which the simulated machine doesn't have.
-set -eEu -o pipefail
-trap 'echo "line $LINENO failed, after: $command"; cat err' ERR
+# Sends the disk and the map to links, devices, descriptors and pipes, on a real machine.
+source "$(dirname "$0")/helpers.sh"
+set -o pipefail
 
-format() { "$PROGRAM" format -f game.bas 45ms "$@"; }
+## Links, folders and devices
 
-# Runs a line of shell, saves what it prints in the files out and err, and checks its exit code.
-expect_exit() {
-  command=$2
-  code=0
-  (eval "$command") > out 2> err || code=$?
-  test $code = "$1" || { echo "expected exit code $1, but got $code"; false; }
-}
+# An input isn't overwritten under another name.
+every_byte > binary
+ln -s binary link.img
+expect_exit 1 'interleave format link.img --file binary 2ms'
+expect_text err 'the disk would overwrite this file'
+expect_size binary 260
+
+# A file that isn't a disk is kept, however its path leads to it, until the format is forced.
+for path in binary link.img /dev/fd/3; do
+  expect_exit 1 "interleave format $path 3>> binary"
+  expect_text err "$path: it isn't a disk"
+  expect_size binary 260
+done
+expect_exit 0 'interleave format --force link.img'
+expect_exit 0 'interleave show binary'
+
+# A damaged disk can be formatted again, even if it has grown larger than any disk.
+head -c 17000000 /dev/zero >> binary
+expect_exit 0 'interleave format link.img'
+expect_size binary 163840
+
+# What isn't an ordinary file is written or refused by the save, without being read.
+mkdir folder
+mkfifo pipe
+ln -s new.img dangling
+ln -s loop loop
+for path in /dev/null /dev/zero dangling; do expect_exit 0 "interleave format $path"; done
+expect_exit 2 'interleave format folder'
+expect_text err "folder: it's a folder"
+expect_exit 2 'interleave format pipe'
+expect_text err "pipe: it's a pipe"
+expect_exit 2 'interleave format loop'
+expect_text err 'loop: access is denied'
+
+# A map overwrites neither an input nor its disk under another name, even one that led nowhere until
+# the disk was saved.
+seq 1 2000 > numbers
+ln numbers hard.csv
+ln -s numbers soft.csv
+for path in hard.csv soft.csv; do
+  expect_exit 1 "interleave format mapped.img --force --map $path --file numbers 1ms"
+  expect_text err 'numbers: the map would overwrite this file'
+done
+ln -s mapped.img early.csv
+expect_exit 2 'interleave format mapped.img --force --map early.csv --file numbers 1ms'
+expect_text err 'early.csv: the map would overwrite the disk'
+expect_exit 0 'interleave read mapped.img numbers'
+seq 1 2000 | cmp - out
+
+# A map that can't be written leaves the new disk, and no report.
+for path in folder pipe loop /dev/full; do
+  rm mapped.img
+  expect_exit 2 "interleave format mapped.img --map $path"
+  expect_text err "$path: "
+  test ! -s out
+  expect_exit 0 'interleave show mapped.img'
+done
+
+# A file that appears at the map's path while the disk is being saved is kept. This disk is far more
+# than a pipe holds, so its save can't end before the file is there.
+expect_exit 2 'interleave format /dev/stdout --sectors 64 --sector-size 1024 --map late.csv |
+  { head -c 1 > /dev/null; echo mine > late.csv; cat > /dev/null; }'
+test "$(cat late.csv)" = mine
+expect_text err 'late.csv: '
+
+## Descriptors and standard output
+
+format() { interleave format -f game.bas 45ms "$@"; }
 
 seq 1 1200 > game.bas
 expect_exit 0 'format old.disk --map old.map --rpm 200'
@@ -39,7 +100,7 @@ cmp b.img new.disk
 mkdir small
 for line in $(seq 1 24); do echo "${line}0 PRINT $line"; done > small/game.bas
 for line in $(seq 1 12); do echo 0123456789; done > small/font.bin
-format_small() { "$PROGRAM" format b.img --tracks 4 --sectors 8 --sector-size 128 "$@"; }
+format_small() { interleave format b.img --tracks 4 --sectors 8 --sector-size 128 "$@"; }
 expect_map() { printf '%s\n' file,number,track,sector "$@" | cmp out -; }
 
 expect_exit 0 'format_small --map /dev/stdout -f small/game.bas 25ms -f small/font.bin 60ms | cat'
@@ -61,7 +122,7 @@ for path in /dev/null link-to-stdout; do expect_exit 0 "format $path > /dev/null
 
 # A terminal has a second name.
 if command -v script > /dev/null; then
-  export -f format
+  export -f interleave format
   on_terminal() { SHELL=$BASH script -qec "$*" /dev/null < /dev/null | tr -d '\r'; }
   for path in /dev/tty /dev/stdout link-to-stdout; do
     expect_exit 0 "on_terminal format b.img --map $path"
@@ -69,6 +130,8 @@ if command -v script > /dev/null; then
   done
   expect_exit 2 'on_terminal format /dev/stdout --map /dev/tty'
 fi
+
+## Pipes
 
 # A pipe gets the whole map or image.
 expect_exit 0 'format b.img --map >(cat > table.csv) && wait $!'
@@ -104,6 +167,8 @@ expect_exit 2 'format >(head -c 1 > /dev/null)'
 expect_exit 2 'format /dev/stdout | head -c 1'
 expect_exit 2 'format b.img --map <(true)'
 expect_exit 2 'true | format b.img --map /dev/stdin'
+
+## Every way to name an ordinary file
 
 # A file that has been removed has no path either, and is checked like any other.
 expect_exit 0 'exec 3<> gone; rm gone; format b.img --map /dev/fd/3 > report; cat <&3'

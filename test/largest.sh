@@ -1,6 +1,6 @@
-#!/bin/sh
+#!/usr/bin/env bash
 # Fills the largest disk that the format allows, at the limits of each time, and reads it back.
-set -e
+source "$(dirname "$0")/helpers.sh"
 
 # Copies a map from the report's diagram, for files that have plain names.
 map_from_report() {
@@ -16,21 +16,26 @@ map_from_report() {
 # Formats a disk of 255 tracks with sectors of 1,024 bytes, and checks that it came out full, and
 # that its map agrees with its diagram.
 format_full() {
-  "$PROGRAM" format disk.img --tracks 255 --sector-size 1024 --map map.csv "$@" > report
+  interleave format disk.img --tracks 255 --sector-size 1024 --map map.csv "$@" > report
   map_from_report | cmp - map.csv
-  grep -q 'with 0 free for files' report
-  "$PROGRAM" show disk.img | cmp - report
+  expect_text report 'with 0 free for files'
+  interleave show disk.img | cmp - report
 }
+
+# The speed that has the shortest ticks, and the longest step and search.
+extreme='--rpm 3599 --step 1s --directory-delay 60s'
 
 # One file has all 16,255 sectors.
 seq 1 3000000 | head -c $((16255 * 1022)) > whole
-for drive in '--step 0s -f whole 30ms' '--rpm 3599 --step 1s --directory-delay 60s -f whole 60s'; do
+for drive in '--step 0s -f whole 30ms' "$extreme -f whole 60s"; do
   format_full --sectors 64 $drive
-  "$PROGRAM" read disk.img whole | cmp - whole
+  interleave read disk.img whole | cmp - whole
 done
 
 # The image and its map also go through pipes whole.
-{ "$PROGRAM" format /dev/stdout --tracks 255 --sector-size 1024 --sectors 64 $drive --map /dev/fd/3 |
+job="--sectors 64 $extreme -f whole 60s"
+format_full $job
+{ interleave format /dev/stdout --tracks 255 --sector-size 1024 $job --map /dev/fd/3 |
   cat > piped.img; } 3>&1 | cmp - map.csv
 cmp piped.img disk.img
 
@@ -38,18 +43,18 @@ cmp piped.img disk.img
 head -c $((2175 * 7 * 1022)) whole | split -b $((7 * 1022)) -a 4 -d - part
 tail -c $((1030 * 1022)) whole > rest
 files=$(ls part* | awk '{ print "-f", $1, NR * 37 "us" }')
-for drive in '--step 1us' '--step 6ms' '--rpm 3599 --step 1s --directory-delay 60s'; do
+for drive in '--step 1us' '--step 6ms' "$extreme"; do
   format_full --sectors 64 $drive $files -f rest 60s
   for name in part0000 part2174 rest; do
-    "$PROGRAM" read disk.img $name | cmp - $name
+    interleave read disk.img $name | cmp - $name
   done
 done
 
 # The counts of ticks are greatest at 3,599 rpm with 61 sectors, where a tick is 1/219,539 us.
 files=$(ls part* | head -n 2073 | awk '{ print "-f", $1, "60s" }')
 head -c $((982 * 1022)) whole > rest
-format_full --sectors 61 --rpm 3599 --step 1s --directory-delay 60s $files -f rest 60s
-grep -q '1/219539 us' report
+format_full --sectors 61 $extreme $files -f rest 60s
+expect_text report '1/219539 us'
 
 # Prints a column of the Total row, counting back from the last.
 total() { awk -v back=$1 '$1 == "Total" { print $(NF - back) }' $2; }
@@ -59,7 +64,7 @@ halved=$(echo "$files" | sed 's/60s/30s/')
 format_full --sectors 61 --rpm 1800 --drift 1799 --slack 100 --step 500ms --directory-delay 30s \
   $halved -f rest 30s
 for rpm in 1 3599; do
-  "$PROGRAM" time disk.img --rpm $rpm --step 1s --directory-delay 60s $files -f rest 60s > times
+  interleave time disk.img --rpm $rpm --step 1s --directory-delay 60s $files -f rest 60s > times
   test "$(total 0 times)" = 0
   test "$(total 3 times)" = "$(total 2 times)"
   test "$(total 1 times | tr -d .)" -le "$(total 0 report | tr -d .)"
@@ -68,14 +73,12 @@ done
 # A disk that's tuned for a machine that takes no time loses the most on that one.
 instant=$(echo "$files" | sed 's/60s/0s/')
 format_full --sectors 61 --rpm 1 --step 0s --directory-delay 0s $instant -f rest 0s
-"$PROGRAM" time disk.img --rpm 3599 --step 1s --directory-delay 60s $files -f rest 60s > times
+interleave time disk.img $extreme $files -f rest 60s > times
 test "$(total 0 times)" -gt 0
 test "$(total 3 times)" = "$(total 2 times)"
 
 # The checksum reaches the last byte of a disk this large.
 printf '\377' | dd of=disk.img bs=1 seek=$((255 * 61 * 1024 - 1)) conv=notrunc 2> /dev/null
-code=0
-"$PROGRAM" show disk.img > report 2> message || code=$?
-test $code = 1
-test ! -s report
-grep -q 'its checksum is wrong' message
+expect_exit 1 'interleave show disk.img'
+test ! -s out
+expect_text err 'its checksum is wrong'
