@@ -1,25 +1,22 @@
+import ./samples { at, common_drive }
 import ./timing { DelayMicros, Rpm, StepMicros }
 
 test "a read, worked by hand" {
-  var drive = Drive.new(Timing.new(300, 16, 6000), 20)
-  drive.read(Address { track: 20, sector: 0 })
+  var drive = Drive.new(common_drive, 20)
+  drive.read(at(20, 0))
   expect drive.clock == 12_500
 
   // The head is ready at 54,500, during sector 4, so that one has to come around again.
   drive.wait(30_000)
-  drive.read(Address { track: 18, sector: 4 })
+  drive.read(at(18, 4))
   expect drive.clock == 262_500 and drive.track == 18
 }
 
 test "a route, worked by hand" {
-  speeds = Timing.new(300, 16, 6000)
-  route = [
-    Stop { address: Address { track: 20, sector: 0 }, delay: 30_000 },
-    Stop { address: Address { track: 18, sector: 5 }, delay: 700 },
-  ]
+  route = [Stop { address: at(20, 0), delay: 30_000 }, Stop { address: at(18, 5), delay: 700 }]
 
-  expect run(speeds, 20, route) == 75_700
-  expect run(speeds, 20, []) == 0
+  expect run(common_drive, 20, route) == 75_700
+  expect run(common_drive, 20, []) == 0
 }
 
 test "the drive takes the predicted time over any route" (

@@ -1,24 +1,19 @@
+import ./samples { at, common, common_drive }
 import ./timing { DelayMicros }
-
-// A sector passes in 12,500 ticks, and a step takes 6,000.
-const common_drive = Timing.new(300, 16, 6000)
-const common_shape = Geometry { tracks: 40, sectors: 16, sector_size: 256 }
-
-fn at(track: Track, sector: Sector) -> Address { Address { track, sector } }
 
 fn next_after(map: FreeMap, address: Address, delay: DelayMicros) -> Address? {
   map.soonest(common_drive, Stop { address, delay })
 }
 
 test "an empty disk gives the first sector to arrive after the delay" {
-  map = FreeMap.for_files(common_shape, 20)
+  map = FreeMap.for_files(common.geometry, 20)
   expect next_after(map, at(5, 0), 0) == at(5, 1)
   expect next_after(map, at(5, 0), 25_000) == at(5, 3)
   expect next_after(map, at(5, 14), 25_001) == at(5, 2)
 }
 
 test "another track wins only if its sector arrives sooner, and the lower one wins a tie" {
-  var map = FreeMap.for_files(common_shape, 20)
+  var map = FreeMap.for_files(common.geometry, 20)
   map.occupy(at(5, 4))
   expect next_after(map, at(5, 0), 30_000) == at(4, 4)
   expect next_after(map, at(5, 0), 35_000) == at(5, 5)

@@ -1,7 +1,5 @@
 import ./model
-import ./samples { Shape, SmallJob, WideJob, common }
-
-fn at(track: Track, sector: geometry.Sector) -> Address { Address { track, sector } }
+import ./samples { Shape, SmallJob, WideJob, at, common }
 
 test "a layout, worked by hand" {
   // The search of sector 0 and one step end within sector 1. Each delay then misses three sectors,

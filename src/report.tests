@@ -2,7 +2,7 @@ import ./catalog { File }
 import ./geometry
 import ./image
 import ./model
-import ./samples { Machine, WideJob, common, disk_of }
+import ./samples { Pace, Trial, WideJob, common, disk_of }
 import ./tolerance { Tolerance, no_tolerance }
 
 const two_files: List<File> = [
@@ -93,32 +93,25 @@ test "they're the model's with a tolerance" (job: WideJob, seed: u64, wanted: To
   compare_with_model(WideJob.drawn(seed), wanted)
 }
 
-fn compare_trial_with_model(job: WideJob, wanted: Tolerance, other: Machine) {
-  (setup, files) = (other.setup(job.setup), other.files(job.files()))
-  tolerance = job.tolerance(wanted)
-  (hardest, hardest_files) = model.hardest(job.setup, job.files(), tolerance)
-  tuned = model.lay_out(hardest, hardest_files, job.directory_track())
-  loads = model.load_each(tuned, setup, files)
-  hardest_loads = model.load_each(tuned, hardest, hardest_files)
-  lost = List.filled_by(files.size, index => model.lost(loads[index], hardest_loads[index], setup))
-  stored = disk_of(job.setup, job.files(), job.directory_track(), tolerance)
+fn compare_trial_with_model(tried: Trial) {
+  Trial { disk: stored, setup, files, units, lost } = tried
   rows = unpadded_rows(trial_times(stored, setup, files))[1..]
 
   expect rows.size == files.size + 1
   for index, file in files {
     entry = "{diagram.key_of(index)} {file.name} {file.delay * 1us}"
-    expect rows[index] == "{entry} {model_load(setup, loads[index].units)} {lost[index]}"
+    expect rows[index] == "{entry} {model_load(setup, units[index])} {lost[index]}"
   }
 
-  expect rows[files.size] == "Total {model_load(setup, loads.sum(load => load.units))} {lost.sum()}"
+  expect rows[files.size] == "Total {model_load(setup, units.sum())} {lost.sum()}"
 }
 
 test "every cell of another machine's table is the model's" (
   job: WideJob,
   wanted: Tolerance,
-  other: Machine,
+  pace: Pace,
 ) {
-  compare_trial_with_model(job, wanted, other)
+  compare_trial_with_model(job.trial(pace, wanted))
 }
 
 test "they're the model's on evenly drawn machines" (
@@ -126,7 +119,7 @@ test "they're the model's on evenly drawn machines" (
   wanted: Tolerance,
   other_seed: u64,
 ) {
-  compare_trial_with_model(WideJob.drawn(seed), wanted, Machine.drawn(other_seed))
+  compare_trial_with_model(WideJob.drawn(seed).trial(Pace.drawn(other_seed), wanted))
 }
 
 // Only the first bytes of a sector say anything about the disk, so the damage goes there.

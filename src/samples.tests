@@ -2,10 +2,10 @@
 import random
 import ./catalog { File, Setup }
 import ./disk { Disk }
-import ./geometry { Geometry, SectorSize, Track }
+import ./geometry { Address, Geometry, Sector, SectorSize, Track }
 import ./layout
 import ./model
-import ./timing { DelayMicros, Rpm, StepMicros }
+import ./timing { DelayMicros, Rpm, StepMicros, Timing }
 import ./tolerance { Tolerance, no_tolerance }
 
 // A sector passes in 12,500 ticks of a microsecond, and holds 254 bytes of a file.
@@ -15,6 +15,11 @@ pub const common = Setup {
   step: 6000,
   directory_delay: 5000,
 }
+
+// A sector passes in 12,500 ticks of a microsecond, and a step takes 6,000.
+pub const common_drive = Timing.new(300, 16, 6000)
+
+pub fn at(track: Track, sector: Sector) -> Address { Address { track, sector } }
 
 // A job that's small enough for a slow model, and that often fills its disk. The times come from
 // short lists, so that sectors often tie, or begin just as the head is ready.
@@ -132,17 +137,12 @@ pub fn WideJob.tolerance(self, wanted: Tolerance) -> Tolerance {
   Tolerance { drift: min(wanted.drift, min(@setup.rpm - 1, 3600 - @setup.rpm)), slack }
 }
 
-// Another machine to try a disk on. The files take the delays in turn.
-pub data Machine {
-  rpm: Rpm,
-  step: StepMicros,
-  directory_delay: DelayMicros,
-  delays: [DelayMicros; 3],
-}
+// The speed and the times of another machine to try a disk on. The files take the delays in turn.
+pub data Pace { rpm: Rpm, step: StepMicros, directory_delay: DelayMicros, delays: [DelayMicros; 3] }
 
-pub fn Machine.drawn(seed: u64) -> Machine {
+pub fn Pace.drawn(seed: u64) -> Pace {
   job = WideJob.drawn(seed)
-  Machine {
+  Pace {
     rpm: job.setup.rpm,
     step: job.setup.step,
     directory_delay: job.setup.directory_delay,
@@ -150,12 +150,35 @@ pub fn Machine.drawn(seed: u64) -> Machine {
   }
 }
 
-pub fn Machine.setup(self, stored: Setup) -> Setup {
+pub fn Pace.setup(self, stored: Setup) -> Setup {
   Setup { ..stored, rpm: @rpm, step: @step, directory_delay: @directory_delay }
 }
 
-pub fn Machine.files(self, stored: [File]) -> List<File> {
+pub fn Pace.files(self, stored: [File]) -> List<File> {
   List.filled_by(stored.size, index => File { ..stored[index], delay: @delays[index % 3] })
+}
+
+// A disk, another machine, and the slow model's time and lost revolutions for each load on that
+// one.
+pub data Trial { disk: Disk, setup: Setup, files: List<File>, units: List<Int>, lost: List<Int> }
+
+pub fn WideJob.trial(self, pace: Pace, wanted: Tolerance = no_tolerance) -> Trial {
+  (setup, files) = (pace.setup(@setup), pace.files(@files()))
+  tolerance = @tolerance(wanted)
+  (hardest, hardest_files) = model.hardest(@setup, @files(), tolerance)
+  tuned = model.lay_out(hardest, hardest_files, @directory_track())
+  loads = model.load_each(tuned, setup, files)
+  hardest_loads = model.load_each(tuned, hardest, hardest_files)
+  Trial {
+    disk: disk_of(@setup, @files(), @directory_track(), tolerance),
+    setup,
+    files,
+    units: loads.map(load => load.units),
+    lost: List.filled_by(
+      files.size,
+      index => model.lost(loads[index], hardest_loads[index], setup),
+    ),
+  }
 }
 
 // Disks at the format's edges, and real ones, for tests that fill them.

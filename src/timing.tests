@@ -1,7 +1,4 @@
-// A sector passes in 12,500 ticks of a microsecond, and a step takes 6,000.
-const common_drive = Timing.new(300, 16, 6000)
-
-fn at(track: Track, sector: Sector) -> Address { Address { track, sector } }
+import ./samples { at, common_drive }
 
 test "a tick is a microsecond when that's exact, and shorter when it isn't" {
   expect common_drive

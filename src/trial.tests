@@ -1,5 +1,4 @@
-import ./model
-import ./samples { Machine, WideJob, common, disk_of }
+import ./samples { Pace, WideJob, common, disk_of }
 import ./timing
 
 // Four of these files' entries fit in a sector of 128 bytes, so the last is in the second.
@@ -24,20 +23,12 @@ test lost_with {
   12_501, 0       => [1, 0, 0, 0, 1]  // Two gains don't hide the loss.
 }
 
-fn compare_with_model(job: WideJob, other: Machine) {
-  (setup, files) = (other.setup(job.setup), other.files(job.files()))
-  stored = disk_of(job.setup, job.files(), job.directory_track())
-  laid_out = model.lay_out(job.setup, job.files(), job.directory_track())
-  loads = model.load_each(laid_out, setup, files)
-  tuned_loads = model.load_each(laid_out, job.setup, job.files())
-  expect lost_revolutions(stored, setup, files)
-    == List.filled_by(files.size, index => model.lost(loads[index], tuned_loads[index], setup))
-}
-
-test "the lost revolutions are the model's" (job: WideJob, other: Machine) {
-  compare_with_model(job, other)
+test "the lost revolutions are the model's" (job: WideJob, pace: Pace) {
+  tried = job.trial(pace)
+  expect lost_revolutions(tried.disk, tried.setup, tried.files) == tried.lost
 }
 
 test "they're the model's on evenly drawn disks and machines" (seed: u64, other_seed: u64) {
-  compare_with_model(WideJob.drawn(seed), Machine.drawn(other_seed))
+  tried = WideJob.drawn(seed).trial(Pace.drawn(other_seed))
+  expect lost_revolutions(tried.disk, tried.setup, tried.files) == tried.lost
 }

@@ -1,4 +1,4 @@
-import ./samples { SmallJob, common }
+import ./samples { SmallJob, at, common }
 
 test "each consecutive sector costs a slow computer a revolution" {
   // The first sector is missed too, since the search and a step come before it.
@@ -13,8 +13,7 @@ test "files go on from the last track to the first, past the label" {
   }
 
   files = [File { name: "a", size: 1, delay: 0 }, File { name: "b", size: 252, delay: 0 }]
-  expect lay_out(setup, files, 1).chains.map(chain => chain.map(at => (at.track, at.sector)))
-    == [[(2, 0)], [(2, 1), (0, 1)]]
+  expect lay_out(setup, files, 1).chains == [[at(2, 0)], [at(2, 1), at(0, 1)]]
 }
 
 test "whatever fits on a tuned disk fits on an untuned one" (job: SmallJob) {
