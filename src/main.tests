@@ -4,42 +4,32 @@ import server/scenarios {
   CommandResult, check_all_or_nothing, check_concurrent, main_host, read_file, read_file_bytes,
   run_command, start_command, write_file,
 }
-
-fn with_tool(scene: fn()) {
-  scenarios.run(main, autostart: false, files: [("notes", "hello\n"), ("empty", "")], () => {
-    write_file("game", "0123456789".repeat(150))
-    scene()
-  })
+import ./commands {
+  digits, expect_formatted, font, font_report, formatted_with, game, game_report, heading, icon,
+  maze, menu, menu_report, not_a_disk, not_a_map, notes, old_image, refused, saved_disk, small,
+  tiny, with_tool,
 }
-
-fn refused(exit_code: u8, message: Str) -> CommandResult {
-  CommandResult { exit_code, stderr: "interleave: {message}\n" }
-}
-
-const small = "--tracks 4 --sectors 8 --sector-size 128"
 
 test "format saves a disk that has the files, and prints their load times" with scenarios {
   with_tool(() => {
-    result = run_command("format d.img -f game 30ms --file ./notes 250us -f empty 0s")
+    result = run_command("format d.img -f digits 30ms --file ./notes 250us -f empty 0s")
     expect result.exit_code == 0 and result.stderr == ""
     expect result.stdout.contains("Directory  on track 20,")
     expect result.stdout.contains("317500     317500")
 
-    saved = disk.read(read_file_bytes("d.img") else panic("format saves the disk"))
+    saved = saved_disk()
     expect saved.files == [
-      File { name: "game", size: 1500, delay: 30_000 },
+      File { name: "digits", size: 1500, delay: 30_000 },
       File { name: "notes", size: 6, delay: 250 },
       File { name: "empty", size: 0, delay: 0 },
     ]
-    expect saved.contents[1] == "hello\n".bytes
+    expect saved.contents[1] == notes.bytes
   })
 }
 
 test "each option reaches the disk" with scenarios {
   with_tool(() => {
-    expect run_command("format d.img {small} --rpm 360 --step 3ms --directory-delay 40ms").exit_code
-      == 0
-    expect disk.read(read_file_bytes("d.img") else panic("format saves the disk")).setup == Setup {
+    expect formatted_with("{small} --rpm 360 --step 3ms --directory-delay 40ms").setup == Setup {
       geometry: Geometry { tracks: 4, sectors: 8, sector_size: 128 },
       rpm: 360,
       step: 3000,
@@ -50,10 +40,9 @@ test "each option reaches the disk" with scenarios {
 
 test "a delay is kept to the microsecond, and a finer one is refused" with scenarios {
   with_tool(() => {
-    expect run_command("format d.img -f game 1.001ms -f notes 1m -f empty 1us").exit_code == 0
-    saved = disk.read(read_file_bytes("d.img") else panic("format saves the disk"))
+    saved = formatted_with("-f digits 1.001ms -f notes 1m -f empty 1us")
     expect saved.files.map(file => file.delay) == [1001, 60_000_000, 1]
-    expect run_command("format d.img -f game 1.0005ms").exit_code == 2
+    expect run_command("format d.img -f digits 1.0005ms").exit_code == 2
   })
 }
 
@@ -61,12 +50,12 @@ test "files that can't go on the disk are refused, and the old disk is kept" wit
   with_tool(() => {
     write_file("d.img", "old")
     write_file("a-name-that-is-too-long", "x")
-    expect run_command("format d.img -f game 1ms -f ./game 2ms")
-      == refused(1, "two files are named game")
-    expect run_command("format d.img --tracks 2 --sectors 7 -f game 1ms -f notes 1ms")
+    expect run_command("format d.img -f digits 1ms -f ./digits 2ms")
+      == refused(1, "two files are named digits")
+    expect run_command("format d.img --tracks 2 --sectors 7 -f digits 1ms -f notes 1ms")
       == refused(1, "the files need 7 sectors, and the disk holds 6")
-    expect run_command("format d.img --tracks 2 --sectors 6 -f game 1ms")
-      == refused(1, "game: it's larger than the disk")
+    expect run_command("format d.img --tracks 2 --sectors 6 -f digits 1ms")
+      == refused(1, "digits: it's larger than the disk")
     expect run_command("format d.img -f a-name-that-is-too-long 1ms")
       == refused(1, "a-name-that-is-too-long: a name has to be 1 to 20 printable ASCII characters")
     expect run_command("format d.img -f ./d.img 1ms")
@@ -78,60 +67,10 @@ test "files that can't go on the disk are refused, and the old disk is kept" wit
   })
 }
 
-fn not_a_disk(path: Str) -> CommandResult {
-  refused(1, "{path}: it isn't a disk, so it's only replaced with --force")
-}
-
-fn not_a_map(path: Str) -> CommandResult {
-  refused(1, "{path}: it isn't a map, so it's only replaced with --force")
-}
-
-const program = "10 PRINT \"HELLO\"\n20 GOTO 10\n"
-const tiny = "--tracks 2 --sectors 4 --sector-size 128"
-const font = "ABCDEFGHIJKLMNOPQRSTUVWXYZ\n".repeat(5)
-
-const program_report = """
-  Disk       2 tracks of 4 sectors of 128 bytes, with 2 free for files
-  Drive      300 rpm, and 6ms to step one track
-  Ticks      of 1us: 50000 for a sector, 200000 for a revolution, 6000 for a step
-  Directory  on track 1, and 5ms to search a sector
-
-  A2 is file A's second sector, # the directory, - kept for it, * the label and . free
-  Track |  0  1  2  3
-      0 |  *  . A1  .
-      1 | #1  -  -  -
-
-  Load times in ticks and in seconds, and the seconds that consecutive sectors would take
-     File      Bytes  Sectors  Delay  Gap  Offset  Predicted  Simulated  Seconds  Untuned
-  A  game.bas     28        1   45ms    1       2     195000     195000    0.195    0.345
-     Total        28        1                         195000     195000    0.195    0.345
-
-  """
-
-const font_report = """
-  Disk       2 tracks of 4 sectors of 128 bytes, with 1 free for files
-  Drive      300 rpm, and 6ms to step one track
-  Ticks      of 1us: 50000 for a sector, 200000 for a revolution, 6000 for a step
-  Directory  on track 1, and 5ms to search a sector
-
-  A2 is file A's second sector, # the directory, - kept for it, * the label and . free
-  Track |  0  1  2  3
-      0 |  * A2 A1  .
-      1 | #1  -  -  -
-
-  Load times in ticks and in seconds, and the seconds that consecutive sectors would take
-     File      Bytes  Sectors  Delay  Gap  Offset  Predicted  Simulated  Seconds  Untuned
-  A  font.bin    135        2    8ms    1       1     308000     308000    0.308    0.558
-     Total       135        2                         308000     308000    0.308    0.558
-
-  """
-
 test "forgetting the disk's name doesn't destroy a file" with scenarios {
   with_tool(() => {
-    write_file("game.bas", program)
-    write_file("font.bin", font)
     result = run_command("format game.bas -f font.bin 8ms")
-    expect read_file_bytes("game.bas") == program.bytes
+    expect read_file_bytes("game.bas") == game.bytes
     expect result == not_a_disk("game.bas")
   })
 }
@@ -150,7 +89,6 @@ test "an empty file or a damaged disk is replaced" with scenarios {
   contents = each("", "FLOPTUN1", "FLOPCRC1", "FLOPTUN1 and the rest is lost\n", "FLOPCRC1?")
   with_tool(() => {
     write_file("d.img", contents)
-    write_file("font.bin", font)
     expect run_command("format d.img {tiny} -f font.bin 8ms")
       == CommandResult { stdout: font_report }
     expect run_command("read d.img font.bin") == CommandResult { stdout: font }
@@ -159,11 +97,9 @@ test "an empty file or a damaged disk is replaced" with scenarios {
 
 test "a disk can be formatted again" with scenarios {
   with_tool(() => {
-    write_file("game.bas", program)
-    write_file("font.bin", font)
     expect run_command("format d.img {tiny} -f game.bas 45ms")
-      == CommandResult { stdout: program_report }
-    expect run_command("read d.img game.bas") == CommandResult { stdout: program }
+      == CommandResult { stdout: game_report }
+    expect run_command("read d.img game.bas") == CommandResult { stdout: game }
     expect run_command("format d.img {tiny} -f font.bin 8ms")
       == CommandResult { stdout: font_report }
     expect run_command("read d.img font.bin") == CommandResult { stdout: font }
@@ -172,8 +108,6 @@ test "a disk can be formatted again" with scenarios {
 
 test "--force replaces a file that isn't a disk, but never an input" with scenarios {
   with_tool(() => {
-    write_file("game.bas", program)
-    write_file("font.bin", font)
     expect run_command("format font.bin --force {tiny} -f font.bin 8ms")
       == refused(1, "font.bin: the disk would overwrite this file")
     expect run_command("format game.bas --force {tiny} -f font.bin 8ms")
@@ -189,7 +123,7 @@ test "a file that can't be read, or written, is kept" with scenarios {
     main_host().run_function(() => file_details.chmod("notes", 0o400))
     expect run_command("format notes") == not_a_disk("notes")
     expect run_command("format notes --force") == refused(2, "notes: access is denied")
-    expect read_file("notes") == "hello\n"
+    expect read_file("notes") == notes
   })
 }
 
@@ -220,8 +154,8 @@ test "a number that's out of range is refused" with scenarios {
     "--sectors 0",
     "--sectors 65",
     "--sector-size 200",
-    "-f game 61s",
-    "-f game 30",
+    "-f digits 61s",
+    "-f digits 30",
   )
 
   with_tool(() => {
@@ -233,18 +167,18 @@ test "a number that's out of range is refused" with scenarios {
 
 test "show prints what format did, and read prints each file" with scenarios {
   with_tool(() => {
-    formatted = run_command("format d.img {small} -f game 30ms -f notes 1ms -f empty 1ms")
+    formatted = run_command("format d.img {small} -f digits 30ms -f notes 1ms -f empty 1ms")
     expect formatted.exit_code == 0 and run_command("show d.img") == formatted
-    expect run_command("read d.img game") == CommandResult { stdout: "0123456789".repeat(150) }
-    expect run_command("read d.img notes") == CommandResult { stdout: "hello\n" }
+    expect run_command("read d.img digits") == CommandResult { stdout: digits }
+    expect run_command("read d.img notes") == CommandResult { stdout: notes }
     expect run_command("read d.img empty") == CommandResult {}
-    expect run_command("read d.img Game") == refused(1, "the disk has no file named Game")
+    expect run_command("read d.img Digits") == refused(1, "the disk has no file named Digits")
   })
 }
 
 test "show and read refuse what isn't a disk" with scenarios {
   with_tool(() => {
-    expect run_command(each("show game", "read game notes"))
+    expect run_command(each("show digits", "read digits notes"))
       == refused(1, "the disk can't be read: it doesn't begin with this program's label")
     expect run_command("show absent") == refused(2, "absent: no such file or folder")
   })
@@ -255,7 +189,7 @@ test "a changed byte of a file or of the label is reported" with scenarios {
   command = each("read d.img a.bas", "show d.img", "time d.img")
   with_tool(() => {
     write_file("a.bas", "PRINT 1\n")
-    expect run_command("format d.img {tiny} -f a.bas 8ms").exit_code == 0
+    expect_formatted("{tiny} -f a.bas 8ms")
     var bytes = read_file_bytes("d.img") else panic("format saves the disk")
     bytes[offset] = value
     write_file("d.img", bytes)
@@ -263,36 +197,25 @@ test "a changed byte of a file or of the label is reported" with scenarios {
   })
 }
 
-// The program wrote this image before disks had a checksum.
-const old_image: [u8] = embed "golden/old.img"
-
 test "an old image shows and reads as it did" with scenarios {
   with_tool(() => {
     write_file("d.img", old_image)
-    expect run_command("show d.img") == CommandResult { stdout: program_report }
-    expect run_command("read d.img game.bas") == CommandResult { stdout: program }
+    expect run_command("show d.img") == CommandResult { stdout: game_report }
+    expect run_command("read d.img game.bas") == CommandResult { stdout: game }
   })
 }
 
 test "an old image has no tolerance, whatever its label holds" with scenarios {
   with_tool(() => {
     write_file("d.img", old_image[..29] + each([u8(6), 0, 50], [u8(255); 3]) + old_image[32..])
-    expect run_command("show d.img") == CommandResult { stdout: program_report }
+    expect run_command("show d.img") == CommandResult { stdout: game_report }
     expect run_command("time d.img").stdout.ends_with("195000     195000    0.195     0\n")
   })
 }
 
-fn with_game_and_font(scene: fn()) {
-  with_tool(() => {
-    write_file("game.bas", List.filled_by(115, line => "{line + 1}0 PRINT {line + 1}\n").join(""))
-    write_file("font.bin", "ABCDEFGHIJKLMNOPQRSTUVWXYZ\n".repeat(42))
-    scene()
-  })
-}
-
 test "a disk that's tuned exactly loses revolutions on a drive that's 2% fast" with scenarios {
-  with_game_and_font(() => {
-    expect run_command("format exact.img {small} -f game.bas 25ms").exit_code == 0
+  with_tool(() => {
+    expect run_command("format exact.img {small} -f maze.bas 25ms").exit_code == 0
     saved = read_file_bytes("exact.img")
     expected = """
       Drive      306 rpm, and 6ms to step one track
@@ -300,7 +223,7 @@ test "a disk that's tuned exactly loses revolutions on a drive that's 2% fast" w
       Directory  on track 3, and 5ms to search a sector
 
          File      Delay  Predicted  Simulated  Seconds  Lost
-      A  game.bas   25ms  125025000  125025000    2.451     9
+      A  maze.bas   25ms  125025000  125025000    2.451     9
          Total            125025000  125025000    2.451     9
 
       """
@@ -311,7 +234,7 @@ test "a disk that's tuned exactly loses revolutions on a drive that's 2% fast" w
 }
 
 test "a tolerance of 0 changes neither the report nor the image" with scenarios {
-  with_game_and_font(() => {
+  with_tool(() => {
     expected = """
       Disk       4 tracks of 8 sectors of 128 bytes, with 11 free for files
       Drive      300 rpm, and 6ms to step one track
@@ -327,23 +250,23 @@ test "a tolerance of 0 changes neither the report nor the image" with scenarios 
 
       Load times in ticks and in seconds, and the seconds that consecutive sectors would take
          File      Bytes  Sectors  Delay  Gap  Offset  Predicted  Simulated  Seconds  Untuned
-      A  game.bas   1509       12   25ms    1       2     700000     700000    0.700    2.750
+      A  maze.bas   1509       12   25ms    1       2     700000     700000    0.700    2.750
          Total      1509       12                         700000     700000    0.700    2.750
 
       """
 
-    expect run_command("format exact.img {small} --drift 0 --slack 0 -f game.bas 25ms")
+    expect run_command("format exact.img {small} --drift 0 --slack 0 -f maze.bas 25ms")
       == CommandResult { stdout: expected }
-    expect run_command("format d.img {small} -f game.bas 25ms")
+    expect run_command("format d.img {small} -f maze.bas 25ms")
       == CommandResult { stdout: expected }
     expect read_file_bytes("exact.img") == read_file_bytes("d.img")
   })
 }
 
-const tolerant = "{small} --drift 6 --slack 5 -f game.bas 25ms -f font.bin 46686us -f empty 8ms"
+const tolerant = "{small} --drift 6 --slack 5 -f maze.bas 25ms -f tile.bin 46686us -f empty 8ms"
 
 test "format and show give the tolerance, and the promised times" with scenarios {
-  with_game_and_font(() => {
+  with_tool(() => {
     expected = """
       Disk       4 tracks of 8 sectors of 128 bytes, with 2 free for files
       Drive      300 rpm, and 6ms to step one track
@@ -360,17 +283,17 @@ test "format and show give the tolerance, and the promised times" with scenarios
 
       Load times in ticks and in seconds, and the seconds that consecutive sectors would take
          File      Bytes  Sectors     Delay  Gap  Offset  Predicted  Simulated  Seconds  Untuned  Promised
-      A  game.bas   1509       12      25ms    2       2     925000     925000    0.925    2.750     0.945
-      B  font.bin   1134        9  46.686ms    3       3    1021686    1021686    1.022    1.997     1.044
+      A  maze.bas   1509       12      25ms    2       2     925000     925000    0.925    2.750     0.945
+      B  tile.bin   1134        9  46.686ms    3       3    1021686    1021686    1.022    1.997     1.044
       C  empty         0        0       8ms    1       1      30000      30000    0.030    0.030     0.031
          Total      2643       21                           1976686    1976686    1.977    4.777     2.020
 
       """
 
     expect run_command("format d.img {tolerant}") == CommandResult { stdout: expected }
-    expect run_command("format d.img {small} --slack 1 -f game.bas 60s").exit_code == 2
+    expect run_command("format d.img {small} --slack 1 -f maze.bas 60s").exit_code == 2
     expect run_command("show d.img") == CommandResult { stdout: expected }
-    expect run_command("read d.img game.bas").stdout == read_file("game.bas")
+    expect run_command("read d.img maze.bas").stdout == maze
   })
 }
 
@@ -386,17 +309,12 @@ test "either number alone is a tolerance" with scenarios {
   })
 }
 
-fn formatted_with(options: Str) -> disk.Disk {
-  expect run_command("format d.img {options}").exit_code == 0
-  disk.read(read_file_bytes("d.img") else panic("format saves the disk"))
-}
-
 test "a disk stores the machine as given, with the hardest machine's layout" with scenarios {
-  with_game_and_font(() => {
-    given = formatted_with("{small} -f game.bas 25ms -f font.bin 46686us -f empty 8ms")
+  with_tool(() => {
+    given = formatted_with("{small} -f maze.bas 25ms -f tile.bin 46686us -f empty 8ms")
     drive = "--rpm 306 --step 6300us --directory-delay 5250us"
     hardest =
-      formatted_with("{small} {drive} -f game.bas 26250us -f font.bin 49021us -f empty 8400us")
+      formatted_with("{small} {drive} -f maze.bas 26250us -f tile.bin 49021us -f empty 8400us")
     expect hardest.layout != given.layout
     expect formatted_with(tolerant)
       == disk.Disk { ..given, tolerance: Tolerance { drift: 6, slack: 5 }, layout: hardest.layout }
@@ -407,13 +325,11 @@ test "a tolerance may reach the limits" with scenarios {
   options = each(
     "--drift 299",
     "--rpm 3000 --drift 600",
-    "--slack 100 --step 500ms --directory-delay 30s -f game 30s",
-    "--slack 1 -f game 59405940us",
+    "--slack 100 --step 500ms --directory-delay 30s -f digits 30s",
+    "--slack 1 -f digits 59405940us",
   )
 
-  with_tool(() => {
-    expect run_command("format d.img {small} {options}").exit_code == 0
-  })
+  with_tool(() => { expect_formatted("{small} {options}") })
 }
 
 test "a tolerance beyond the limits is refused by name, before any file is read" with scenarios {
@@ -425,11 +341,11 @@ test "a tolerance beyond the limits is refused by name, before any file is read"
     ("--slack 101 --drift 300", "--drift"),
     ("--slack 100 --step 500001us", "--slack"),
     ("--slack 100 --directory-delay 30000001us", "--slack"),
-    ("--slack 1 -f game.bas 60s", "--slack"),
+    ("--slack 1 -f maze.bas 60s", "--slack"),
     ("--slack 1 -f empty 59405941us", "--slack"),
   )
 
-  with_game_and_font(() => {
+  with_tool(() => {
     result = run_command("format d.img {small} -f absent 1ms {options}")
     expect result.exit_code == 2 and result.stdout == ""
     expect result.stderr.starts_with("interleave: {named}: ")
@@ -438,44 +354,44 @@ test "a tolerance beyond the limits is refused by name, before any file is read"
 }
 
 test "the slowest machine within the tolerance loses nothing" with scenarios {
-  with_game_and_font(() => {
+  with_tool(() => {
     expected = """
       Drive      294 rpm, and 6.3ms to step one track
       Ticks      of 1/49 us: 1250000 for a sector, 10000000 for a revolution, 308700 for a step
       Directory  on track 2, and 5.25ms to search a sector
 
          File         Delay  Predicted  Simulated  Seconds  Lost
-      A  game.bas   26.25ms   46286250   46286250    0.945     0
-      B  font.bin  49.021ms   51152029   51152029    1.044     0
+      A  maze.bas   26.25ms   46286250   46286250    0.945     0
+      B  tile.bin  49.021ms   51152029   51152029    1.044     0
       C  empty          8ms    1507250    1507250    0.031     0
          Total                98945529   98945529    2.019     0
 
       """
 
-    expect run_command("format d.img {tolerant}").exit_code == 0
+    expect_formatted(tolerant)
     drive = "--rpm 294 --step 6300us --directory-delay 5250us"
-    expect run_command("time d.img {drive} --file font.bin 49021us -f game.bas 26250us")
+    expect run_command("time d.img {drive} --file tile.bin 49021us -f maze.bas 26250us")
       == CommandResult { stdout: expected }
   })
 }
 
 test "a slow search loses revolutions, however quick a file's delay is" with scenarios {
-  with_game_and_font(() => {
+  with_tool(() => {
     expected = """
       Drive      300 rpm, and 6ms to step one track
       Ticks      of 1us: 25000 for a sector, 200000 for a revolution, 6000 for a step
       Directory  on track 2, and 30ms to search a sector
 
          File      Delay  Predicted  Simulated  Seconds  Lost
-      A  game.bas   25ms    1125000    1125000    1.125     1
-      B  font.bin   10ms    1185000    1185000    1.185     1
+      A  maze.bas   25ms    1125000    1125000    1.125     1
+      B  tile.bin   10ms    1185000    1185000    1.185     1
       C  empty       8ms      55000      55000    0.055     0
          Total              2365000    2365000    2.365     2
 
       """
 
-    expect run_command("format d.img {tolerant}").exit_code == 0
-    expect run_command("time d.img --directory-delay 30ms -f font.bin 10ms")
+    expect_formatted(tolerant)
+    expect run_command("time d.img --directory-delay 30ms -f tile.bin 10ms")
       == CommandResult { stdout: expected }
   })
 }
@@ -483,16 +399,16 @@ test "a slow search loses revolutions, however quick a file's delay is" with sce
 // A revolution takes 200ms, so the longest delay lets one more go by than the stored one does.
 test "a loss is counted from the hardest machine, and not the stored one" with scenarios {
   with_tool(() => {
-    expect run_command("format d.img {small} --slack 100 -f game 200ms").exit_code == 0
-    expect run_command("time d.img -f game 400ms").stdout.ends_with(" 0\n")
-    expect run_command("time d.img -f game 600ms").stdout.ends_with(" 11\n")
+    expect_formatted("{small} --slack 100 -f digits 200ms")
+    expect run_command("time d.img -f digits 400ms").stdout.ends_with(" 0\n")
+    expect run_command("time d.img -f digits 600ms").stdout.ends_with(" 11\n")
   })
 }
 
 test "time takes whatever is left out from the disk" with scenarios {
   with_tool(() => {
-    machine = "--rpm 360 --step 3ms --directory-delay 40ms -f game 30ms -f notes 1ms"
-    expect run_command("format d.img {small} {machine}").exit_code == 0
+    machine = "--rpm 360 --step 3ms --directory-delay 40ms -f digits 30ms -f notes 1ms"
+    expect_formatted("{small} {machine}")
     timed = run_command("time d.img")
     expect timed.exit_code == 0 and timed == run_command("time d.img {machine}")
     for option in ["--rpm 300", "--step 0s", "--directory-delay 0s", "--file notes 0s"] {
@@ -504,26 +420,26 @@ test "time takes whatever is left out from the disk" with scenarios {
 
 test "time takes a disk with no files, and a name that begins with a dash" with scenarios {
   with_tool(() => {
-    expect run_command("format d.img {tiny}").exit_code == 0
+    expect_formatted("{tiny}")
     expect run_command("time d.img").stdout.lines().last()
       == "  Total                 0          0    0.000     0"
 
     write_file("-x", "")
-    expect run_command("format d.img {tiny} -f ./-x 1ms").exit_code == 0
+    expect_formatted("{tiny} -f ./-x 1ms")
     expect run_command("time d.img -f -x 7ms").stdout.contains("A  -x       7ms")
   })
 }
 
 test "time refuses a wrong command line before it reads the disk" with scenarios {
   with_tool(() => {
-    expect run_command("time absent -f game 1ms -f notes 1ms --file game 1ms")
-      == refused(2, "--file: game is given twice")
+    expect run_command("time absent -f digits 1ms -f notes 1ms --file digits 1ms")
+      == refused(2, "--file: digits is given twice")
     for option in [
       "--rpm 0",
       "--rpm 3601",
       "--step 1001ms",
       "--directory-delay 61s",
-      "-f game 61s",
+      "-f digits 61s",
     ] {
       result = run_command("time absent {option}")
       expect result.exit_code == 2 and result.stdout == "" and result.stderr.contains("has to be")
@@ -533,28 +449,26 @@ test "time refuses a wrong command line before it reads the disk" with scenarios
 
 test "time fails as read does, for a bad disk or a name that isn't on it" with scenarios {
   (path, name) = each(
-    ("absent", "game.bas"),
-    ("notes", "game.bas"),
-    ("d.img", "GAME.BAS"),
-    ("d.img", "./game.bas"),
+    ("absent", "maze.bas"),
+    ("notes", "maze.bas"),
+    ("d.img", "MAZE.BAS"),
+    ("d.img", "./maze.bas"),
     ("d.img", "a-name-that-is-too-long"),
   )
 
-  with_game_and_font(() => {
-    expect run_command("format d.img {small} -f game.bas 25ms").exit_code == 0
+  with_tool(() => {
+    expect_formatted("{small} -f maze.bas 25ms")
     result = run_command("time {path} -f {name} 25ms")
     expect result.exit_code != 0 and result == run_command("read {path} {name}")
   })
 }
 
-const heading = "file,number,track,sector\n"
-
 test "--map lists each file's sectors, and changes neither the image nor the report"
     with scenarios {
   with_tool(() => {
-    write_file("src/game.bas", listing)
-    write_file("hi,\"lo\"", "0123456789\n".repeat(12))
-    job = "{small} --drift 6 --slack 5 -f src/game.bas 25ms -f empty 10ms -f 'hi,\"lo\"' 60ms"
+    write_file("src/menu.bas", menu)
+    write_file("hi,\"lo\"", icon)
+    job = "{small} --drift 6 --slack 5 -f src/menu.bas 25ms -f empty 10ms -f 'hi,\"lo\"' 60ms"
     expected = """
       Disk       4 tracks of 8 sectors of 128 bytes, with 18 free for files
       Drive      300 rpm, and 6ms to step one track
@@ -571,7 +485,7 @@ test "--map lists each file's sectors, and changes neither the image nor the rep
 
       Load times in ticks and in seconds, and the seconds that consecutive sectors would take
          File      Bytes  Sectors  Delay  Gap  Offset  Predicted  Simulated  Seconds  Untuned  Promised
-      A  game.bas    294        3   25ms    2       2     250000     250000    0.250    0.700     0.256
+      A  menu.bas    294        3   25ms    2       2     250000     250000    0.250    0.700     0.256
       B  empty         0        0   10ms    1       1      30000      30000    0.030    0.030     0.031
       C  hi,"lo"     132        2   60ms    3       3     235000     235000    0.235    0.385     0.242
          Total       426        5                         515000     515000    0.515    1.115     0.529
@@ -580,9 +494,9 @@ test "--map lists each file's sectors, and changes neither the image nor the rep
 
     map = """
       file,number,track,sector
-      game.bas,1,1,2
-      game.bas,2,1,5
-      game.bas,3,1,0
+      menu.bas,1,1,2
+      menu.bas,2,1,5
+      menu.bas,3,1,0
       "hi,""lo""\",1,3,2
       "hi,""lo""\",2,3,6
 
@@ -623,20 +537,20 @@ test "a map that can't be written leaves the new disk, and no report" with scena
     ("nowhere/a.csv", "no such file or folder"),
     ("notes/a.csv", "it isn't a folder"),
     ("empty", "access is denied"),
-    ("game", "access is denied"),
+    ("digits", "access is denied"),
   )
 
   with_tool(() => {
     main_host().run_function(() => file_details.chmod("empty", 0o400))
-    main_host().run_function(() => file_details.chmod("game", 0o200))
+    main_host().run_function(() => file_details.chmod("digits", 0o200))
     expect run_command("format d.img {small} --map {path} -f notes 10ms")
       == refused(2, "{path}: {reason}")
-    expect run_command("read d.img notes") == CommandResult { stdout: "hello\n" }
+    expect run_command("read d.img notes") == CommandResult { stdout: notes }
   })
 }
 
 test "a map replaces a file that isn't a map only with --force" with scenarios {
-  contents = each(program, "FLOPCRC1", "file,number,track,sector,notes\nboot,1,1,2,keep this\n")
+  contents = each(game, "FLOPCRC1", "file,number,track,sector,notes\nboot,1,1,2,keep this\n")
   with_tool(() => {
     write_file("a.csv", contents)
     job = "format d.img {tiny} --map a.csv -f notes 1ms"
@@ -650,47 +564,23 @@ test "a map replaces a file that isn't a map only with --force" with scenarios {
 test "a map replaces an empty file" with scenarios {
   with_tool(() => {
     write_file("a.csv", "")
-    expect run_command("format d.img {tiny} --map a.csv").exit_code == 0
+    expect_formatted("{tiny} --map a.csv")
     expect read_file("a.csv") == heading
   })
 }
 
-const listing = List.filled_by(24, line => "{line + 1}0 PRINT {line + 1}\n").join("")
-
-const listing_report = """
-  Disk       4 tracks of 8 sectors of 128 bytes, with 20 free for files
-  Drive      300 rpm, and 6ms to step one track
-  Ticks      of 1us: 25000 for a sector, 200000 for a revolution, 6000 for a step
-  Directory  on track 2, and 5ms to search a sector
-
-  A2 is file A's second sector, # the directory, - kept for it, * the label and . free
-  Track |  0  1  2  3  4  5  6  7
-      0 |  *  .  .  .  .  .  .  .
-      1 |  .  . A1  . A2  . A3  .
-      2 | #1  -  -  -  -  -  -  -
-      3 |  .  .  .  .  .  .  .  .
-
-  Load times in ticks and in seconds, and the seconds that consecutive sectors would take
-     File      Bytes  Sectors  Delay  Gap  Offset  Predicted  Simulated  Seconds  Untuned
-  A  game.bas    294        3   25ms    1       2     200000     200000    0.200    0.700
-     Total       294        3                         200000     200000    0.200    0.700
-
-  """
-
 fn with_disk_and_map(scene: fn()) {
   with_tool(() => {
-    write_file("game.bas", listing)
-    write_file("font.bin", "0123456789\n".repeat(12))
-    expect run_command("format keep.img {small} --map a.csv -f game.bas 25ms")
-      == CommandResult { stdout: listing_report }
+    expect run_command("format keep.img {small} --map a.csv -f menu.bas 25ms")
+      == CommandResult { stdout: menu_report }
     scene()
   })
 }
 
 test "swapping the disk's and the map's paths doesn't destroy the disk" with scenarios {
   with_disk_and_map(() => {
-    result = run_command("format keep.csv {small} --map keep.img -f font.bin 60ms")
-    expect run_command("read keep.img game.bas") == CommandResult { stdout: listing }
+    result = run_command("format keep.csv {small} --map keep.img -f icon.bin 60ms")
+    expect run_command("read keep.img menu.bas") == CommandResult { stdout: menu }
     expect result == not_a_map("keep.img") and read_file_bytes("keep.csv") is none
   })
 }
@@ -712,14 +602,14 @@ test "a build script can run again, and its map replaces the old one" with scena
 
       Load times in ticks and in seconds, and the seconds that consecutive sectors would take
          File      Bytes  Sectors  Delay  Gap  Offset  Predicted  Simulated  Seconds  Untuned
-      A  font.bin    132        2   60ms    3       3     235000     235000    0.235    0.510
+      A  icon.bin    132        2   60ms    3       3     235000     235000    0.235    0.510
          Total       132        2                         235000     235000    0.235    0.510
 
       """
 
-    expect run_command("format keep.img {small} --map a.csv -f font.bin 60ms")
+    expect run_command("format keep.img {small} --map a.csv -f icon.bin 60ms")
       == CommandResult { stdout: expected }
-    expect read_file("a.csv") == "{heading}font.bin,1,1,2\nfont.bin,2,1,6\n"
+    expect read_file("a.csv") == "{heading}icon.bin,1,1,2\nicon.bin,2,1,6\n"
   })
 }
 
@@ -772,7 +662,7 @@ test "a map never overwrites an input or its own disk" with scenarios {
         == refused(1, "{input}: the map would overwrite this file")
     }
 
-    expect read_file("notes") == "hello\n" and read_file("empty") == ""
+    expect read_file("notes") == notes and read_file("empty") == ""
     expect run_command("{job} --map ./d.img") == is_the_disk
     expect read_file_bytes("d.img") is none
 
@@ -803,8 +693,8 @@ test "only format takes --map, and its help lists it" with scenarios {
 
 test "whatever fails, the disk is the old one or the new one" with scenarios {
   with_tool(() => {
-    expect run_command("format d.img {small} -f notes 1ms").exit_code == 0
-    check_all_or_nothing("format d.img {small} -f game 30ms")
+    expect_formatted("{small} -f notes 1ms")
+    check_all_or_nothing("format d.img {small} -f digits 30ms")
   })
 }
 
@@ -815,14 +705,14 @@ test "whatever fails, the disk and the map are each the old one or the new one" 
   with_tool(() => {
     job = "format d.img {small} --map a.csv --force"
     expect run_command("{job} -f notes 1ms").exit_code == 0
-    check_all_or_nothing("{job} -f game 30ms", ignored_files: [ignored])
+    check_all_or_nothing("{job} -f digits 30ms", ignored_files: [ignored])
   })
 }
 
 table Concurrent | arguments: Str {
-  format_game    | "format d.img --tracks 4 -f game 30ms"
+  format_digits  | "format d.img --tracks 4 -f digits 30ms"
   format_notes   | "format d.img --tracks 3 -f notes 5ms"
-  format_and_map | "format d.img --tracks 5 --map a.csv --force -f game 1ms"
+  format_and_map | "format d.img --tracks 5 --map a.csv --force -f digits 1ms"
   show           | "show d.img"
   time           | "time d.img --rpm 306"
 }
@@ -832,7 +722,7 @@ test "two commands at once act as if one ran after the other" (
   second: Concurrent,
 ) with scenarios {
   with_tool(() => {
-    expect run_command("format d.img {small} -f notes 1ms").exit_code == 0
+    expect_formatted("{small} -f notes 1ms")
     check_concurrent(first.arguments, second.arguments)
   })
 }
