@@ -1,14 +1,16 @@
-// These tests run the real main on a simulated machine.
-import file_details
+// These tests run the real main on a simulated computer. What may be replaced, and what a failure
+// leaves behind, are in destination.tests.
 import server/scenarios {
-  CommandResult, check_all_or_nothing, check_concurrent, main_host, read_file, read_file_bytes,
-  run_command, start_command, write_file,
+  CommandResult, read_file, read_file_bytes, run_command, start_command, write_file,
 }
 import ./commands {
-  digits, expect_formatted, font, font_report, formatted_with, game, game_report, heading, icon,
-  maze, menu, menu_report, not_a_disk, not_a_map, notes, old_image, refused, saved_disk, small,
-  tiny, with_tool,
+  digits, expect_formatted, formatted_with, game, game_report, icon, maze, menu, notes, old_image,
+  refused, saved_disk, small, tiny, with_tool,
 }
+
+const tolerant = "{small} --drift 6 --slack 5 -f maze.bas 25ms -f tile.bin 46686us -f empty 8ms"
+
+// Formatting
 
 test "format saves a disk that has the files, and prints their load times" with scenarios {
   with_tool(() => {
@@ -46,97 +48,6 @@ test "a delay is kept to the microsecond, and a finer one is refused" with scena
   })
 }
 
-test "files that can't go on the disk are refused, and the old disk is kept" with scenarios {
-  with_tool(() => {
-    write_file("d.img", "old")
-    write_file("a-name-that-is-too-long", "x")
-    expect run_command("format d.img -f digits 1ms -f ./digits 2ms")
-      == refused(1, "two files are named digits")
-    expect run_command("format d.img --tracks 2 --sectors 7 -f digits 1ms -f notes 1ms")
-      == refused(1, "the files need 7 sectors, and the disk holds 6")
-    expect run_command("format d.img --tracks 2 --sectors 6 -f digits 1ms")
-      == refused(1, "digits: it's larger than the disk")
-    expect run_command("format d.img -f a-name-that-is-too-long 1ms")
-      == refused(1, "a-name-that-is-too-long: a name has to be 1 to 20 printable ASCII characters")
-    expect run_command("format d.img -f ./d.img 1ms")
-      == refused(1, "./d.img: the disk would overwrite this file")
-    expect run_command("format d.img -f notes 1ms -f d.img 1ms")
-      == refused(1, "d.img: the disk would overwrite this file")
-    expect run_command("format d.img -f absent 1ms") == refused(2, "absent: no such file or folder")
-    expect read_file("d.img") == "old"
-  })
-}
-
-test "forgetting the disk's name doesn't destroy a file" with scenarios {
-  with_tool(() => {
-    result = run_command("format game.bas -f font.bin 8ms")
-    expect read_file_bytes("game.bas") == game.bytes
-    expect result == not_a_disk("game.bas")
-  })
-}
-
-test "any other file that doesn't begin as a disk does is kept too" with scenarios {
-  contents =
-    each("\n", "\0".repeat(1024), "FLOPTUN", "FLOPCRC", "FLOPCRC2", "floptun1", " FLOPCRC1")
-  with_tool(() => {
-    write_file("d.img", contents)
-    expect run_command("format d.img -f notes 8ms") == not_a_disk("d.img")
-    expect read_file("d.img") == contents
-  })
-}
-
-test "an empty file or a damaged disk is replaced" with scenarios {
-  contents = each("", "FLOPTUN1", "FLOPCRC1", "FLOPTUN1 and the rest is lost\n", "FLOPCRC1?")
-  with_tool(() => {
-    write_file("d.img", contents)
-    expect run_command("format d.img {tiny} -f font.bin 8ms")
-      == CommandResult { stdout: font_report }
-    expect run_command("read d.img font.bin") == CommandResult { stdout: font }
-  })
-}
-
-test "a disk can be formatted again" with scenarios {
-  with_tool(() => {
-    expect run_command("format d.img {tiny} -f game.bas 45ms")
-      == CommandResult { stdout: game_report }
-    expect run_command("read d.img game.bas") == CommandResult { stdout: game }
-    expect run_command("format d.img {tiny} -f font.bin 8ms")
-      == CommandResult { stdout: font_report }
-    expect run_command("read d.img font.bin") == CommandResult { stdout: font }
-  })
-}
-
-test "--force replaces a file that isn't a disk, but never an input" with scenarios {
-  with_tool(() => {
-    expect run_command("format font.bin --force {tiny} -f font.bin 8ms")
-      == refused(1, "font.bin: the disk would overwrite this file")
-    expect run_command("format game.bas --force {tiny} -f font.bin 8ms")
-      == CommandResult { stdout: font_report }
-    expect run_command("read game.bas font.bin") == CommandResult { stdout: font }
-  })
-}
-
-test "a file that can't be read, or written, is kept" with scenarios {
-  with_tool(() => {
-    main_host().run_function(() => file_details.chmod("notes", 0o200))
-    expect run_command("format notes") == refused(2, "notes: access is denied")
-    main_host().run_function(() => file_details.chmod("notes", 0o400))
-    expect run_command("format notes") == not_a_disk("notes")
-    expect run_command("format notes --force") == refused(2, "notes: access is denied")
-    expect read_file("notes") == notes
-  })
-}
-
-test "a full directory is reported" with scenarios {
-  with_tool(() => {
-    names = ["a", "b", "c", "d", "e"]
-    for name in names { write_file("./{name}", "") }
-    listed = names.map(name => "-f {name} 1ms").join(" ")
-    expect run_command("format d.img --sectors 1 --sector-size 128 {listed}")
-      == refused(1, "there are 5 files, and the directory holds 4")
-  })
-}
-
 test "a number that's out of range is refused" with scenarios {
   option = each(
     "--rpm 0",
@@ -164,6 +75,47 @@ test "a number that's out of range is refused" with scenarios {
     expect read_file_bytes("d.img") is none
   })
 }
+
+test "files that can't go on the disk are refused, and the old disk is kept" with scenarios {
+  with_tool(() => {
+    write_file("d.img", "old")
+    write_file("a-name-that-is-too-long", "x")
+    expect run_command("format d.img -f digits 1ms -f ./digits 2ms")
+      == refused(1, "two files are named digits")
+    expect run_command("format d.img --tracks 2 --sectors 7 -f digits 1ms -f notes 1ms")
+      == refused(1, "the files need 7 sectors, and the disk holds 6")
+    expect run_command("format d.img --tracks 2 --sectors 6 -f digits 1ms")
+      == refused(1, "digits: it's larger than the disk")
+    expect run_command("format d.img -f a-name-that-is-too-long 1ms")
+      == refused(1, "a-name-that-is-too-long: a name has to be 1 to 20 printable ASCII characters")
+    expect run_command("format d.img -f ./d.img 1ms")
+      == refused(1, "./d.img: the disk would overwrite this file")
+    expect run_command("format d.img -f notes 1ms -f d.img 1ms")
+      == refused(1, "d.img: the disk would overwrite this file")
+    expect run_command("format d.img -f absent 1ms") == refused(2, "absent: no such file or folder")
+    expect read_file("d.img") == "old"
+  })
+}
+
+test "a full directory is reported" with scenarios {
+  with_tool(() => {
+    names = ["a", "b", "c", "d", "e"]
+    for name in names { write_file("./{name}", "") }
+    listed = names.map(name => "-f {name} 1ms").join(" ")
+    expect run_command("format d.img --sectors 1 --sector-size 128 {listed}")
+      == refused(1, "there are 5 files, and the directory holds 4")
+  })
+}
+
+test "a reader that goes away ends the tool with 141" with scenarios {
+  with_tool(() => {
+    process = start_command("format d.img {small}")
+    process.close_output()
+    expect process.wait_for_exit(1m) == 141
+  })
+}
+
+// Showing and reading
 
 test "show prints what format did, and read prints each file" with scenarios {
   with_tool(() => {
@@ -213,25 +165,7 @@ test "an old image has no tolerance, whatever its label holds" with scenarios {
   })
 }
 
-test "a disk that's tuned exactly loses revolutions on a drive that's 2% fast" with scenarios {
-  with_tool(() => {
-    expect run_command("format exact.img {small} -f maze.bas 25ms").exit_code == 0
-    saved = read_file_bytes("exact.img")
-    expected = """
-      Drive      306 rpm, and 6ms to step one track
-      Ticks      of 1/51 us: 1250000 for a sector, 10000000 for a revolution, 306000 for a step
-      Directory  on track 3, and 5ms to search a sector
-
-         File      Delay  Predicted  Simulated  Seconds  Lost
-      A  maze.bas   25ms  125025000  125025000    2.451     9
-         Total            125025000  125025000    2.451     9
-
-      """
-
-    expect run_command("time exact.img --rpm 306") == CommandResult { stdout: expected }
-    expect read_file_bytes("exact.img") == saved
-  })
-}
+// Tolerances
 
 test "a tolerance of 0 changes neither the report nor the image" with scenarios {
   with_tool(() => {
@@ -262,8 +196,6 @@ test "a tolerance of 0 changes neither the report nor the image" with scenarios 
     expect read_file_bytes("exact.img") == read_file_bytes("d.img")
   })
 }
-
-const tolerant = "{small} --drift 6 --slack 5 -f maze.bas 25ms -f tile.bin 46686us -f empty 8ms"
 
 test "format and show give the tolerance, and the promised times" with scenarios {
   with_tool(() => {
@@ -350,6 +282,28 @@ test "a tolerance beyond the limits is refused by name, before any file is read"
     expect result.exit_code == 2 and result.stdout == ""
     expect result.stderr.starts_with("interleave: {named}: ")
     expect read_file_bytes("d.img") is none
+  })
+}
+
+// Timing a disk on another machine
+
+test "a disk that's tuned exactly loses revolutions on a drive that's 2% fast" with scenarios {
+  with_tool(() => {
+    expect run_command("format exact.img {small} -f maze.bas 25ms").exit_code == 0
+    saved = read_file_bytes("exact.img")
+    expected = """
+      Drive      306 rpm, and 6ms to step one track
+      Ticks      of 1/51 us: 1250000 for a sector, 10000000 for a revolution, 306000 for a step
+      Directory  on track 3, and 5ms to search a sector
+
+         File      Delay  Predicted  Simulated  Seconds  Lost
+      A  maze.bas   25ms  125025000  125025000    2.451     9
+         Total            125025000  125025000    2.451     9
+
+      """
+
+    expect run_command("time exact.img --rpm 306") == CommandResult { stdout: expected }
+    expect read_file_bytes("exact.img") == saved
   })
 }
 
@@ -463,6 +417,8 @@ test "time fails as read does, for a bad disk or a name that isn't on it" with s
   })
 }
 
+// The map
+
 test "--map lists each file's sectors, and changes neither the image nor the report"
     with scenarios {
   with_tool(() => {
@@ -514,161 +470,12 @@ test "--map lists each file's sectors, and changes neither the image nor the rep
   })
 }
 
-test "a job that's refused, or whose disk can't be saved, writes no map" with scenarios {
-  (job, expected) = each(
-    (
-      "d.img --tracks 2 --sectors 2 -f notes 10ms -f two 10ms",
-      refused(1, "the files need 2 sectors, and the disk holds 1"),
-    ),
-    ("d.img -f absent 1ms", refused(2, "absent: no such file or folder")),
-    ("notes", not_a_disk("notes")),
-    ("nowhere/d.img", refused(2, "nowhere/d.img: no such file or folder")),
-  )
-
+test "only format takes --map, and its help lists it" with scenarios {
   with_tool(() => {
-    write_file("two", "2\n")
-    expect run_command("format {job} --map a.csv") == expected
-    expect read_file("a.csv") is none
-  })
-}
-
-test "a map that can't be written leaves the new disk, and no report" with scenarios {
-  (path, reason) = each(
-    ("nowhere/a.csv", "no such file or folder"),
-    ("notes/a.csv", "it isn't a folder"),
-    ("empty", "access is denied"),
-    ("digits", "access is denied"),
-  )
-
-  with_tool(() => {
-    main_host().run_function(() => file_details.chmod("empty", 0o400))
-    main_host().run_function(() => file_details.chmod("digits", 0o200))
-    expect run_command("format d.img {small} --map {path} -f notes 10ms")
-      == refused(2, "{path}: {reason}")
-    expect run_command("read d.img notes") == CommandResult { stdout: notes }
-  })
-}
-
-test "a map replaces a file that isn't a map only with --force" with scenarios {
-  contents = each(game, "FLOPCRC1", "file,number,track,sector,notes\nboot,1,1,2,keep this\n")
-  with_tool(() => {
-    write_file("a.csv", contents)
-    job = "format d.img {tiny} --map a.csv -f notes 1ms"
-    expect run_command(job) == not_a_map("a.csv")
-    expect read_file("a.csv") == contents and read_file_bytes("d.img") is none
-    expect run_command("{job} --force").exit_code == 0
-    expect read_file("a.csv") == "{heading}notes,1,0,2\n"
-  })
-}
-
-test "a map replaces an empty file" with scenarios {
-  with_tool(() => {
-    write_file("a.csv", "")
-    expect_formatted("{tiny} --map a.csv")
-    expect read_file("a.csv") == heading
-  })
-}
-
-fn with_disk_and_map(scene: fn()) {
-  with_tool(() => {
-    expect run_command("format keep.img {small} --map a.csv -f menu.bas 25ms")
-      == CommandResult { stdout: menu_report }
-    scene()
-  })
-}
-
-test "swapping the disk's and the map's paths doesn't destroy the disk" with scenarios {
-  with_disk_and_map(() => {
-    result = run_command("format keep.csv {small} --map keep.img -f icon.bin 60ms")
-    expect run_command("read keep.img menu.bas") == CommandResult { stdout: menu }
-    expect result == not_a_map("keep.img") and read_file_bytes("keep.csv") is none
-  })
-}
-
-test "a build script can run again, and its map replaces the old one" with scenarios {
-  with_disk_and_map(() => {
-    expected = """
-      Disk       4 tracks of 8 sectors of 128 bytes, with 21 free for files
-      Drive      300 rpm, and 6ms to step one track
-      Ticks      of 1us: 25000 for a sector, 200000 for a revolution, 6000 for a step
-      Directory  on track 2, and 5ms to search a sector
-
-      A2 is file A's second sector, # the directory, - kept for it, * the label and . free
-      Track |  0  1  2  3  4  5  6  7
-          0 |  *  .  .  .  .  .  .  .
-          1 |  .  . A1  .  .  . A2  .
-          2 | #1  -  -  -  -  -  -  -
-          3 |  .  .  .  .  .  .  .  .
-
-      Load times in ticks and in seconds, and the seconds that consecutive sectors would take
-         File      Bytes  Sectors  Delay  Gap  Offset  Predicted  Simulated  Seconds  Untuned
-      A  icon.bin    132        2   60ms    3       3     235000     235000    0.235    0.510
-         Total       132        2                         235000     235000    0.235    0.510
-
-      """
-
-    expect run_command("format keep.img {small} --map a.csv -f icon.bin 60ms")
-      == CommandResult { stdout: expected }
-    expect read_file("a.csv") == "{heading}icon.bin,1,1,2\nicon.bin,2,1,6\n"
-  })
-}
-
-test "an old map is kept if it's an input, or at the disk's path" with scenarios {
-  with_disk_and_map(() => {
-    old_map = read_file("a.csv")
-    expect run_command("format b.img {small} {each("", "--force")} --map a.csv -f a.csv 10ms")
-      == refused(1, "a.csv: the map would overwrite this file")
-    expect run_command("format a.csv {small}") == not_a_disk("a.csv")
-    expect read_file("a.csv") == old_map and read_file_bytes("b.img") is none
-  })
-}
-
-test "without --force, a file is replaced exactly when it's of the same kind" with scenarios {
-  (contents, kind) = each(
-    ("FLOPCRC1", "disk"),
-    ("FLOPTUN1file,number,track,sector\n", "disk"),
-    ("file,number,track,sector\n", "map"),
-    ("file,number,track,sector\nFLOPCRC1\0", "map"),
-    ("file,number,track,sector", "other"),
-    ("file,number,track,sector\r\n", "other"),
-    ("File,number,track,sector\n", "other"),
-    ("\nfile,number,track,sector\n", "other"),
-    ("file,num", "other"),
-  )
-
-  (paths, written, refusal) = each(
-    ("found --map a.csv", "disk", not_a_disk("found")),
-    ("d.img --map found", "map", not_a_map("found")),
-  )
-
-  with_tool(() => {
-    write_file("found", contents)
-    result = run_command("format {paths} {tiny} -f notes 1ms")
-    if kind == written {
-      expect result.exit_code == 0 and read_file_bytes("found") != contents.bytes
-    } else {
-      expect result == refusal and read_file("found") == contents
-      expect read_file_bytes("d.img") is none and read_file("a.csv") is none
+    expect run_command("format --help").stdout.contains("--map FILE")
+    for command in ["show d.img", "read d.img notes", "time d.img"] {
+      expect run_command("{command} --map a.csv") == refused(2, "unknown option --map (see --help)")
     }
-  })
-}
-
-test "a map never overwrites an input or its own disk" with scenarios {
-  job = "format d.img {small} {each("", "--force")} -f notes 1ms -f empty 1ms"
-  is_the_disk = refused(2, "./d.img: the map would overwrite the disk")
-  with_tool(() => {
-    for input in ["notes", "empty"] {
-      expect run_command("{job} --map ./{input}")
-        == refused(1, "{input}: the map would overwrite this file")
-    }
-
-    expect read_file("notes") == notes and read_file("empty") == ""
-    expect run_command("{job} --map ./d.img") == is_the_disk
-    expect read_file_bytes("d.img") is none
-
-    write_file("d.img", old_image)
-    expect run_command("{job} --map ./d.img") == is_the_disk
-    expect read_file_bytes("d.img") == old_image
   })
 }
 
@@ -680,57 +487,4 @@ test is_in_dev {
   "/dev/../a.img"   => false
   "/devices/a.img"  => false
   "dev/fd/3"        => false
-}
-
-test "only format takes --map, and its help lists it" with scenarios {
-  with_tool(() => {
-    expect run_command("format --help").stdout.contains("--map FILE")
-    for command in ["show d.img", "read d.img notes", "time d.img"] {
-      expect run_command("{command} --map a.csv") == refused(2, "unknown option --map (see --help)")
-    }
-  })
-}
-
-test "whatever fails, the disk is the old one or the new one" with scenarios {
-  with_tool(() => {
-    expect_formatted("{small} -f notes 1ms")
-    check_all_or_nothing("format d.img {small} -f digits 30ms")
-  })
-}
-
-// They're saved one after the other, so a crash can leave the new disk with the old map.
-test "whatever fails, the disk and the map are each the old one or the new one" with scenarios {
-  set_time_limit(120s)
-  ignored = each("d.img", "a.csv")
-  with_tool(() => {
-    job = "format d.img {small} --map a.csv --force"
-    expect run_command("{job} -f notes 1ms").exit_code == 0
-    check_all_or_nothing("{job} -f digits 30ms", ignored_files: [ignored])
-  })
-}
-
-table Concurrent | arguments: Str {
-  format_digits  | "format d.img --tracks 4 -f digits 30ms"
-  format_notes   | "format d.img --tracks 3 -f notes 5ms"
-  format_and_map | "format d.img --tracks 5 --map a.csv --force -f digits 1ms"
-  show           | "show d.img"
-  time           | "time d.img --rpm 306"
-}
-
-test "two commands at once act as if one ran after the other" (
-  first: Concurrent,
-  second: Concurrent,
-) with scenarios {
-  with_tool(() => {
-    expect_formatted("{small} -f notes 1ms")
-    check_concurrent(first.arguments, second.arguments)
-  })
-}
-
-test "a reader that goes away ends the tool with 141" with scenarios {
-  with_tool(() => {
-    process = start_command("format d.img {small}")
-    process.close_output()
-    expect process.wait_for_exit(1m) == 141
-  })
 }
