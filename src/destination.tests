@@ -28,69 +28,59 @@ table Concurrent | arguments: Str {
 
 // What may be replaced
 
-test "without --force, a file is replaced exactly when it's of the same kind" with scenarios {
+test "a file is replaced exactly when it's empty or of the same kind, or with --force"
+    with scenarios {
   (contents, kind) = each(
+    ("", "empty"),
+    ("FLOPTUN1", "disk"),
     ("FLOPCRC1", "disk"),
+    ("FLOPCRC1?", "disk"),
+    ("FLOPTUN1 and the rest is lost\n", "disk"),
     ("FLOPTUN1file,number,track,sector\n", "disk"),
     ("file,number,track,sector\n", "map"),
     ("file,number,track,sector\nFLOPCRC1\0", "map"),
+    (game, "other"),
+    ("\n", "other"),
+    ("\0".repeat(1024), "other"),
+    ("FLOPTUN", "other"),
+    ("FLOPCRC", "other"),
+    ("FLOPCRC2", "other"),
+    ("floptun1", "other"),
+    (" FLOPCRC1", "other"),
+    ("file,num", "other"),
     ("file,number,track,sector", "other"),
     ("file,number,track,sector\r\n", "other"),
     ("File,number,track,sector\n", "other"),
     ("\nfile,number,track,sector\n", "other"),
-    ("file,num", "other"),
+    ("file,number,track,sector,notes\nboot,1,1,2,keep this\n", "other"),
   )
 
   (paths, written, refusal) = each(
+    ("found", "disk", not_a_disk("found")),
     ("found --map a.csv", "disk", not_a_disk("found")),
     ("d.img --map found", "map", not_a_map("found")),
   )
 
+  job = "format {paths} {tiny} -f font.bin 8ms"
   with_tool(() => {
     write_file("found", contents)
-    result = run_command("format {paths} {tiny} -f notes 1ms")
-    if kind == written {
-      expect result.exit_code == 0 and read_file_bytes("found") != contents.bytes
-    } else {
+    var result = run_command(job)
+    if kind != "empty" and kind != written {
       expect result == refusal and read_file("found") == contents
       expect read_file_bytes("d.img") is none and read_file("a.csv") is none
+      result = run_command("{job} --force")
+    }
+
+    expect result == CommandResult { stdout: font_report }
+    if written == "disk" {
+      expect run_command("read found font.bin") == CommandResult { stdout: font }
+    } else {
+      expect read_file("found") == "{heading}font.bin,1,0,2\nfont.bin,2,0,1\n"
     }
   })
 }
 
-test "any other file that doesn't begin as a disk does is kept too" with scenarios {
-  contents =
-    each("\n", "\0".repeat(1024), "FLOPTUN", "FLOPCRC", "FLOPCRC2", "floptun1", " FLOPCRC1")
-  with_tool(() => {
-    write_file("d.img", contents)
-    expect run_command("format d.img -f notes 8ms") == not_a_disk("d.img")
-    expect read_file("d.img") == contents
-  })
-}
-
-test "an empty file or a damaged disk is replaced" with scenarios {
-  contents = each("", "FLOPTUN1", "FLOPCRC1", "FLOPTUN1 and the rest is lost\n", "FLOPCRC1?")
-  with_tool(() => {
-    write_file("d.img", contents)
-    expect run_command("format d.img {tiny} -f font.bin 8ms")
-      == CommandResult { stdout: font_report }
-    expect run_command("read d.img font.bin") == CommandResult { stdout: font }
-  })
-}
-
-test "a map replaces a file that isn't a map only with --force" with scenarios {
-  contents = each(game, "FLOPCRC1", "file,number,track,sector,notes\nboot,1,1,2,keep this\n")
-  with_tool(() => {
-    write_file("a.csv", contents)
-    job = "format d.img {tiny} --map a.csv -f notes 1ms"
-    expect run_command(job) == not_a_map("a.csv")
-    expect read_file("a.csv") == contents and read_file_bytes("d.img") is none
-    expect run_command("{job} --force").exit_code == 0
-    expect read_file("a.csv") == "{heading}notes,1,0,2\n"
-  })
-}
-
-test "a map replaces an empty file" with scenarios {
+test "a map with no files replaces an empty file" with scenarios {
   with_tool(() => {
     write_file("a.csv", "")
     expect_formatted("{tiny} --map a.csv")
