@@ -4,8 +4,8 @@ import server/scenarios {
   CommandResult, read_file, read_file_bytes, run_command, start_command, write_file,
 }
 import ./commands {
-  digits, expect_formatted, formatted_with, game, game_report, icon, maze, menu, notes, old_image,
-  refused, saved_disk, small, tiny, with_tool,
+  digits, expect_formatted, formatted_with, game, game_report, icon, maze, menu, not_a_disk, notes,
+  old_image, refused, saved_disk, small, tiny, with_tool,
 }
 
 const tolerant = "{small} --drift 6 --slack 5 -f maze.bas 25ms -f tile.bin 46686us -f empty 8ms"
@@ -104,6 +104,17 @@ test "a full directory is reported" with scenarios {
     listed = names.map(name => "-f {name} 1ms").join(" ")
     expect run_command("format d.img --sectors 1 --sector-size 128 {listed}")
       == refused(1, "there are 5 files, and the directory holds 4")
+  })
+}
+
+test "the file that's listed first gets the better places" with scenarios {
+  (files, seconds) =
+    each(("-f boot 25ms -f big 5ms", "0.105"), ("-f big 5ms -f boot 25ms", "0.445"))
+  with_tool(() => {
+    write_file("boot", "b".repeat(254))
+    write_file("big", "B".repeat(98_552))
+    rows = run_command("format d.img --sectors 10 --step 20ms {files}").stdout.lines()
+    expect rows.first_where(row => row.contains("boot"))?.words().get(9) == seconds
   })
 }
 
@@ -487,4 +498,76 @@ test is_in_dev {
   "/dev/../a.img"   => false
   "/devices/a.img"  => false
   "dev/fd/3"        => false
+}
+
+// Every command on one disk
+
+test "a nearly full disk is formatted, timed and read, and survives mistakes" with scenarios {
+  with_tool(() => {
+    (tune, endless) = ("CDEFGAB\n".repeat(10), "10 GOTO 10\n".repeat(55))
+    write_file("boot", "BOOT\n".repeat(30))
+    write_file("font", icon)
+    write_file("tune", tune)
+    write_file("game", endless)
+    formatted = """
+      Disk       3 tracks of 6 sectors of 128 bytes, with 1 free for files
+      Drive      360 rpm, and 3ms to step one track
+      Ticks      of 1/9 us: 250000 for a sector, 1500000 for a revolution, 27000 for a step
+      Directory  on track 1, and 20ms to search a sector
+
+      A2 is file A's second sector, # the directory, - kept for it, * the label and . free
+      Track |  0  1  2  3  4  5
+          0 |  *  . A1 D1 A2 E3
+          1 | #1  - #2  -  -  -
+          2 | E5 E2 C1 E4 E1 C2
+
+      Load times in ticks and in seconds, and the seconds that consecutive sectors would take
+         File   Bytes  Sectors  Delay  Gap  Offset  Predicted  Simulated  Seconds  Untuned
+      A  boot     150        2   12ms    1       1    1358000    1358000    0.151    0.401
+      B  empty      0        0    8ms    1       1     430000     430000    0.048    0.048
+      C  font     132        2   40ms    2       2    1860000    1860000    0.207    0.318
+      D  tune      80        1    3ms    1       1    1027000    1027000    0.114    0.142
+      E  game     605        5   30ms    2       2    5020000    5020000    0.558    1.169
+         Total    967       10                        9695000    9695000    1.077    2.077
+
+      """
+
+    shape = "--tracks 3 --sectors 6 --sector-size 128"
+    drive = "--rpm 360 --step 3ms --directory-delay 20ms"
+    files = "-f boot 12ms -f empty 8ms -f font 40ms -f tune 3ms -f game 30ms"
+    expect run_command("format full.img {shape} {drive} {files}")
+      == CommandResult { stdout: formatted }
+    saved = read_file_bytes("full.img")
+
+    timed = """
+      Drive      360 rpm, and 3ms to step one track
+      Ticks      of 1/9 us: 250000 for a sector, 1500000 for a revolution, 27000 for a step
+      Directory  on track 1, and 30ms to search a sector
+
+         File   Delay  Predicted  Simulated  Seconds  Lost
+      A  boot    12ms    2858000    2858000    0.318     1
+      B  empty    8ms     520000     520000    0.058     0
+      C  font    40ms    3360000    3360000    0.373     1
+      D  tune     3ms    1027000    1027000    0.114     0
+      E  game    30ms    8020000    8020000    0.891     2
+         Total          15785000   15785000    1.754     4
+
+      """
+
+    expect run_command("time full.img --directory-delay 30ms") == CommandResult { stdout: timed }
+    expect run_command("read full.img empty") == CommandResult {}
+    expect run_command("time absent.img -f boot 1ms -f boot 2ms")
+      == refused(2, "--file: boot is given twice")
+
+    // The disk's path is refused before the map's.
+    expect run_command("format tune --map font -f boot 12ms") == not_a_disk("tune")
+    expect read_file("tune") == tune and read_file("font") == icon
+    expect run_command("format full.img --force --map ./full.img -f boot 12ms")
+      == refused(2, "./full.img: the map would overwrite the disk")
+    expect read_file_bytes("full.img") == saved
+
+    expect run_command("read full.img game") == CommandResult { stdout: endless }
+    expect run_command("show game")
+      == refused(1, "the disk can't be read: it doesn't begin with this program's label")
+  })
 }
