@@ -4,4 +4,5 @@ stet 55 sha384:26ddffcae810c9e652173bd82c143449b901fbec22662ef3d37be99e9c436ea6b
 limits src/main.stet
   may read args, /dev/stdin, /dev/stdout, /dev/stderr
   may edit $1, $--map
-  only src/main may use files
+  only src/destination may use files except files.read
+  only src/main, src/destination may use files.read

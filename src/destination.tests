@@ -154,6 +154,16 @@ test "a file that can't be read, or written, is kept" with scenarios {
   })
 }
 
+test is_in_dev {
+  "/dev/stdout"     => true
+  "//dev/./fd/3"    => true
+  "/dev/fd/3/a.img" => true
+  "/dev/shm/a.img"  => false
+  "/dev/../a.img"   => false
+  "/devices/a.img"  => false
+  "dev/fd/3"        => false
+}
+
 // What's never overwritten
 
 test "--force replaces a file that isn't a disk, but never an input" with scenarios {

@@ -490,16 +490,6 @@ test "only format takes --map, and its help lists it" with scenarios {
   })
 }
 
-test is_in_dev {
-  "/dev/stdout"     => true
-  "//dev/./fd/3"    => true
-  "/dev/fd/3/a.img" => true
-  "/dev/shm/a.img"  => false
-  "/dev/../a.img"   => false
-  "/devices/a.img"  => false
-  "dev/fd/3"        => false
-}
-
 // Every command on one disk
 
 test "a nearly full disk is formatted, timed and read, and survives mistakes" with scenarios {
