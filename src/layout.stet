@@ -1,13 +1,10 @@
-// Decides which sectors the directory and each file get, and predicts the load times.
+// Decides which sectors the directory and each file get.
 part proofs/layout
 
 import ./catalog { File, Setup, fits_on_any_machine, label_address }
-import ./drive
 import ./free_map { FreeMap }
-import ./geometry { Address, Track, max_sectors }
-import ./timing {
-  DelayMicros, DelayTicks, Stop, Timing, max_hop_ticks, max_track_hop_ticks, route_limit,
-}
+import ./geometry { Address, Track }
+import ./timing { DelayTicks, Stop, Timing }
 
 // `chains` has each file's sectors in the order that they're read, as `directory` has its own.
 pub data Layout { directory_track: Track, directory: List<Address>, chains: List<List<Address>> }
@@ -113,113 +110,7 @@ fn allocate(
   chain
 }
 
-// Returns the sectors that are read to load a file: the directory as far as its entry, and then its
-// own chain.
-pub fn Layout.route(self, setup: Setup, files: [File], index: Size) -> List<Stop> {
-  require index < files.size
-  proved require @can_load(setup, files)
-  claim never panics
-
-  // The search stops at the sector that has the entry.
-  spec search_size = result.size - @chains[index].size
-  spec per_sector = setup.entries_per_sector()
-  claim (search_size - 1) * per_sector <= index < search_size * per_sector
-  claim search_size <= @directory.size
-  claim every position, stop in result {
-    if position < search_size {
-      stop.address == @directory[position]
-        and stop.delay == setup.timing().ticks(setup.directory_delay)
-    } else {
-      stop.address == @chains[index][position - search_size]
-        and stop.delay == setup.timing().ticks(files[index].delay)
-    }
-  }
-
-  speeds = setup.timing()
-  searched = @directory[..index / setup.entries_per_sector() + 1]
-  searched.map(address => Stop { address, delay: speeds.ticks(setup.directory_delay) })
-    + @chains[index].map(address => Stop { address, delay: speeds.ticks(files[index].delay) })
-}
-
-// Returns the ticks that each file takes to load, by the formula.
-pub fn Layout.predict(self, setup: Setup, files: [File]) -> List<Int> {
-  proved require @can_load(setup, files)
-  claim never panics
-  claim result.size == files.size
-  claim every index, ticks in result {
-    ticks == setup.timing().predict(@directory_track, @route(setup, files, index))
-  }
-
-  // Even the total is far from overflowing.
-  claim every ticks in result { ticks >= 0 }
-  claim result.sum() <= 1 << 62 by { total_limit(setup, files, result) }
-
-  List.filled_by(files.size, index => @predict_load(setup, files, index))
-}
-
-fn Layout.predict_load(self, setup: Setup, files: [File], index: Size) -> Int {
-  require index < files.size
-  proved require @can_load(setup, files)
-  claim never panics
-  claim result == setup.timing().predict(@directory_track, @route(setup, files, index))
-  claim 0 <= result <= load_limit(setup, files[index])
-
-  route = @route(setup, files, index)
-  prove @chains[index].size <= setup.sectors_needed(files)
-  proof route_limit(setup.timing(), @directory_track, route, route.size - @chains[index].size)
-  setup.timing().predict(@directory_track, route)
-}
-
-// Returns the ticks that each file takes to load on the simulated drive.
-pub fn Layout.simulate(self, setup: Setup, files: [File]) -> List<Int> {
-  proved require @can_load(setup, files)
-  claim never panics
-  claim terminates
-  claim result == @predict(setup, files)
-
-  speeds = setup.timing()
-  List.filled_by(
-    files.size,
-    index => drive.run(speeds, @directory_track, @route(setup, files, index)),
-  )
-}
-
-// Returns how many sectors pass the head on the way to each one that's read to load a file.
-pub fn Layout.hops(self, setup: Setup, files: [File], index: Size) -> List<Int> {
-  require index < files.size
-  proved require @can_load(setup, files)
-  claim never panics
-  claim result.size == hop_count(setup, files[index], index)
-  claim every position, hop in result {
-    hop >= 1 and hop == @hop(setup, files[index], index, position)
-  }
-
-  claim 0 <= result.sum() * 60_000_000 <= load_limit(setup, files[index]) - max_track_hop_ticks by {
-    hops_limit(self, setup, files, index, result)
-  }
-
-  // With the last sector's delay, they make up the whole load.
-  claim @predict(setup, files)[index]
-    == result.sum() * setup.timing().sector_ticks
-      + setup.timing().ticks(setup.last_delay(files[index]))
-
-  route = @route(setup, files, index)
-  prove setup.timing().last_stop(@directory_track, route).delay
-    == setup.timing().ticks(setup.last_delay(files[index]))
-  prove @predict(setup, files)[index] == setup.timing().predict(@directory_track, route)
-  prove route.size == hop_count(setup, files[index], index)
-  prove every position, stop in route { stop.address == @address_at(setup, index, position) }
-  prove every position in 0..route.size {
-    setup.timing().last_stop(@directory_track, route[..position]) == Stop {
-      address: @address_at(setup, index, position - 1),
-      delay: setup.timing().ticks(delay_before(setup, files[index], index, position)),
-    }
-  }
-
-  setup.timing().hops(@directory_track, route)
-}
-
-// The claims above are written in these terms.
+// These terms say that a layout is sound, which the reader checks too.
 
 // Whether the files fit, and the layout has enough sectors of the disk for each, and for their
 // entries. That's all that it takes to time them.
@@ -261,19 +152,6 @@ pub spec fn is_directory(setup: Setup, file_count: Size, track: Track, chain: [A
     }
 }
 
-// Whether each sector of the directory is the soonest that was left on its track.
-spec fn is_directory_tuned(setup: Setup, track: Track, chain: [Address]) -> Bool {
-  speeds = setup.timing()
-  delay = speeds.ticks(setup.directory_delay)
-  every position in 0..chain.size {
-    every other: Address {
-      if setup.geometry.has(other) and other.track == track {
-        is_no_later(speeds, speeds.start(track), delay, chain, position, other)
-      }
-    }
-  }
-}
-
 // Whether a file may have the sector, once the earlier files have their chains.
 pub spec fn is_unused(
   setup: Setup,
@@ -287,53 +165,7 @@ pub spec fn is_unused(
     and every chain in earlier { not chain.has(address) }
 }
 
-// The sector that a file's load reads at this position. Before the first, it's where a load begins.
-pub spec fn Layout.address_at(self, setup: Setup, index: Size, position: Int) -> Address {
-  searched = index / setup.entries_per_sector() + 1
-  found = if position < searched {
-    @directory.get(position)
-  } else {
-    @chains.get(index)?.get(position - searched)
-  }
-
-  found else Address { track: @directory_track, sector: setup.geometry.sectors - 1 }
-}
-
-// The time that it takes to process the sector before that one.
-pub spec fn delay_before(setup: Setup, file: File, index: Size, position: Int) -> DelayMicros {
-  if position == 0 { return 0 }
-  if position <= index / setup.entries_per_sector() + 1 {
-    setup.directory_delay
-  } else {
-    file.delay
-  }
-}
-
-pub spec fn Layout.hop(self, setup: Setup, file: File, index: Size, position: Int) -> Int {
-  setup.hop(
-    delay_before(setup, file, index, position),
-    @address_at(setup, index, position - 1),
-    @address_at(setup, index, position),
-  )
-}
-
-pub spec fn hop_count(setup: Setup, file: File, index: Size) -> Int {
-  index / setup.entries_per_sector() + 1 + setup.sectors_for(file.size)
-}
-
-// Whether no hop of a file's load is longer on the first machine than on the other.
-pub spec fn Layout.keeps_up(
-  self,
-  setup: Setup,
-  file: File,
-  other: Setup,
-  other_file: File,
-  index: Size,
-) -> Bool {
-  every position in 0..hop_count(setup, file, index) {
-    @hop(setup, file, index, position) <= @hop(other, other_file, index, position)
-  }
-}
+// These say that it's tuned.
 
 spec fn stop_before(start: Stop, delay: DelayTicks, chain: [Address], position: Int) -> Stop {
   if 0 < position <= chain.size { Stop { address: chain[position - 1], delay } } else { start }
@@ -356,6 +188,20 @@ spec fn is_no_later(
         <= speeds.gap(last.delay, last.address, other))
 }
 
+// Whether each sector of the directory is the soonest that was left on its track.
+spec fn is_directory_tuned(setup: Setup, track: Track, chain: [Address]) -> Bool {
+  speeds = setup.timing()
+  delay = speeds.ticks(setup.directory_delay)
+  every position in 0..chain.size {
+    every other: Address {
+      if setup.geometry.has(other) and other.track == track {
+        is_no_later(speeds, speeds.start(track), delay, chain, position, other)
+      }
+    }
+  }
+}
+
+// Whether each sector of a file is the soonest that was left on the disk.
 spec fn is_tuned(
   setup: Setup,
   directory_track: Track,

@@ -1,3 +1,4 @@
+import ./loading
 import ./model
 import ./samples { Shape, SmallJob, WideJob, at, common }
 
@@ -8,13 +9,13 @@ test "a layout, worked by hand" {
   layout = lay_out(common, files, 20)
   expect layout.directory == [at(20, 0)]
   expect layout.chains == [[at(19, 2), at(19, 6), at(19, 10), at(19, 14), at(18, 2), at(18, 6)]]
-  expect layout.predict(common, files) == [23 * 12_500 + 30_000]
+  expect loading.predict(layout, common, files) == [23 * 12_500 + 30_000]
 }
 
 test "an empty file has no sectors, and takes only the search of the directory" {
   files = [File { name: "empty", size: 0, delay: 30_000 }]
   layout = lay_out(common, files, 20)
-  expect layout.chains == [[]] and layout.predict(common, files) == [12_500 + 5000]
+  expect layout.chains == [[]] and loading.predict(layout, common, files) == [12_500 + 5000]
 }
 
 fn compare_with_model(setup: Setup, files: [File], track: Track) {
@@ -24,8 +25,9 @@ fn compare_with_model(setup: Setup, files: [File], track: Track) {
   expect layout.directory == expected.directory and layout.chains == expected.chains
 
   units_per_tick = model.units_per_micro(setup) / setup.timing().ticks_per_micro
-  expect layout.predict(setup, files).map(ticks => ticks * units_per_tick) == expected.units
-  expect layout.simulate(setup, files) == layout.predict(setup, files)
+  expect loading.predict(layout, setup, files).map(ticks => ticks * units_per_tick)
+    == expected.units
+  expect loading.simulate(layout, setup, files) == loading.predict(layout, setup, files)
 }
 
 test "the layout and its times are the model's" (job: SmallJob) {

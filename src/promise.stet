@@ -3,7 +3,8 @@ part proofs/promise
 
 import ./catalog { File, Setup }
 import ./disk { Disk }
-import ./layout { Layout, is_sound_on_any_machine, load_limit, total_limit }
+import ./layout { Layout, is_sound_on_any_machine }
+import ./loading { load_limit, total_limit }
 import ./timing { DelayMicros, Timing }
 import ./trial
 
@@ -20,7 +21,7 @@ pub fn ticks(disk: Disk) -> List<Int> {
   spec speeds = disk.tolerance.slowest(disk.setup).timing()
   claim every index, promised in result {
     promised
-      == disk.layout.hops(hardest.0, hardest.1, index).sum() * speeds.sector_ticks
+      == loading.hops(disk.layout, hardest.0, hardest.1, index).sum() * speeds.sector_ticks
         + speeds.ticks(hardest.0.last_delay(hardest.1[index]))
   }
 
@@ -40,7 +41,7 @@ pub proof fn is_kept(disk: Disk, setup: Setup, files: [File], index: Size) {
 
   // The two drives have different ticks, so this compares microseconds, without dividing.
   spec slowest = disk.tolerance.slowest(disk.setup)
-  claim disk.layout.simulate(setup, files)[index] * slowest.timing().ticks_per_micro
+  claim loading.simulate(disk.layout, setup, files)[index] * slowest.timing().ticks_per_micro
     <= ticks(disk)[index] * setup.timing().ticks_per_micro
 
   spec hardest = disk.tolerance.hardest(disk.setup, disk.files)
@@ -48,11 +49,11 @@ pub proof fn is_kept(disk: Disk, setup: Setup, files: [File], index: Size) {
   is_sound_on_any_machine(disk.layout, disk.setup, disk.files, hardest.0, hardest.1)
   no_hop_is_longer(disk.layout, setup, files, hardest.0, hardest.1, index)
 
-  spec passed = disk.layout.hops(setup, files, index).sum()
+  spec passed = loading.hops(disk.layout, setup, files, index).sum()
   spec delay = setup.last_delay(files[index])
-  spec most_passed = disk.layout.hops(hardest.0, hardest.1, index).sum()
+  spec most_passed = loading.hops(disk.layout, hardest.0, hardest.1, index).sum()
   spec longest = hardest.0.last_delay(hardest.1[index])
-  prove disk.layout.simulate(setup, files)[index]
+  prove loading.simulate(disk.layout, setup, files)[index]
     == passed * setup.timing().sector_ticks + setup.timing().ticks(delay)
   prove ticks(disk)[index]
     == most_passed * slowest.timing().sector_ticks + slowest.timing().ticks(longest)
@@ -66,6 +67,6 @@ fn slowed_down(plan: Layout, setup: Setup, files: [File], index: Size, slowest: 
   claim never panics
   claim 0 <= result <= load_limit(setup, files[index])
 
-  passed = plan.hops(setup, files, index).sum()
+  passed = loading.hops(plan, setup, files, index).sum()
   passed * slowest.sector_ticks + slowest.ticks(setup.last_delay(files[index]))
 }

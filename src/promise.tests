@@ -36,7 +36,7 @@ test "no machine within the tolerance loses a revolution, or takes longer than p
     files = hardest_files.map(file => File { ..file, delay: between(edit rng, 0, file.delay) })
     lost = trial.lost_revolutions(formatted, setup, files)
     expect lost == List.filled(files.size, 0)
-    for index, taken in formatted.layout.simulate(setup, files) {
+    for index, taken in loading.simulate(formatted.layout, setup, files) {
       expect taken * slowest.timing().ticks_per_micro
         <= promised[index] * setup.timing().ticks_per_micro
     }

@@ -5,6 +5,7 @@ import ./diagram
 import ./disk { Disk }
 import ./geometry { Track }
 import ./layout { sizes_are_limited }
+import ./loading
 import ./promise
 import ./timing { Timing }
 import ./tolerance { no_tolerance }
@@ -66,10 +67,10 @@ fn load_times(disk: Disk) -> Text {
   claim never panics
 
   speeds = disk.setup.timing()
-  predicted = disk.layout.predict(disk.setup, disk.files)
-  simulated = disk.layout.simulate(disk.setup, disk.files)
+  predicted = loading.predict(disk.layout, disk.setup, disk.files)
+  simulated = loading.simulate(disk.layout, disk.setup, disk.files)
   plain_layout = untuned.lay_out(disk.setup, disk.files, disk.layout.directory_track)
-  consecutive = plain_layout.simulate(disk.setup, disk.files)
+  consecutive = loading.simulate(plain_layout, disk.setup, disk.files)
   (hardest_setup, hardest_files) = disk.tolerance.hardest(disk.setup, disk.files)
   hardest = hardest_setup.timing()
 
@@ -140,8 +141,8 @@ fn trial_times(disk: Disk, setup: Setup, files: [File]) -> Text {
 
   speeds = setup.timing()
   proof layout.is_sound_on_any_machine(disk.layout, disk.setup, disk.files, setup, files)
-  predicted = disk.layout.predict(setup, files)
-  simulated = disk.layout.simulate(setup, files)
+  predicted = loading.predict(disk.layout, setup, files)
+  simulated = loading.simulate(disk.layout, setup, files)
   lost = trial.lost_revolutions(disk, setup, files)
 
   var rows: List<List<Text>> = [["", "File", "Delay", "Predicted", "Simulated", "Seconds", "Lost"]]

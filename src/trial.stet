@@ -2,7 +2,8 @@
 import ./catalog { File, Setup }
 import ./disk { Disk }
 import ./geometry { SectorCount }
-import ./layout { is_sound_on_any_machine, total_limit }
+import ./layout { is_sound_on_any_machine }
+import ./loading { total_limit }
 
 // Returns the revolutions that each file's load loses on the machine that `setup` and `files`
 // describe. Each hop is compared with the hardest machine's, so that a gain never hides a loss.
@@ -16,15 +17,16 @@ pub fn lost_revolutions(disk: Disk, setup: Setup, files: [File]) -> List<Int> {
   // A load loses nothing exactly when none of its hops is longer than on the hardest machine.
   spec hardest = disk.tolerance.hardest(disk.setup, disk.files)
   claim every index, lost in result {
-    (lost == 0) == disk.layout.keeps_up(setup, files[index], hardest.0, hardest.1[index], index)
+    (lost == 0)
+      == loading.keeps_up(disk.layout, setup, files[index], hardest.0, hardest.1[index], index)
   }
 
   (hardest_setup, hardest_files) = disk.tolerance.hardest(disk.setup, disk.files)
   proof is_sound_on_any_machine(disk.layout, disk.setup, disk.files, setup, files)
   proof is_sound_on_any_machine(disk.layout, disk.setup, disk.files, hardest_setup, hardest_files)
   List.filled_by(files.size, index => {
-    hops = disk.layout.hops(setup, files, index)
-    tuned_hops = disk.layout.hops(hardest_setup, hardest_files, index)
+    hops = loading.hops(disk.layout, setup, files, index)
+    tuned_hops = loading.hops(disk.layout, hardest_setup, hardest_files, index)
     extra_revolutions(hops, tuned_hops, setup.geometry.sectors)
   })
 }

@@ -3,6 +3,7 @@ import parallel
 import ./catalog { File, Setup }
 import ./geometry { Track }
 import ./layout { Layout, lay_out }
+import ./loading
 
 // Returns the layout that loads each of the files once in the least time. Fails if they don't fit.
 pub fn tune(setup: Setup, files: [File]) -> Layout {
@@ -16,7 +17,8 @@ pub fn tune(setup: Setup, files: [File]) -> Layout {
   // No other directory track gives a smaller total.
   claim if succeeds {
     every track in 1..setup.geometry.tracks {
-      result.predict(setup, files).sum() <= lay_out(setup, files, track).predict(setup, files).sum()
+      loading.predict(result, setup, files).sum()
+        <= loading.predict(lay_out(setup, files, track), setup, files).sum()
     }
   }
 
@@ -59,5 +61,5 @@ fn total_ticks(setup: Setup, files: [File], directory_track: Track) -> Int {
   claim never panics
   claim terminates
 
-  lay_out(setup, files, directory_track).predict(setup, files).sum()
+  loading.predict(lay_out(setup, files, directory_track), setup, files).sum()
 }

@@ -1,9 +1,11 @@
+import ./loading
 import ./samples { SmallJob, at, common }
 
 test "each consecutive sector costs a slow computer a revolution" {
   // The first sector is missed too, since the search and a step come before it.
   files = [File { name: "game", size: 6 * 254, delay: 30_000 }]
-  expect lay_out(common, files, 20).simulate(common, files) == [17 * 12_500 + 5 * 212_500 + 30_000]
+  expect loading.simulate(lay_out(common, files, 20), common, files)
+    == [17 * 12_500 + 5 * 212_500 + 30_000]
 }
 
 test "files go on from the last track to the first, past the label" {

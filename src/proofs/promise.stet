@@ -14,22 +14,22 @@ proof fn no_hop_is_longer(
   require setup.directory_delay <= hardest.directory_delay
   require files[index].delay <= hardest_files[index].delay
 
-  spec hops = plan.hops(setup, files, index)
-  spec hardest_hops = plan.hops(hardest, hardest_files, index)
-  claim plan.keeps_up(setup, files[index], hardest, hardest_files[index], index)
+  spec hops = loading.hops(plan, setup, files, index)
+  spec hardest_hops = loading.hops(plan, hardest, hardest_files, index)
+  claim loading.keeps_up(plan, setup, files[index], hardest, hardest_files[index], index)
   claim hops.sum() <= hardest_hops.sum()
 
-  prove every position in 0..layout.hop_count(setup, files[index], index) {
-    plan.hop(setup, files[index], index, position)
-      <= plan.hop(hardest, hardest_files[index], index, position)
+  prove every position in 0..loading.hop_count(setup, files[index], index) {
+    loading.hop(plan, setup, files[index], index, position)
+      <= loading.hop(plan, hardest, hardest_files[index], index, position)
   } by {
     catalog.hop_is_no_longer(
       setup,
-      layout.delay_before(setup, files[index], index, position),
+      loading.delay_before(setup, files[index], index, position),
       hardest,
-      layout.delay_before(hardest, hardest_files[index], index, position),
-      plan.address_at(setup, index, position - 1),
-      plan.address_at(setup, index, position),
+      loading.delay_before(hardest, hardest_files[index], index, position),
+      loading.address_at(plan, setup, index, position - 1),
+      loading.address_at(plan, setup, index, position),
     )
   }
 }

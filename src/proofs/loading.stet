@@ -1,0 +1,43 @@
+// Limits on the load times, to prove that their totals don't overflow.
+part of loading
+
+// A load searches at most a track of the directory, reads the file, and processes its last sector.
+pub spec fn load_limit(setup: Setup, file: File) -> Int {
+  (max_sectors + 1) * max_track_hop_ticks + setup.sectors_for(file.size) * max_hop_ticks
+}
+
+pub proof fn total_limit(setup: Setup, files: [File], times: [Int]) {
+  require times.size == files.size
+  require every index, ticks in times { ticks <= load_limit(setup, files[index]) }
+  claim times.sum()
+    <= files.size * (max_sectors + 1) * max_track_hop_ticks
+      + setup.sectors_needed(files) * max_hop_ticks
+
+  if files.size > 0 {
+    total_limit(setup, files[..files.size - 1], times[..files.size - 1])
+  }
+}
+
+// `hops` are the first of a load's hops.
+proof fn hops_limit(plan: Layout, setup: Setup, files: [File], index: Size, hops: [Int]) {
+  require plan.can_load(setup, files), index < files.size
+  require every position, passed in hops {
+    passed == hop(plan, setup, files[index], index, position)
+  }
+
+  spec searched = index / setup.entries_per_sector() + 1
+  claim 0
+    <= hops.sum() * 60_000_000
+    <= min(hops.size, searched) * max_track_hop_ticks + max(hops.size - searched, 0) * max_hop_ticks
+
+  if hops.size > 0 {
+    spec last = hops.size - 1
+    hops_limit(plan, setup, files, index, hops[..last])
+    catalog.hop_limit(
+      setup,
+      delay_before(setup, files[index], index, last),
+      address_at(plan, setup, index, last - 1),
+      address_at(plan, setup, index, last),
+    )
+  }
+}
