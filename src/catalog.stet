@@ -89,6 +89,14 @@ pub fn Setup.entries_per_sector(self) -> Size {
   @payload_size() / entry_size
 }
 
+// Returns how many of the directory's sectors are searched to find the file with this index.
+pub fn Setup.sectors_searched(self, index: Size) -> Size {
+  // The last of them has its entry.
+  claim (result - 1) * @entries_per_sector() <= index < result * @entries_per_sector()
+
+  index / @entries_per_sector() + 1
+}
+
 pub fn Setup.sectors_for(self, size: Size) -> Size {
   // They hold the bytes, and one fewer wouldn't.
   claim (result - 1) * (@geometry.sector_size - 2) < size <= result * (@geometry.sector_size - 2)

@@ -20,6 +20,10 @@ test "files may fill the directory, but not by an entry more" {
   expect tiny.check_fit(sized([0; 9])) fails :too_many_files(9, 8)
 }
 
+test "the search goes on to the next sector after the last entry that one holds" {
+  expect [0, 3, 4, 7].map(index => tiny.sectors_searched(index)) == [1, 1, 2, 2]
+}
+
 test "a name can be used only once" {
   expect tiny.check_fit(sized([1, 1]) + sized([1])) fails :repeated_name("f0")
 }

@@ -40,7 +40,7 @@ pub fn lay_out(setup: Setup, files: [File], directory_track: Track) -> Layout {
 
     // A file's first sector follows the sector of the directory that has its entry.
     entry = Stop {
-      address: directory[index / setup.entries_per_sector()],
+      address: directory[setup.sectors_searched(index) - 1],
       delay: speeds.ticks(setup.directory_delay),
     }
 
@@ -212,7 +212,7 @@ spec fn is_tuned(
 ) -> Bool {
   if not 0 <= index < min(files.size, chains.size) { return false }
   speeds = setup.timing()
-  searched = directory.get(index / setup.entries_per_sector()) else return false
+  searched = directory.get(setup.sectors_searched(index) - 1) else return false
   entry = Stop { address: searched, delay: speeds.ticks(setup.directory_delay) }
   every position in 0..chains[index].size {
     every other: Address {

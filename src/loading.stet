@@ -5,7 +5,9 @@ import ./catalog { File, Setup }
 import ./drive
 import ./geometry { Address, max_sectors }
 import ./layout { Layout }
-import ./timing { DelayMicros, Stop, max_hop_ticks, max_track_hop_ticks, route_limit }
+import ./timing {
+  DelayMicros, Stop, max_hop_ticks, max_sector_ticks, max_track_hop_ticks, route_limit,
+}
 
 // Returns the sectors that are read to load a file: the directory as far as its entry, and then its
 // own chain.
@@ -30,7 +32,7 @@ pub fn route(plan: Layout, setup: Setup, files: [File], index: Size) -> List<Sto
   }
 
   speeds = setup.timing()
-  searched = plan.directory[..index / setup.entries_per_sector() + 1]
+  searched = plan.directory[..setup.sectors_searched(index)]
   searched.map(address => Stop { address, delay: speeds.ticks(setup.directory_delay) })
     + plan.chains[index].map(address => Stop { address, delay: speeds.ticks(files[index].delay) })
 }
@@ -93,7 +95,11 @@ pub fn hops(plan: Layout, setup: Setup, files: [File], index: Size) -> List<Int>
     passed >= 1 and passed == hop(plan, setup, files[index], index, position)
   }
 
-  claim 0 <= result.sum() * 60_000_000 <= load_limit(setup, files[index]) - max_track_hop_ticks by {
+  // They stay within the load's limit on any drive, since a promise times them at another speed.
+  // That leaves room for the last sector's delay.
+  claim 0
+      <= result.sum() * max_sector_ticks
+      <= load_limit(setup, files[index]) - max_track_hop_ticks by {
     hops_limit(plan, setup, files, index, result)
   }
 
@@ -122,7 +128,7 @@ pub fn hops(plan: Layout, setup: Setup, files: [File], index: Size) -> List<Int>
 
 // The sector that a file's load reads at this position. Before the first, it's where a load begins.
 pub spec fn address_at(plan: Layout, setup: Setup, index: Size, position: Int) -> Address {
-  searched = index / setup.entries_per_sector() + 1
+  searched = setup.sectors_searched(index)
   found = if position < searched {
     plan.directory.get(position)
   } else {
@@ -135,11 +141,7 @@ pub spec fn address_at(plan: Layout, setup: Setup, index: Size, position: Int) -
 // The time that it takes to process the sector before that one.
 pub spec fn delay_before(setup: Setup, file: File, index: Size, position: Int) -> DelayMicros {
   if position == 0 { return 0 }
-  if position <= index / setup.entries_per_sector() + 1 {
-    setup.directory_delay
-  } else {
-    file.delay
-  }
+  if position <= setup.sectors_searched(index) { setup.directory_delay } else { file.delay }
 }
 
 pub spec fn hop(plan: Layout, setup: Setup, file: File, index: Size, position: Int) -> Int {
@@ -151,7 +153,7 @@ pub spec fn hop(plan: Layout, setup: Setup, file: File, index: Size, position: I
 }
 
 pub spec fn hop_count(setup: Setup, file: File, index: Size) -> Int {
-  index / setup.entries_per_sector() + 1 + setup.sectors_for(file.size)
+  setup.sectors_searched(index) + setup.sectors_for(file.size)
 }
 
 // Whether no hop of a file's load is longer on the first machine than on the other.

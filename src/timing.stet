@@ -19,6 +19,9 @@ pub type DelayMicros = Int where 0 <= it <= max_delay_micros
 
 const max_ticks_per_micro = max_rpm * max_sectors
 
+// The most ticks that a sector takes on any drive. Timing.new divides this by a whole number.
+pub const max_sector_ticks = micros_per_minute
+
 // From the end of one sector to the end of the next is at most the longest delay, a revolution of a
 // minute, the sector itself, and the steps between their tracks.
 pub const max_track_hop_ticks =
@@ -30,7 +33,7 @@ pub const max_hop_ticks = max_track_hop_ticks + max_tracks * max_step_micros * m
 pub const max_stops = max_tracks * max_sectors
 
 type TicksPerMicro = Int where 1 <= it <= max_ticks_per_micro
-type SectorTicks = Int where 1 <= it <= micros_per_minute
+type SectorTicks = Int where 1 <= it <= max_sector_ticks
 type StepTicks = Int where 0 <= it <= max_step_micros * max_ticks_per_micro
 pub type DelayTicks = Int where 0 <= it <= max_delay_micros * max_ticks_per_micro
 

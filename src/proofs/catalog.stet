@@ -13,7 +13,7 @@ pub proof fn fits_on_any_machine(setup: Setup, files: [File], other: Setup, othe
 
 // A hop stays within the limits on ticks, even if its sectors pass at another drive's speed.
 pub proof fn hop_limit(setup: Setup, delay: DelayMicros, last: Address, next: Address) {
-  claim setup.hop(delay, last, next) * 60_000_000
+  claim setup.hop(delay, last, next) * timing.max_sector_ticks
     <= if last.track == next.track { timing.max_track_hop_ticks } else { timing.max_hop_ticks }
 
   gap_is_right_in_real_time(setup, delay, last, next)

@@ -25,9 +25,9 @@ proof fn hops_limit(plan: Layout, setup: Setup, files: [File], index: Size, hops
     passed == hop(plan, setup, files[index], index, position)
   }
 
-  spec searched = index / setup.entries_per_sector() + 1
+  spec searched = setup.sectors_searched(index)
   claim 0
-    <= hops.sum() * 60_000_000
+    <= hops.sum() * max_sector_ticks
     <= min(hops.size, searched) * max_track_hop_ticks + max(hops.size - searched, 0) * max_hop_ticks
 
   if hops.size > 0 {
