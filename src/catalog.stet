@@ -1,4 +1,4 @@
-// What's to go on a disk, and how much room it takes.
+// What's to go on a disk, how much room it takes, and the machine that loads it.
 part proofs/catalog
 
 import ./geometry { Address, Geometry }
@@ -17,12 +17,17 @@ fn is_name(text: Str) -> Bool {
   1 <= text.size <= max_name_size and text.bytes.all(byte => byte is ' '..='~')
 }
 
-// The disk, the drive and the computer that a layout is tuned for. `directory_delay` is how long
-// the computer takes to search one sector of the directory.
+// The part of a machine that's the same for every file. `directory_delay` is how long the computer
+// takes to search one sector of the directory.
 pub data Setup { geometry: Geometry, rpm: Rpm, step: StepMicros, directory_delay: DelayMicros }
 
 // `delay` is how long the computer takes to process one sector of the file.
 pub data File { name: Name, size: Size, delay: DelayMicros }
+
+// A drive and a computer, with the disk's files and the time that it takes over each. A disk stores
+// the `given` machine, is laid out for the `hardest` one in its tolerance, and may be timed on any
+// `other`.
+pub data Machine { setup: Setup, files: List<File> }
 
 pub type Refusal =
   | repeated_name(name: Name)
@@ -129,10 +134,13 @@ pub spec fn Setup.sectors_needed(self, files: [File]) -> Int {
 }
 
 // Whether two machines have the same disk and the same files, so that only speeds and times differ.
-pub spec fn Setup.is_same_disk(self, files: [File], other: Setup, other_files: [File]) -> Bool {
-  other.geometry == @geometry and other_files.size == files.size and every index in 0..files.size {
-    other_files[index].name == files[index].name and other_files[index].size == files[index].size
-  }
+pub spec fn Machine.has_same_disk(self, other: Machine) -> Bool {
+  other.setup.geometry == @setup.geometry
+    and other.files.size == @files.size
+    and every index in 0..@files.size {
+      other.files[index].name == @files[index].name
+        and other.files[index].size == @files[index].size
+    }
 }
 
 // Fails unless the files can all go on one disk.

@@ -3,7 +3,7 @@
 part proofs/disk
 
 import cursor { Cursor }
-import ./catalog { File, Name, Setup, entry_size, label_address, link_size, max_name_size }
+import ./catalog { File, Machine, Name, Setup, entry_size, label_address, link_size, max_name_size }
 import ./free_map { FreeMap }
 import ./geometry { Address, Geometry, SectorCount, SectorSize, Track, TrackCount }
 import ./image { end_of_chain }
@@ -11,23 +11,25 @@ import ./layout { Layout, is_directory, is_unused, share_nothing }
 import ./timing { DelayMicros, Rpm, StepMicros }
 import ./tolerance { Drift, Slack, Tolerance, no_tolerance }
 
-// All that's on a disk. `contents` has the bytes of each of the files.
-pub data Disk {
-  setup: Setup,
-  tolerance: Tolerance,
-  files: List<File>,
-  contents: List<List<u8>>,
-  layout: Layout,
+// All that's on a disk. `given` is the machine that `format` was given, and `contents` has the
+// bytes of each of its files.
+pub data Disk { given: Machine, tolerance: Tolerance, contents: List<List<u8>>, layout: Layout }
+
+// Returns the machine that the disk is laid out for.
+pub fn Disk.hardest(self) -> Machine {
+  proved require @tolerance.suits(@given)
+
+  @tolerance.hardest(@given)
 }
 
 // Whether no sector has two uses, and `format` would accept the tolerance.
 pub spec fn Disk.is_sound(self) -> Bool {
-  @layout.is_sound(@setup, @files) and @tolerance.suits(@setup, @files)
+  @layout.is_sound(@given.setup, @given.files) and @tolerance.suits(@given)
 }
 
 // Whether the image is this disk, in the format of image.stet.
 pub spec fn Disk.is_in(self, bytes: [u8]) -> Bool {
-  @is_sound() and image.holds(bytes, @setup, @tolerance, @files, @contents, @layout)
+  @is_sound() and image.holds(bytes, @given.setup, @tolerance, @given.files, @contents, @layout)
 }
 
 pub table Damage | message: Str {
@@ -59,7 +61,9 @@ pub fn read(bytes: [u8]) -> Disk fails Damage {
   }
 
   // Whatever the image holds, no disk is accepted that gives a sector two uses.
-  claim if succeeds { result.layout.is_sound(result.setup, result.files) }
+  claim if succeeds {
+    result.layout.is_sound(result.given.setup, result.given.files)
+  }
 
   // Nor is one accepted that leaves out, or makes up, any of what's in its chains.
   claim if succeeds { result.is_in(bytes) }
@@ -93,7 +97,7 @@ pub fn read(bytes: [u8]) -> Disk fails Damage {
 
     invariant every written: Disk {
       if written.is_in(bytes) {
-        files == written.files[..index]
+        files == written.given.files[..index]
           and contents == written.contents[..index]
           and chains == written.layout.chains[..index]
       }
@@ -112,14 +116,15 @@ pub fn read(bytes: [u8]) -> Disk fails Damage {
     chains.push(take chain.addresses)
   }
 
+  given = Machine { setup, files }
   tolerance = read_tolerance(bytes) else fail Damage.bad_label
-  if not tolerance.suits(setup, files) { fail Damage.bad_label }
+  if not tolerance.suits(given) { fail Damage.bad_label }
 
   // This comes last, since any other damage has a message that says more.
   if not image.passes_checksum(bytes) { fail Damage.bad_checksum }
 
   plan = Layout { directory_track: label.directory_track, directory: directory.addresses, chains }
-  Disk { setup, tolerance, files, contents, layout: plan }
+  Disk { given, tolerance, contents, layout: plan }
 }
 
 fn read_label(bytes: [u8]) -> Label {
@@ -177,7 +182,8 @@ fn read_directory(bytes: [u8], label: Label) -> Chain {
     if written.is_in(bytes) and label.is_of(written) {
       succeeds
         and result.addresses == written.layout.directory
-        and result.bytes == image.entries_of(written.files, written.layout.chains, label.file_count)
+        and result.bytes
+          == image.entries_of(written.given.files, written.layout.chains, label.file_count)
     }
   }
 

@@ -4,7 +4,13 @@ import ./samples { Shape, SmallJob, WideJob, contents_of, without_checksum }
 fn write_and_read(setup: Setup, files: [File], track: Track) {
   (plan, contents) = (layout.lay_out(setup, files, track), contents_of(files))
   bytes = image.write(setup, no_tolerance, files, contents, plan)
-  written = Disk { setup, tolerance: no_tolerance, files, contents, layout: plan }
+  written = Disk {
+    given: Machine { setup, files },
+    tolerance: no_tolerance,
+    contents,
+    layout: plan,
+  }
+
   expect read(bytes) == written
   expect read(without_checksum(bytes)) == written
 }
@@ -38,7 +44,7 @@ test "every sector size, with files that end around a sector's edge" {
   disk = read(
     image.write(setup, no_tolerance, files, contents_of(files), layout.lay_out(setup, files, 4))
   )
-  expect disk.files == files and disk.contents == contents_of(files)
+  expect disk.given.files == files and disk.contents == contents_of(files)
 }
 
 // File "a" is in sectors 1 and 2 of track 0, "b" in sector 0 of track 2, and the directory in

@@ -1,5 +1,5 @@
 // Turns files into a tuned disk image.
-import ./catalog { File, Setup }
+import ./catalog { Machine }
 import ./disk { Disk }
 import ./image
 import ./layout { Layout }
@@ -11,17 +11,12 @@ pub data Formatted { bytes: List<u8>, disk: Disk }
 
 // Lays the files out for the hardest machine, and fails if they don't fit. Like a real formatter,
 // it verifies what it has written.
-pub fn format(
-  setup: Setup,
-  tolerance: Tolerance,
-  files: [File],
-  contents: [List<u8>],
-) -> Formatted {
-  proved require tolerance.suits(setup, files)
-  require files.map(file => file.size) == contents.map(bytes => bytes.size)
+pub fn format(given: Machine, tolerance: Tolerance, contents: [List<u8>]) -> Formatted {
+  proved require tolerance.suits(given)
+  require given.files.map(file => file.size) == contents.map(bytes => bytes.size)
 
   // Files that fit are always accepted, so the verification never finds a fault.
-  claim succeeds == setup.fits(files)
+  claim succeeds == given.setup.fits(given.files)
   claim never panics
   claim terminates
   claim if succeeds {
@@ -29,23 +24,21 @@ pub fn format(
   }
 
   claim if succeeds {
-    result.disk.files == files and result.disk.contents == contents
+    result.disk.given == given and result.disk.tolerance == tolerance
   }
 
+  claim if succeeds { result.disk.contents == contents }
   claim if succeeds { disk.read(result.bytes) == result.disk }
   claim if succeeds {
-    result.disk.setup == setup and result.disk.tolerance == tolerance
+    result.disk.layout == tuner.tune(tolerance.hardest(given).setup, tolerance.hardest(given).files)
   }
 
-  spec hardest = tolerance.hardest(setup, files)
-  claim if succeeds { result.disk.layout == tuner.tune(hardest.0, hardest.1) }
-
-  (hardest_setup, hardest_files) = tolerance.hardest(setup, files)
-  plan = tuner.tune(hardest_setup, hardest_files)
-  proof layout.is_sound_on_any_machine(plan, hardest_setup, hardest_files, setup, files)
-  bytes = image.write(setup, tolerance, files, contents, plan)
+  hardest = tolerance.hardest(given)
+  plan = tuner.tune(hardest.setup, hardest.files)
+  proof layout.is_sound_on_any_machine(plan, hardest, given)
+  bytes = image.write(given.setup, tolerance, given.files, contents, plan)
   found = disk.read(bytes) catch damage { panic("a new disk is damaged: {damage.message}") }
-  if found != Disk { setup, tolerance, files, contents, layout: plan } {
+  if found != Disk { given, tolerance, contents, layout: plan } {
     panic("a new disk doesn't read back as it was written")
   }
 
@@ -53,32 +46,27 @@ pub fn format(
 }
 
 // What's written is what the reader finds, for any sound layout, and with no verification.
-pub proof fn reads_back(
-  setup: Setup,
-  tolerance: Tolerance,
-  files: [File],
-  contents: [List<u8>],
-  plan: Layout,
-) {
-  require plan.is_sound(setup, files),
-    tolerance.suits(setup, files),
-    image.have_sizes(files, contents)
-  claim disk.read(image.write(setup, tolerance, files, contents, plan))
-    == Disk { setup, tolerance, files, contents, layout: plan }
+pub proof fn reads_back(given: Machine, tolerance: Tolerance, contents: [List<u8>], plan: Layout) {
+  require plan.is_sound(given.setup, given.files),
+    tolerance.suits(given),
+    image.have_sizes(given.files, contents)
+  claim disk.read(image.write(given.setup, tolerance, given.files, contents, plan))
+    == Disk { given, tolerance, contents, layout: plan }
 }
 
 // If any one byte of a newly formatted disk is changed, the reader reports damage.
 pub proof fn changed_byte_is_reported(
-  setup: Setup,
+  given: Machine,
   tolerance: Tolerance,
-  files: [File],
   contents: [List<u8>],
   offset: Size,
   byte: u8,
 ) {
-  require setup.fits(files), tolerance.suits(setup, files), image.have_sizes(files, contents)
+  require given.setup.fits(given.files),
+    tolerance.suits(given),
+    image.have_sizes(given.files, contents)
 
-  spec bytes = format(setup, tolerance, files, contents).bytes
+  spec bytes = format(given, tolerance, contents).bytes
   claim if offset < bytes.size and byte != bytes[offset] {
     disk.read(bytes.with_item_at(offset, byte)) fails
   } by {

@@ -1,7 +1,7 @@
 // Decides which sectors the directory and each file get.
 part proofs/layout
 
-import ./catalog { File, Setup, fits_on_any_machine, label_address }
+import ./catalog { File, Machine, Setup, fits_on_any_machine, label_address }
 import ./free_map { FreeMap }
 import ./geometry { Address, Track }
 import ./timing { DelayTicks, Stop, Timing }

@@ -2,7 +2,7 @@
 import cli
 import io
 import system
-import ./catalog { File, Name, Refusal, Setup, max_name_size }
+import ./catalog { File, Machine, Name, Refusal, Setup, max_name_size }
 import ./destination { Conflict, Destinations }
 import ./disk { Damage }
 import ./formatter
@@ -208,14 +208,14 @@ fn format(disk_path: Path, options: Format) {
   }
 
   // The formatter gets each of the files that were asked for, in order, with its own delay.
-  claim before formatter.format(given_setup, given_tolerance, given_files, given_contents) {
-    given_setup == options.setup()
+  claim before formatter.format(given, given_tolerance, given_contents) {
+    given.setup == options.setup()
       and given_tolerance == options.tolerance()
-      and given_files.size == options.files.size
+      and given.files.size == options.files.size
       and given_contents.size == options.files.size
       and every index, (source, delay) in options.files {
-        name_of(source.path()) == given_files[index].name
-          and given_files[index].delay == delay.micros()
+        name_of(source.path()) == given.files[index].name
+          and given.files[index].delay == delay.micros()
           and any io.read(path, _) returned read {
             path == source.path() and read == given_contents[index]
           }
@@ -237,7 +237,7 @@ fn format(disk_path: Path, options: Format) {
     contents.push(bytes)
   }
 
-  formatted = formatter.format(setup, options.tolerance(), files, contents)
+  formatted = formatter.format(Machine { setup, files }, options.tolerance(), contents)
 
   // This comes last, so that --force isn't suggested for files that can't go on the disk.
   is_output_taken = destinations.deliver(formatted)
@@ -260,21 +260,21 @@ fn print_file(disk_path: Path, name: Str) {
   // It prints exactly the bytes that the reader found for the file of that name.
   claim if succeeds {
     any open(path) returned opened {
-      path == disk_path and any index, file in opened.files {
+      path == disk_path and any index, file in opened.given.files {
         file.name == name and io.printed() == opened.contents.get(index)
       }
     }
   }
 
   opened = open(disk_path)
-  print(opened.contents[index_of(opened.files, name)])
+  print(opened.contents[index_of(opened.given.files, name)])
 }
 
 fn time(disk_path: Path, options: Time) {
   // The disk is timed with each delay that was given, and the stored ones for the other files.
-  claim before report.describe_trial(timed, given_setup, given_files) {
-    given_setup == options.setup(timed.setup)
-      and has_delays(given_files, timed.files, options.files)
+  claim before report.describe_trial(timed, other) {
+    other.setup == options.setup(timed.given.setup)
+      and has_delays(other.files, timed.given.files, options.files)
   }
 
   var names = Set<Text>()
@@ -286,14 +286,14 @@ fn time(disk_path: Path, options: Time) {
   }
 
   opened = open(disk_path)
-  var files = copy opened.files
+  var files = copy opened.given.files
   for done, (name, delay) in options.files {
-    invariant has_delays(files, opened.files, options.files[..done])
+    invariant has_delays(files, opened.given.files, options.files[..done])
 
-    files[index_of(opened.files, name)].delay = delay.micros()
+    files[index_of(opened.given.files, name)].delay = delay.micros()
   }
 
-  print(report.describe_trial(opened, options.setup(opened.setup), files))
+  print(report.describe_trial(opened, Machine { setup: options.setup(opened.given.setup), files }))
 }
 
 spec fn has_delays(files: [File], stored: [File], delays: [(Text, Delay)]) -> Bool {

@@ -20,7 +20,7 @@ test "format saves a disk that has the files, and prints their load times" with 
     expect result.stdout.contains("317500     317500")
 
     saved = saved_disk()
-    expect saved.files == [
+    expect saved.given.files == [
       File { name: "digits", size: 1500, delay: 30_000 },
       File { name: "notes", size: 6, delay: 250 },
       File { name: "empty", size: 0, delay: 0 },
@@ -31,19 +31,20 @@ test "format saves a disk that has the files, and prints their load times" with 
 
 test "each option reaches the disk" with scenarios {
   with_tool(() => {
-    expect formatted_with("{small} --rpm 360 --step 3ms --directory-delay 40ms").setup == Setup {
-      geometry: Geometry { tracks: 4, sectors: 8, sector_size: 128 },
-      rpm: 360,
-      step: 3000,
-      directory_delay: 40_000,
-    }
+    expect formatted_with("{small} --rpm 360 --step 3ms --directory-delay 40ms").given.setup
+      == Setup {
+        geometry: Geometry { tracks: 4, sectors: 8, sector_size: 128 },
+        rpm: 360,
+        step: 3000,
+        directory_delay: 40_000,
+      }
   })
 }
 
 test "a delay is kept to the microsecond, and a finer one is refused" with scenarios {
   with_tool(() => {
     saved = formatted_with("-f digits 1.001ms -f notes 1m -f empty 1us")
-    expect saved.files.map(file => file.delay) == [1001, 60_000_000, 1]
+    expect saved.given.files.map(file => file.delay) == [1001, 60_000_000, 1]
     expect run_command("format d.img -f digits 1.0005ms").exit_code == 2
   })
 }
@@ -254,13 +255,13 @@ test "either number alone is a tolerance" with scenarios {
 
 test "a disk stores the machine as given, with the hardest machine's layout" with scenarios {
   with_tool(() => {
-    given = formatted_with("{small} -f maze.bas 25ms -f tile.bin 46686us -f empty 8ms")
+    exact = formatted_with("{small} -f maze.bas 25ms -f tile.bin 46686us -f empty 8ms")
     drive = "--rpm 306 --step 6300us --directory-delay 5250us"
     hardest =
       formatted_with("{small} {drive} -f maze.bas 26250us -f tile.bin 49021us -f empty 8400us")
-    expect hardest.layout != given.layout
+    expect hardest.layout != exact.layout
     expect formatted_with(tolerant)
-      == disk.Disk { ..given, tolerance: Tolerance { drift: 6, slack: 5 }, layout: hardest.layout }
+      == disk.Disk { ..exact, tolerance: Tolerance { drift: 6, slack: 5 }, layout: hardest.layout }
   })
 }
 

@@ -1,7 +1,7 @@
 // A slow formatter that's written from the spec's words, and calls none of the program's code. It
 // keeps one clock for each load, in units of which a sector takes 60,000,000, and tries every free
 // sector of the disk at each step.
-import ./catalog { File, Setup }
+import ./catalog { File, Machine, Setup }
 import ./geometry { Address }
 import ./tolerance { Tolerance }
 
@@ -136,13 +136,13 @@ pub fn lost(load: Load, on_hardest: Load, setup: Setup) -> Int {
 
 pub fn longest(micros: Int, slack: Int) -> Int { micros + (micros * slack + 99) / 100 }
 
-pub fn hardest(setup: Setup, files: [File], tolerance: Tolerance) -> (Setup, List<File>) {
-  var machine = setup, slow_files = copy files
-  machine.rpm += tolerance.drift
-  machine.step = longest(setup.step, tolerance.slack)
-  machine.directory_delay = longest(setup.directory_delay, tolerance.slack)
-  for edit file in slow_files { file.delay = longest(file.delay, tolerance.slack) }
-  (machine, slow_files)
+pub fn hardest(given: Machine, tolerance: Tolerance) -> Machine {
+  var machine = given
+  machine.setup.rpm += tolerance.drift
+  machine.setup.step = longest(given.setup.step, tolerance.slack)
+  machine.setup.directory_delay = longest(given.setup.directory_delay, tolerance.slack)
+  for edit file in machine.files { file.delay = longest(file.delay, tolerance.slack) }
+  machine
 }
 
 // Returns the milliseconds that are promised for these loads of the hardest machine, together.

@@ -1,7 +1,7 @@
 // The longest that a load can take on any machine within a disk's tolerance.
 part proofs/promise
 
-import ./catalog { File, Setup }
+import ./catalog { Machine, Setup }
 import ./disk { Disk }
 import ./layout { Layout, is_sound_on_any_machine }
 import ./loading { load_limit, total_limit }
@@ -12,61 +12,62 @@ import ./trial
 pub fn ticks(disk: Disk) -> List<Int> {
   proved require disk.is_sound()
   claim never panics
-  claim result.size == disk.files.size
+  claim result.size == disk.given.files.size
   claim every promised in result { promised >= 0 }
-  claim result.sum() <= 1 << 62 by { total_limit(disk.setup, disk.files, result) }
+  claim result.sum() <= 1 << 62 by { total_limit(disk.given.setup, disk.given.files, result) }
 
   // It's the hardest machine's sectors at the slowest speed, and then the last one's longest delay.
-  spec hardest = disk.tolerance.hardest(disk.setup, disk.files)
-  spec speeds = disk.tolerance.slowest(disk.setup).timing()
+  spec speeds = disk.tolerance.slowest(disk.given.setup).timing()
   claim every index, promised in result {
     promised
-      == loading.hops(disk.layout, hardest.0, hardest.1, index).sum() * speeds.sector_ticks
-        + speeds.ticks(hardest.0.last_delay(hardest.1[index]))
+      == loading.hops(disk.layout, disk.hardest().setup, disk.hardest().files, index).sum()
+          * speeds.sector_ticks
+        + speeds.ticks(disk.hardest().setup.last_delay(disk.hardest().files[index]))
   }
 
-  (setup, files) = disk.tolerance.hardest(disk.setup, disk.files)
-  proof is_sound_on_any_machine(disk.layout, disk.setup, disk.files, setup, files)
-  slowest = disk.tolerance.slowest(disk.setup).timing()
-  List.filled_by(files.size, index => slowed_down(disk.layout, setup, files, index, slowest))
+  hardest = disk.hardest()
+  proof is_sound_on_any_machine(disk.layout, disk.given, hardest)
+  slowest = disk.tolerance.slowest(disk.given.setup).timing()
+  List.filled_by(hardest.files.size, index => slowed_down(disk.layout, hardest, index, slowest))
 }
 
-// On any machine within the disk's tolerance, no load loses a revolution or takes longer than
+// On any other machine within the disk's tolerance, no load loses a revolution or takes longer than
 // promised.
-pub proof fn is_kept(disk: Disk, setup: Setup, files: [File], index: Size) {
-  require disk.is_sound(), disk.tolerance.covers(disk.setup, disk.files, setup, files)
-  require index < files.size
-  claim disk.layout.can_load(setup, files)
-  claim if trial.lost_revolutions(disk, setup, files) returns lost { lost[index] == 0 }
+pub proof fn is_kept(disk: Disk, other: Machine, index: Size) {
+  require disk.is_sound(), disk.tolerance.covers(disk.given, other)
+  require index < other.files.size
+  claim disk.layout.can_load(other.setup, other.files)
+  claim if trial.lost_revolutions(disk, other) returns lost { lost[index] == 0 }
 
   // The two drives have different ticks, so this compares microseconds, without dividing.
-  spec slowest = disk.tolerance.slowest(disk.setup)
-  claim loading.simulate(disk.layout, setup, files)[index] * slowest.timing().ticks_per_micro
-    <= ticks(disk)[index] * setup.timing().ticks_per_micro
+  spec slowest = disk.tolerance.slowest(disk.given.setup)
+  claim loading.simulate(disk.layout, other.setup, other.files)[index]
+      * slowest.timing().ticks_per_micro
+    <= ticks(disk)[index] * other.setup.timing().ticks_per_micro
 
-  spec hardest = disk.tolerance.hardest(disk.setup, disk.files)
-  is_sound_on_any_machine(disk.layout, disk.setup, disk.files, setup, files)
-  is_sound_on_any_machine(disk.layout, disk.setup, disk.files, hardest.0, hardest.1)
-  no_hop_is_longer(disk.layout, setup, files, hardest.0, hardest.1, index)
+  spec hardest = disk.hardest()
+  is_sound_on_any_machine(disk.layout, disk.given, other)
+  is_sound_on_any_machine(disk.layout, disk.given, hardest)
+  no_hop_is_longer(disk.layout, other, hardest, index)
 
-  spec passed = loading.hops(disk.layout, setup, files, index).sum()
-  spec delay = setup.last_delay(files[index])
-  spec most_passed = loading.hops(disk.layout, hardest.0, hardest.1, index).sum()
-  spec longest = hardest.0.last_delay(hardest.1[index])
-  prove loading.simulate(disk.layout, setup, files)[index]
-    == passed * setup.timing().sector_ticks + setup.timing().ticks(delay)
+  spec passed = loading.hops(disk.layout, other.setup, other.files, index).sum()
+  spec delay = other.setup.last_delay(other.files[index])
+  spec most_passed = loading.hops(disk.layout, hardest.setup, hardest.files, index).sum()
+  spec longest = hardest.setup.last_delay(hardest.files[index])
+  prove loading.simulate(disk.layout, other.setup, other.files)[index]
+    == passed * other.setup.timing().sector_ticks + other.setup.timing().ticks(delay)
   prove ticks(disk)[index]
     == most_passed * slowest.timing().sector_ticks + slowest.timing().ticks(longest)
-  takes_no_longer(setup, passed, delay, slowest, most_passed, longest)
+  takes_no_longer(other.setup, passed, delay, slowest, most_passed, longest)
 }
 
 // Returns how long a load would take if the same sectors passed the head at the slowest speed.
-fn slowed_down(plan: Layout, setup: Setup, files: [File], index: Size, slowest: Timing) -> Int {
-  require index < files.size
-  proved require plan.can_load(setup, files)
+fn slowed_down(plan: Layout, hardest: Machine, index: Size, slowest: Timing) -> Int {
+  require index < hardest.files.size
+  proved require plan.can_load(hardest.setup, hardest.files)
   claim never panics
-  claim 0 <= result <= load_limit(setup, files[index])
+  claim 0 <= result <= load_limit(hardest.setup, hardest.files[index])
 
-  passed = loading.hops(plan, setup, files, index).sum()
-  passed * slowest.sector_ticks + slowest.ticks(setup.last_delay(files[index]))
+  passed = loading.hops(plan, hardest.setup, hardest.files, index).sum()
+  passed * slowest.sector_ticks + slowest.ticks(hardest.setup.last_delay(hardest.files[index]))
 }

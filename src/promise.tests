@@ -1,4 +1,5 @@
 import random
+import ./catalog { File }
 import ./formatter
 import ./model
 import ./samples { SmallJob, contents_of }
@@ -16,29 +17,30 @@ test "no machine within the tolerance loses a revolution, or takes longer than p
   slack: Slack,
   seed: u64,
 ) {
-  given = Tolerance { drift, slack }
+  tolerance = Tolerance { drift, slack }
   if model.longest(job.step.micros, slack) > 1_000_000 { return }  // The command line refuses this.
 
-  formatted = formatter.format(job.setup(), given, job.files(), contents_of(job.files())).disk
-  (hardest, hardest_files) = model.hardest(job.setup(), job.files(), given)
-  slowest = Setup { ..hardest, rpm: job.speed.rpm - drift }
+  formatted = formatter.format(job.machine(), tolerance, contents_of(job.files())).disk
+  hardest = model.hardest(job.machine(), tolerance)
+  slowest = Setup { ..hardest.setup, rpm: job.speed.rpm - drift }
   promised = ticks(formatted)
 
   var rng = random.new(seed)
   for _ in 0..20 {
-    setup = Setup {
-      geometry: hardest.geometry,
-      rpm: between(edit rng, slowest.rpm, hardest.rpm),
-      step: between(edit rng, 0, hardest.step),
-      directory_delay: between(edit rng, 0, hardest.directory_delay),
+    other = Machine {
+      setup: Setup {
+        geometry: hardest.setup.geometry,
+        rpm: between(edit rng, slowest.rpm, hardest.setup.rpm),
+        step: between(edit rng, 0, hardest.setup.step),
+        directory_delay: between(edit rng, 0, hardest.setup.directory_delay),
+      },
+      files: hardest.files.map(file => File { ..file, delay: between(edit rng, 0, file.delay) }),
     }
 
-    files = hardest_files.map(file => File { ..file, delay: between(edit rng, 0, file.delay) })
-    lost = trial.lost_revolutions(formatted, setup, files)
-    expect lost == List.filled(files.size, 0)
-    for index, taken in loading.simulate(formatted.layout, setup, files) {
+    expect trial.lost_revolutions(formatted, other) == List.filled(other.files.size, 0)
+    for index, taken in loading.simulate(formatted.layout, other.setup, other.files) {
       expect taken * slowest.timing().ticks_per_micro
-        <= promised[index] * setup.timing().ticks_per_micro
+        <= promised[index] * other.setup.timing().ticks_per_micro
     }
   }
 }

@@ -1,6 +1,6 @@
 // Describes a disk in text: the drive, its tracks, and how long each file takes to load.
 import unicode
-import ./catalog { File, Setup }
+import ./catalog { Machine, Setup }
 import ./diagram
 import ./disk { Disk }
 import ./geometry { Track }
@@ -17,37 +17,37 @@ pub fn describe(disk: Disk) -> Text {
   claim never panics
   claim terminates
 
-  [summary(disk), diagram.draw(disk.setup.geometry, disk.layout), load_times(disk)].join("\n")
+  [summary(disk), diagram.draw(disk.given.setup.geometry, disk.layout), load_times(disk)].join("\n")
 }
 
-// Describes the disk's loads on the machine that has this setup, and these delays for its files.
-pub fn describe_trial(disk: Disk, setup: Setup, files: [File]) -> Text {
-  proved require disk.is_sound() and disk.setup.is_same_disk(disk.files, setup, files)
+// Describes the disk's loads on another machine.
+pub fn describe_trial(disk: Disk, other: Machine) -> Text {
+  proved require disk.is_sound() and disk.given.has_same_disk(other)
   claim never panics
   claim terminates
 
-  [machine(setup, disk.layout.directory_track), trial_times(disk, setup, files)].join("\n")
+  [drive_lines(other.setup, disk.layout.directory_track), trial_times(disk, other)].join("\n")
 }
 
 fn summary(disk: Disk) -> Text {
   proved require disk.is_sound()
   claim never panics
 
-  shape = disk.setup.geometry
-  proof sizes_are_limited(disk.setup, disk.files, disk.layout)
+  shape = disk.given.setup.geometry
+  proof sizes_are_limited(disk.given.setup, disk.given.files, disk.layout)
   used = disk.layout.chains.sum(chain => chain.size)
-  "Disk       {shape.tracks} tracks of {shape.sectors.with_noun("sector", "sectors")} of {shape.sector_size} bytes, with {disk.setup.file_sectors() - used} free for files\n"
-    + machine(disk.setup, disk.layout.directory_track)
+  "Disk       {shape.tracks} tracks of {shape.sectors.with_noun("sector", "sectors")} of {shape.sector_size} bytes, with {disk.given.setup.file_sectors() - used} free for files\n"
+    + drive_lines(disk.given.setup, disk.layout.directory_track)
     + tolerance_line(disk)
 }
 
 fn tolerance_line(disk: Disk) -> Text {
   if disk.tolerance == no_tolerance { return "" }
-  (rpm, drift) = (disk.setup.rpm, disk.tolerance.drift)
+  (rpm, drift) = (disk.given.setup.rpm, disk.tolerance.drift)
   "Tolerance  {rpm - drift} to {rpm + drift} rpm, and times up to {disk.tolerance.slack}% longer\n"
 }
 
-fn machine(setup: Setup, directory_track: Track) -> Text {
+fn drive_lines(setup: Setup, directory_track: Track) -> Text {
   Setup { rpm, step, directory_delay, .. } = setup
   speeds = setup.timing()
   tick = if speeds.ticks_per_micro == 1 { "1us" } else { "1/{speeds.ticks_per_micro} us" }
@@ -66,13 +66,13 @@ fn load_times(disk: Disk) -> Text {
   proved require disk.is_sound()
   claim never panics
 
-  speeds = disk.setup.timing()
-  predicted = loading.predict(disk.layout, disk.setup, disk.files)
-  simulated = loading.simulate(disk.layout, disk.setup, disk.files)
-  plain_layout = untuned.lay_out(disk.setup, disk.files, disk.layout.directory_track)
-  consecutive = loading.simulate(plain_layout, disk.setup, disk.files)
-  (hardest_setup, hardest_files) = disk.tolerance.hardest(disk.setup, disk.files)
-  hardest = hardest_setup.timing()
+  speeds = disk.given.setup.timing()
+  predicted = loading.predict(disk.layout, disk.given.setup, disk.given.files)
+  simulated = loading.simulate(disk.layout, disk.given.setup, disk.given.files)
+  plain_layout = untuned.lay_out(disk.given.setup, disk.given.files, disk.layout.directory_track)
+  consecutive = loading.simulate(plain_layout, disk.given.setup, disk.given.files)
+  hardest = disk.hardest()
+  hardest_speeds = hardest.setup.timing()
 
   var rows: List<List<Text>> = [
     [
@@ -81,15 +81,15 @@ fn load_times(disk: Disk) -> Text {
     ],
   ]
 
-  for index, file in disk.files {
+  for index, file in disk.given.files {
     rows.push([
       diagram.key_of(index),
       file.name,
       "{file.size}",
       "{disk.layout.chains[index].size}",
       "{file.delay * 1us}",
-      "{hardest.missed_sectors(hardest.ticks(hardest_files[index].delay), 0)}",
-      "{hardest.missed_sectors(hardest.ticks(hardest_files[index].delay), 1)}",
+      "{hardest_speeds.missed_sectors(hardest_speeds.ticks(hardest.files[index].delay), 0)}",
+      "{hardest_speeds.missed_sectors(hardest_speeds.ticks(hardest.files[index].delay), 1)}",
       "{predicted[index]}",
       "{simulated[index]}",
       seconds(speeds, simulated[index]),
@@ -99,11 +99,11 @@ fn load_times(disk: Disk) -> Text {
 
   prove simulated.sum() <= 1 << 62 and every ticks in simulated { ticks >= 0 }
   prove consecutive.sum() <= 1 << 62 and every ticks in consecutive { ticks >= 0 }
-  proof sizes_are_limited(disk.setup, disk.files, disk.layout)
+  proof sizes_are_limited(disk.given.setup, disk.given.files, disk.layout)
   rows.push([
     "",
     "Total",
-    "{disk.files.sum(file => file.size)}",
+    "{disk.given.files.sum(file => file.size)}",
     "{disk.layout.chains.sum(chain => chain.size)}",
     "",
     "",
@@ -125,9 +125,9 @@ fn load_times(disk: Disk) -> Text {
 // Returns the heading, a cell for each file, and the total.
 fn promised_column(disk: Disk) -> List<Text> {
   proved require disk.is_sound()
-  claim result.size == disk.files.size + 2
+  claim result.size == disk.given.files.size + 2
 
-  slowest = disk.tolerance.slowest(disk.setup).timing()
+  slowest = disk.tolerance.slowest(disk.given.setup).timing()
   promised = promise.ticks(disk)
   var cells: List<Text> = ["Promised"]
   for ticks in promised { cells.push(seconds_at_most(slowest, ticks)) }
@@ -135,18 +135,18 @@ fn promised_column(disk: Disk) -> List<Text> {
   cells
 }
 
-fn trial_times(disk: Disk, setup: Setup, files: [File]) -> Text {
-  proved require disk.is_sound() and disk.setup.is_same_disk(disk.files, setup, files)
+fn trial_times(disk: Disk, other: Machine) -> Text {
+  proved require disk.is_sound() and disk.given.has_same_disk(other)
   claim never panics
 
-  speeds = setup.timing()
-  proof layout.is_sound_on_any_machine(disk.layout, disk.setup, disk.files, setup, files)
-  predicted = loading.predict(disk.layout, setup, files)
-  simulated = loading.simulate(disk.layout, setup, files)
-  lost = trial.lost_revolutions(disk, setup, files)
+  speeds = other.setup.timing()
+  proof layout.is_sound_on_any_machine(disk.layout, disk.given, other)
+  predicted = loading.predict(disk.layout, other.setup, other.files)
+  simulated = loading.simulate(disk.layout, other.setup, other.files)
+  lost = trial.lost_revolutions(disk, other)
 
   var rows: List<List<Text>> = [["", "File", "Delay", "Predicted", "Simulated", "Seconds", "Lost"]]
-  for index, file in files {
+  for index, file in other.files {
     rows.push([
       diagram.key_of(index),
       file.name,

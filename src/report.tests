@@ -12,7 +12,8 @@ const two_files: List<File> = [
 
 test "the summary gives the length of a tick" {
   shape = geometry.Geometry { tracks: 77, sectors: 26, sector_size: 128 }
-  expect summary(disk_of(Setup { ..common, geometry: shape, rpm: 360 }, two_files, 38)) == """
+  setup = Setup { ..common, geometry: shape, rpm: 360 }
+  expect summary(disk_of(Machine { setup, files: two_files }, 38)) == """
     Disk       77 tracks of 26 sectors of 128 bytes, with 1960 free for files
     Drive      360 rpm, and 6ms to step one track
     Ticks      of 1/39 us: 250000 for a sector, 6500000 for a revolution, 234000 for a step
@@ -22,7 +23,7 @@ test "the summary gives the length of a tick" {
 }
 
 test "the table has each file's spacing and times" {
-  expect load_times(disk_of(common, two_files, 20)) == """
+  expect load_times(disk_of(Machine { setup: common, files: two_files }, 20)) == """
     Load times in ticks and in seconds, and the seconds that consecutive sectors would take
        File     Bytes  Sectors  Delay  Gap  Offset  Predicted  Simulated  Seconds  Untuned
     A  game      1500        6   30ms    3       3     317500     317500    0.318    1.305
@@ -56,20 +57,22 @@ fn model_promised(loads: [model.Load], setup: Setup, tolerance: Tolerance) -> Te
 }
 
 fn compare_with_model(job: WideJob, wanted: Tolerance = no_tolerance) {
-  (setup, files, track) = (job.setup, job.files(), job.directory_track())
+  (given, track) = (job.machine(), job.directory_track())
+  Machine { setup, files } = given
   tolerance = job.tolerance(wanted)
-  (hardest, hardest_files) = model.hardest(setup, files, tolerance)
-  tuned = model.lay_out(hardest, hardest_files, track)
+  hardest = model.hardest(given, tolerance)
+  tuned = model.lay_out(hardest.setup, hardest.files, track)
   units = model.load_each(tuned, setup, files).map(load => load.units)
-  hardest_loads = model.load_each(tuned, hardest, hardest_files)
+  hardest_loads = model.load_each(tuned, hardest.setup, hardest.files)
   consecutive = model.untuned_units(setup, files, track)
-  rows = unpadded_rows(load_times(disk_of(setup, files, track, tolerance)))[2..]
+  rows = unpadded_rows(load_times(disk_of(given, track, tolerance)))[2..]
 
   expect rows.size == files.size + 1
   for index, file in files {
-    delay = hardest_files[index].delay
-    gap = (delay * model.units_per_micro(hardest)).ceil_div(60_000_000)
-    offset = ((delay + hardest.step) * model.units_per_micro(hardest)).ceil_div(60_000_000)
+    delay = hardest.files[index].delay
+    gap = (delay * model.units_per_micro(hardest.setup)).ceil_div(60_000_000)
+    offset =
+      ((delay + hardest.setup.step) * model.units_per_micro(hardest.setup)).ceil_div(60_000_000)
     entry = "{file.name} {file.size} {tuned.chains[index].size} {file.delay * 1us}"
     times = model_times(setup, units[index], consecutive[index])
     promised = model_promised(hardest_loads[index..index + 1], setup, tolerance)
@@ -94,8 +97,9 @@ test "they're the model's with a tolerance" (job: WideJob, seed: u64, wanted: To
 }
 
 fn compare_trial_with_model(tried: Trial) {
-  Trial { disk: stored, setup, files, units, lost } = tried
-  rows = unpadded_rows(trial_times(stored, setup, files))[1..]
+  Trial { disk: stored, other, units, lost } = tried
+  Machine { setup, files } = other
+  rows = unpadded_rows(trial_times(stored, other))[1..]
 
   expect rows.size == files.size + 1
   for index, file in files {
@@ -125,8 +129,9 @@ test "they're the model's on evenly drawn machines" (
 // Only the first bytes of a sector say anything about the disk, so the damage goes there.
 test "a disk with any one byte changed is refused or described" {
   shape = geometry.Geometry { tracks: 3, sectors: 4, sector_size: 512 }
-  sound = disk_of(Setup { ..common, geometry: shape }, two_files, 1)
-  written = image.write(sound.setup, sound.tolerance, sound.files, sound.contents, sound.layout)
+  sound = disk_of(Machine { setup: Setup { ..common, geometry: shape }, files: two_files }, 1)
+  written =
+    image.write(sound.given.setup, sound.tolerance, sound.given.files, sound.contents, sound.layout)
   var bytes = each(written, samples.without_checksum(written))
   var described = 0
   for offset in 0..bytes.size {

@@ -1,6 +1,6 @@
 // Disks and files for the tests of several modules.
 import random
-import ./catalog { File, Setup }
+import ./catalog { File, Machine, Setup }
 import ./disk { Disk }
 import ./geometry { Address, Geometry, Sector, SectorSize, Track }
 import ./layout
@@ -75,6 +75,8 @@ pub fn SmallJob.files(self) -> List<File> {
   files
 }
 
+pub fn SmallJob.machine(self) -> Machine { Machine { setup: @setup(), files: @files() } }
+
 // A job on any disk and drive that the format allows. `blanks` is how many empty files come first,
 // which moves the others' entries along the directory.
 pub data WideJob { setup: Setup, track: Track, blanks: Blanks, wishes: WideWishes }
@@ -126,6 +128,8 @@ pub fn WideJob.files(self) -> List<File> {
   files
 }
 
+pub fn WideJob.machine(self) -> Machine { Machine { setup: @setup, files: @files() } }
+
 // Returns as much of the tolerance as the job's speed and times leave room for.
 pub fn WideJob.tolerance(self, wanted: Tolerance) -> Tolerance {
   delay = max(@setup.directory_delay, @files().map(file => file.delay).max() else 0)
@@ -150,33 +154,33 @@ pub fn Pace.drawn(seed: u64) -> Pace {
   }
 }
 
-pub fn Pace.setup(self, stored: Setup) -> Setup {
-  Setup { ..stored, rpm: @rpm, step: @step, directory_delay: @directory_delay }
-}
-
-pub fn Pace.files(self, stored: [File]) -> List<File> {
-  List.filled_by(stored.size, index => File { ..stored[index], delay: @delays[index % 3] })
+pub fn Pace.machine(self, given: Machine) -> Machine {
+  Machine {
+    setup: Setup { ..given.setup, rpm: @rpm, step: @step, directory_delay: @directory_delay },
+    files: List.filled_by(given.files.size, index => File {
+      ..given.files[index],
+      delay: @delays[index % 3],
+    }),
+  }
 }
 
 // A disk, another machine, and the slow model's time and lost revolutions for each load on that
 // one.
-pub data Trial { disk: Disk, setup: Setup, files: List<File>, units: List<Int>, lost: List<Int> }
+pub data Trial { disk: Disk, other: Machine, units: List<Int>, lost: List<Int> }
 
 pub fn WideJob.trial(self, pace: Pace, wanted: Tolerance = no_tolerance) -> Trial {
-  (setup, files) = (pace.setup(@setup), pace.files(@files()))
-  tolerance = @tolerance(wanted)
-  (hardest, hardest_files) = model.hardest(@setup, @files(), tolerance)
-  tuned = model.lay_out(hardest, hardest_files, @directory_track())
-  loads = model.load_each(tuned, setup, files)
-  hardest_loads = model.load_each(tuned, hardest, hardest_files)
+  (given, tolerance) = (@machine(), @tolerance(wanted))
+  (hardest, other) = (model.hardest(given, tolerance), pace.machine(given))
+  tuned = model.lay_out(hardest.setup, hardest.files, @directory_track())
+  loads = model.load_each(tuned, other.setup, other.files)
+  hardest_loads = model.load_each(tuned, hardest.setup, hardest.files)
   Trial {
-    disk: disk_of(@setup, @files(), @directory_track(), tolerance),
-    setup,
-    files,
+    disk: disk_of(given, @directory_track(), tolerance),
+    other,
     units: loads.map(load => load.units),
     lost: List.filled_by(
-      files.size,
-      index => model.lost(loads[index], hardest_loads[index], setup),
+      loads.size,
+      index => model.lost(loads[index], hardest_loads[index], other.setup),
     ),
   }
 }
@@ -218,14 +222,13 @@ pub fn contents_of(files: [File]) -> List<List<u8>> {
 }
 
 pub fn disk_of(
-  setup: Setup,
-  files: [File],
+  given: Machine,
   directory_track: Track,
   tolerance: Tolerance = no_tolerance,
 ) -> Disk {
-  (hardest, hardest_files) = tolerance.hardest(setup, files)
-  plan = layout.lay_out(hardest, hardest_files, directory_track)
-  Disk { setup, tolerance, files, contents: contents_of(files), layout: plan }
+  hardest = tolerance.hardest(given)
+  plan = layout.lay_out(hardest.setup, hardest.files, directory_track)
+  Disk { given, tolerance, contents: contents_of(given.files), layout: plan }
 }
 
 // Returns the same disk in the old format, which has no checksum.

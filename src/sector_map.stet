@@ -14,7 +14,7 @@ pub fn write(disk: Disk) -> Text {
   claim result.bytes.starts_with(heading)
 
   var text: Text = heading
-  for index, file in disk.files {
+  for index, file in disk.given.files {
     spec start = text
     chain = disk.layout.chains[index]
     for position, address in chain {
@@ -40,7 +40,7 @@ fn add_line(edit text: Text, name: Name, number: Size, address: Address) {
 // The rest of this file is the map's format, as the claims describe it.
 
 pub spec fn text_of(disk: Disk) -> [u8] {
-  lines_of_files(disk.files, disk.layout.chains, disk.files.size)
+  lines_of_files(disk.given.files, disk.layout.chains, disk.given.files.size)
 }
 
 // The heading, and the lines of the first `count` files.

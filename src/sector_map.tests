@@ -1,11 +1,11 @@
-import ./catalog { File, Name, Setup }
+import ./catalog { File, Machine, Name, Setup }
 import ./geometry { Geometry }
 import ./model
 import ./samples { SmallJob, WideJob, common, disk_of }
 
 test "a disk with no files, or only empty ones, has just the heading" {
   files = List.filled(each(0, 1), File { name: "empty", size: 0, delay: 0 })
-  expect write(disk_of(common, files, 20)) == "file,number,track,sector\n"
+  expect write(disk_of(Machine { setup: common, files }, 20)) == "file,number,track,sector\n"
 }
 
 test "files come in the order given, and sectors in the order of their chain" {
@@ -16,7 +16,7 @@ test "files come in the order given, and sectors in the order of their chain" {
     File { name: "a", size: 127, delay: 20_000 },
   ]
 
-  expect write(disk_of(setup, files, 2)) == """
+  expect write(disk_of(Machine { setup, files }, 2)) == """
     file,number,track,sector
     z,1,1,2
     z,2,1,5
@@ -28,7 +28,8 @@ test "files come in the order given, and sectors in the order of their chain" {
 }
 
 fn line_for(name: Name) -> Text {
-  write(disk_of(common, [File { name, size: 1, delay: 0 }], 20)).lines()[1]
+  files = [File { name, size: 1, delay: 0 }]
+  write(disk_of(Machine { setup: common, files }, 20)).lines()[1]
 }
 
 test line_for {
@@ -46,16 +47,16 @@ test "only a comma or a double quote gets a name quoted" {
   }
 }
 
-fn agrees_with_model(setup: Setup, files: [File], directory_track: Int) -> Bool {
-  write(disk_of(setup, files, directory_track))
-    == model.map(files, model.lay_out(setup, files, directory_track))
+fn agrees_with_model(given: Machine, directory_track: Int) -> Bool {
+  write(disk_of(given, directory_track))
+    == model.map(given.files, model.lay_out(given.setup, given.files, directory_track))
 }
 
 test "a small disk's map is the slow model's" (job: SmallJob) {
-  expect agrees_with_model(job.setup(), job.files(), 1)
+  expect agrees_with_model(job.machine(), 1)
 }
 
 test "any disk's map is the slow model's" (seed: u64) {
   job = WideJob.drawn(seed)
-  expect agrees_with_model(job.setup, job.files(), job.directory_track())
+  expect agrees_with_model(job.machine(), job.directory_track())
 }

@@ -21,8 +21,12 @@ test "each time may reach its limit, but not a microsecond more" {
   double = Tolerance { drift: 0, slack: 100 }
   setup = Setup { ..common, step: 500_000, directory_delay: 30_000_000 }
   empty = File { name: "empty", size: 0, delay: 30_000_000 }
-  expect double.suits(setup, [empty])
-  expect not double.suits(Setup { ..setup, step: 500_001 }, [])
-  expect not double.suits(Setup { ..setup, directory_delay: 30_000_001 }, [])
-  expect not double.suits(setup, [empty, File { ..empty, delay: 30_000_001 }])
+  expect double.suits(Machine { setup, files: [empty] })
+  expect not double.suits(Machine { setup: Setup { ..setup, step: 500_001 }, files: [] })
+  expect not double.suits(Machine {
+    setup: Setup { ..setup, directory_delay: 30_000_001 },
+    files: [],
+  })
+
+  expect not double.suits(Machine { setup, files: [empty, File { ..empty, delay: 30_000_001 }] })
 }

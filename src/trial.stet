@@ -1,33 +1,38 @@
-// Tries a disk on another machine than the one that it was tuned for.
-import ./catalog { File, Setup }
+// Tries a disk on another machine than the hardest one, which it was laid out for.
+import ./catalog { Machine }
 import ./disk { Disk }
 import ./geometry { SectorCount }
 import ./layout { is_sound_on_any_machine }
 import ./loading { total_limit }
 
-// Returns the revolutions that each file's load loses on the machine that `setup` and `files`
-// describe. Each hop is compared with the hardest machine's, so that a gain never hides a loss.
-pub fn lost_revolutions(disk: Disk, setup: Setup, files: [File]) -> List<Int> {
-  proved require disk.is_sound() and disk.setup.is_same_disk(disk.files, setup, files)
+// Returns the revolutions that each file's load loses on the other machine. Each hop is compared
+// with the hardest machine's, so that a gain never hides a loss.
+pub fn lost_revolutions(disk: Disk, other: Machine) -> List<Int> {
+  proved require disk.is_sound() and disk.given.has_same_disk(other)
   claim never panics
-  claim result.size == files.size
+  claim result.size == other.files.size
   claim every lost in result { lost >= 0 }
-  claim result.sum() <= 1 << 62 by { total_limit(setup, files, result) }
+  claim result.sum() <= 1 << 62 by { total_limit(other.setup, other.files, result) }
 
   // A load loses nothing exactly when none of its hops is longer than on the hardest machine.
-  spec hardest = disk.tolerance.hardest(disk.setup, disk.files)
   claim every index, lost in result {
-    (lost == 0)
-      == loading.keeps_up(disk.layout, setup, files[index], hardest.0, hardest.1[index], index)
+    (lost == 0) == loading.keeps_up(
+      disk.layout,
+      other.setup,
+      other.files[index],
+      disk.hardest().setup,
+      disk.hardest().files[index],
+      index,
+    )
   }
 
-  (hardest_setup, hardest_files) = disk.tolerance.hardest(disk.setup, disk.files)
-  proof is_sound_on_any_machine(disk.layout, disk.setup, disk.files, setup, files)
-  proof is_sound_on_any_machine(disk.layout, disk.setup, disk.files, hardest_setup, hardest_files)
-  List.filled_by(files.size, index => {
-    hops = loading.hops(disk.layout, setup, files, index)
-    tuned_hops = loading.hops(disk.layout, hardest_setup, hardest_files, index)
-    extra_revolutions(hops, tuned_hops, setup.geometry.sectors)
+  hardest = disk.hardest()
+  proof is_sound_on_any_machine(disk.layout, disk.given, other)
+  proof is_sound_on_any_machine(disk.layout, disk.given, hardest)
+  List.filled_by(other.files.size, index => {
+    hops = loading.hops(disk.layout, other.setup, other.files, index)
+    tuned_hops = loading.hops(disk.layout, hardest.setup, hardest.files, index)
+    extra_revolutions(hops, tuned_hops, other.setup.geometry.sectors)
   })
 }
 

@@ -1,3 +1,4 @@
+import ./catalog { File, Setup }
 import ./samples { Pace, WideJob, common, disk_of }
 import ./timing
 
@@ -10,8 +11,9 @@ fn five_files(delay: timing.DelayMicros) -> List<File> {
 }
 
 fn lost_with(directory_delay: timing.DelayMicros, delay: timing.DelayMicros) -> List<Int> {
-  setup = Setup { ..tuned_for, directory_delay }
-  lost_revolutions(disk_of(tuned_for, five_files(225_000), 1), setup, five_files(delay))
+  given = Machine { setup: tuned_for, files: five_files(225_000) }
+  other = Machine { setup: Setup { ..tuned_for, directory_delay }, files: five_files(delay) }
+  lost_revolutions(disk_of(given, 1), other)
 }
 
 test lost_with {
@@ -25,10 +27,10 @@ test lost_with {
 
 test "the lost revolutions are the model's" (job: WideJob, pace: Pace) {
   tried = job.trial(pace)
-  expect lost_revolutions(tried.disk, tried.setup, tried.files) == tried.lost
+  expect lost_revolutions(tried.disk, tried.other) == tried.lost
 }
 
 test "they're the model's on evenly drawn disks and machines" (seed: u64, other_seed: u64) {
   tried = WideJob.drawn(seed).trial(Pace.drawn(other_seed))
-  expect lost_revolutions(tried.disk, tried.setup, tried.files) == tried.lost
+  expect lost_revolutions(tried.disk, tried.other) == tried.lost
 }

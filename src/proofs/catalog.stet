@@ -1,13 +1,17 @@
 // How one disk fares on different machines.
 part of catalog
 
-pub proof fn fits_on_any_machine(setup: Setup, files: [File], other: Setup, other_files: [File]) {
-  require setup.is_same_disk(files, other, other_files)
-  claim other.sectors_needed(other_files) == setup.sectors_needed(files)
-  claim other.fits(other_files) == setup.fits(files)
+pub proof fn fits_on_any_machine(machine: Machine, other: Machine) {
+  require machine.has_same_disk(other)
+  claim other.setup.sectors_needed(other.files) == machine.setup.sectors_needed(machine.files)
+  claim other.setup.fits(other.files) == machine.setup.fits(machine.files)
 
-  if files.size > 0 {
-    fits_on_any_machine(setup, files[..files.size - 1], other, other_files[..files.size - 1])
+  if machine.files.size > 0 {
+    spec last = machine.files.size - 1
+    fits_on_any_machine(
+      Machine { ..machine, files: machine.files[..last] },
+      Machine { ..other, files: other.files[..last] },
+    )
   }
 }
 

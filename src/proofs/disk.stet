@@ -62,9 +62,9 @@ proof fn entry_is_at(files: [File], chains: [List<Address>], count: Int, index: 
 }
 
 spec fn Label.is_of(self, disk: Disk) -> Bool {
-  @setup == disk.setup
+  @setup == disk.given.setup
     and @directory_track == disk.layout.directory_track
-    and @file_count == disk.files.size
+    and @file_count == disk.given.files.size
 }
 
 spec fn Disk.chain(self, index: Int) -> Chain {
@@ -74,37 +74,39 @@ spec fn Disk.chain(self, index: Int) -> Chain {
 // Once the files before `index` have been read, the next entry leads to the next file's chain.
 proof fn next_file_is_ahead(bytes: [u8], free: FreeMap, index: Int) {
   claim every written: Disk {
-    if written.is_in(bytes) and 0 <= index < written.files.size and written.leaves(free, index) {
+    if written.is_in(bytes)
+        and 0 <= index < written.given.files.size
+        and written.leaves(free, index) {
       written.has_next(bytes, free, index)
     }
   } by {
-    entry_is_at(written.files, written.layout.chains, written.files.size, index)
-    prove written.setup.sectors_for(written.files[index].size)
-      <= written.setup.sectors_needed(written.files)
+    entry_is_at(written.given.files, written.layout.chains, written.given.files.size, index)
+    prove written.given.setup.sectors_for(written.given.files[index].size)
+      <= written.given.setup.sectors_needed(written.given.files)
   }
 }
 
 // Whether the free sectors are those that the files before `index` leave.
 spec fn Disk.leaves(self, free: FreeMap, index: Int) -> Bool {
   0 <= index <= @layout.chains.size
-    and free.geometry == @setup.geometry
+    and free.geometry == @given.setup.geometry
     and every address: Address {
       free.is_free(address)
-        == is_unused(@setup, @layout.directory_track, @layout.chains[..index], address)
+        == is_unused(@given.setup, @layout.directory_track, @layout.chains[..index], address)
     }
 }
 
 spec fn Disk.has_next(self, bytes: [u8], free: FreeMap, index: Int) -> Bool {
-  if not 0 <= index < min(@files.size, @layout.chains.size) { return false }
-  (file, first) = (@files[index], @layout.chains[index].first())
-  entries = image.entries_of(@files, @layout.chains, @files.size)
-  count = @setup.sectors_for(file.size)
+  if not 0 <= index < min(@given.files.size, @layout.chains.size) { return false }
+  (file, first) = (@given.files[index], @layout.chains[index].first())
+  entries = image.entries_of(@given.files, @layout.chains, @given.files.size)
+  count = @given.setup.sectors_for(file.size)
   file.size < 1 << 32
     and entries.slice(index * entry_size, (index + 1) * entry_size)
       == image.entry_bytes(file, first)
     and every link: Link {
       if leads_to(link, first) {
-        is_ahead(bytes, free, link, count, @setup.payload_size(), file.size, @chain(index))
+        is_ahead(bytes, free, link, count, @given.setup.payload_size(), file.size, @chain(index))
       }
     }
 }

@@ -8,16 +8,10 @@ pub proof fn sizes_are_limited(setup: Setup, files: [File], plan: Layout) {
   claim files.sum(file => file.size) <= setup.sectors_needed(files) * 1024
 }
 
-pub proof fn is_sound_on_any_machine(
-  plan: Layout,
-  setup: Setup,
-  files: [File],
-  other: Setup,
-  other_files: [File],
-) {
-  require plan.is_sound(setup, files), setup.is_same_disk(files, other, other_files)
-  claim plan.is_sound(other, other_files)
+pub proof fn is_sound_on_any_machine(plan: Layout, machine: Machine, other: Machine) {
+  require plan.is_sound(machine.setup, machine.files), machine.has_same_disk(other)
+  claim plan.is_sound(other.setup, other.files)
 
   // The room that files take doesn't depend on any speed or time.
-  fits_on_any_machine(setup, files, other, other_files)
+  fits_on_any_machine(machine, other)
 }
