@@ -80,8 +80,10 @@ pub spec fn Setup.hop(self, delay: DelayMicros, last: Address, next: Address) ->
 }
 
 // An empty file's load ends with the search of the directory.
-pub fn Setup.last_delay(self, file: File) -> DelayMicros {
-  if file.size == 0 { @directory_delay } else { file.delay }
+pub fn Machine.last_delay(self, index: Size) -> DelayMicros {
+  require index < @files.size
+
+  if @files[index].size == 0 { @setup.directory_delay } else { @files[index].delay }
 }
 
 // Returns the bytes of a sector that are left after its link.
@@ -123,10 +125,10 @@ pub fn Setup.file_sectors(self) -> Size { (@geometry.tracks - 1) * @geometry.sec
 
 // Whether the files have different names, the directory's track can hold their entries, and the
 // other tracks can hold their bytes and the label.
-pub spec fn Setup.fits(self, files: [File]) -> Bool {
-  files.all_distinct(file => file.name)
-    and files.size <= @geometry.sectors * @entries_per_sector()
-    and @sectors_needed(files) + 1 <= (@geometry.tracks - 1) * @geometry.sectors
+pub spec fn Machine.fits(self) -> Bool {
+  @files.all_distinct(file => file.name)
+    and @files.size <= @setup.geometry.sectors * @setup.entries_per_sector()
+    and @setup.sectors_needed(@files) + 1 <= (@setup.geometry.tracks - 1) * @setup.geometry.sectors
 }
 
 pub spec fn Setup.sectors_needed(self, files: [File]) -> Int {
@@ -144,26 +146,26 @@ pub spec fn Machine.has_same_disk(self, other: Machine) -> Bool {
 }
 
 // Fails unless the files can all go on one disk.
-pub fn Setup.check_fit(self, files: [File]) {
-  claim succeeds == @fits(files)
+pub fn Machine.check_fit(self) {
+  claim succeeds == @fits()
   claim never panics
 
   var names = Set<Text>()
-  for index, file in files {
+  for index, file in @files {
     invariant every name: Text {
-      names.has(name) == any earlier in 0..index { files[earlier].name == name }
+      names.has(name) == any earlier in 0..index { @files[earlier].name == name }
     }
 
     if names.has(file.name) { fail Refusal.repeated_name(file.name) }
     names.add(file.name)
   }
 
-  max_files = @geometry.sectors * @entries_per_sector()
-  if files.size > max_files { fail Refusal.too_many_files(files.size, max_files) }
-  prove every done in 0..=files.size {
-    files[..done].sum(file => @sectors_for(file.size)) <= done * (1 << 50)
+  max_files = @setup.geometry.sectors * @setup.entries_per_sector()
+  if @files.size > max_files { fail Refusal.too_many_files(@files.size, max_files) }
+  prove every done in 0..=@files.size {
+    @files[..done].sum(file => @setup.sectors_for(file.size)) <= done * (1 << 50)
   }
 
-  needed = files.sum(file => @sectors_for(file.size))
-  if needed > @file_sectors() { fail Refusal.too_many_sectors(needed, @file_sectors()) }
+  needed = @files.sum(file => @setup.sectors_for(file.size))
+  if needed > @setup.file_sectors() { fail Refusal.too_many_sectors(needed, @setup.file_sectors()) }
 }

@@ -6,18 +6,20 @@ const tiny = Setup {
   directory_delay: 0,
 }
 
+fn check_fit(files: [File]) { Machine { setup: tiny, files }.check_fit() }
+
 fn sized(sizes: [Size]) -> List<File> {
   List.filled_by(sizes.size, index => File { name: "f{index}", size: sizes[index], delay: 0 })
 }
 
 test "files may fill the disk, but not by a byte more" {
-  expect tiny.check_fit(sized([252, 1, 0])) succeeds
-  expect tiny.check_fit(sized([253, 1, 0])) fails :too_many_sectors(4, 3)
+  expect check_fit(sized([252, 1, 0])) succeeds
+  expect check_fit(sized([253, 1, 0])) fails :too_many_sectors(4, 3)
 }
 
 test "files may fill the directory, but not by an entry more" {
-  expect tiny.check_fit(sized([0; 8])) succeeds
-  expect tiny.check_fit(sized([0; 9])) fails :too_many_files(9, 8)
+  expect check_fit(sized([0; 8])) succeeds
+  expect check_fit(sized([0; 9])) fails :too_many_files(9, 8)
 }
 
 test "the search goes on to the next sector after the last entry that one holds" {
@@ -25,7 +27,7 @@ test "the search goes on to the next sector after the last entry that one holds"
 }
 
 test "a name can be used only once" {
-  expect tiny.check_fit(sized([1, 1]) + sized([1])) fails :repeated_name("f0")
+  expect check_fit(sized([1, 1]) + sized([1])) fails :repeated_name("f0")
 }
 
 test is_name {

@@ -1,4 +1,4 @@
-import ./catalog { File, Setup }
+import ./catalog { File, Machine, Setup }
 import ./samples { SmallJob, common }
 
 test key_of {
@@ -16,7 +16,7 @@ test "a small disk" {
     File { name: "a", size: 600, delay: 45_000 },
     File { name: "b", size: 300, delay: 20_000 },
   ]
-  expect draw(setup.geometry, layout.lay_out(setup, files, 2)) == """
+  expect draw(setup.geometry, layout.lay_out(Machine { setup, files }, 2)) == """
     A2 is file A's second sector, # the directory, - kept for it, * the label and . free
     Track |  0  1  2  3  4  5  6  7
         0 |  *  . B1  . B2  . B3  .
@@ -28,7 +28,8 @@ test "a small disk" {
 
 test "a full disk is drawn with no free sector" {
   setup = Setup { ..common, geometry: Geometry { tracks: 2, sectors: 3, sector_size: 128 } }
-  plan = layout.lay_out(setup, [File { name: "a", size: 2 * 126, delay: 0 }], 1)
+  files = [File { name: "a", size: 2 * 126, delay: 0 }]
+  plan = layout.lay_out(Machine { setup, files }, 1)
   expect not draw(setup.geometry, plan).lines().last_items(2).any(row => row.contains("."))
 }
 
@@ -40,7 +41,7 @@ fn cells_of(shape: Geometry, plan: Layout) -> List<List<Text>> {
 }
 
 test "every sector of a chain is drawn where it is, and no other has a file's key" (job: SmallJob) {
-  plan = layout.lay_out(job.setup(), job.files(), 1)
+  plan = layout.lay_out(job.machine(), 1)
   rows = cells_of(job.setup().geometry, plan)
   expect rows.size == job.tracks
   for position, address in plan.directory {
@@ -62,9 +63,13 @@ test "the sectors that are drawn as free are those that one more file could have
   files = job.files().first_items(4 * job.sectors - 1)  // This leaves an entry for the filler.
   room = setup.file_sectors() - files.sum(file => setup.sectors_for(file.size))
   filler = File { name: "filler", size: room * setup.payload_size(), delay: 0 }
+  filled = Machine { setup, files: files + [filler] }
   for directory_track in 1..job.tracks {
-    rest = layout.lay_out(setup, files + [filler], directory_track).chains[files.size]
-    for track, row in cells_of(setup.geometry, layout.lay_out(setup, files, directory_track)) {
+    rest = layout.lay_out(filled, directory_track).chains[files.size]
+    for track, row in cells_of(
+      setup.geometry,
+      layout.lay_out(Machine { setup, files }, directory_track),
+    ) {
       for sector, cell in row {
         expect (cell == ".") == rest.has(geometry.Address { track, sector })
       }

@@ -23,13 +23,11 @@ pub fn Disk.hardest(self) -> Machine {
 }
 
 // Whether no sector has two uses, and `format` would accept the tolerance.
-pub spec fn Disk.is_sound(self) -> Bool {
-  @layout.is_sound(@given.setup, @given.files) and @tolerance.suits(@given)
-}
+pub spec fn Disk.is_sound(self) -> Bool { @layout.is_sound(@given) and @tolerance.suits(@given) }
 
 // Whether the image is this disk, in the format of image.stet.
 pub spec fn Disk.is_in(self, bytes: [u8]) -> Bool {
-  @is_sound() and image.holds(bytes, @given.setup, @tolerance, @given.files, @contents, @layout)
+  @is_sound() and image.holds(bytes, @given, @tolerance, @contents, @layout)
 }
 
 pub table Damage | message: Str {
@@ -61,9 +59,7 @@ pub fn read(bytes: [u8]) -> Disk fails Damage {
   }
 
   // Whatever the image holds, no disk is accepted that gives a sector two uses.
-  claim if succeeds {
-    result.layout.is_sound(result.given.setup, result.given.files)
-  }
+  claim if succeeds { result.layout.is_sound(result.given) }
 
   // Nor is one accepted that leaves out, or makes up, any of what's in its chains.
   claim if succeeds { result.is_in(bytes) }

@@ -1,36 +1,31 @@
 import crc
 import ./samples { Shape, SmallJob, WideJob, contents_of, without_checksum }
 
-fn write_and_read(setup: Setup, files: [File], track: Track) {
-  (plan, contents) = (layout.lay_out(setup, files, track), contents_of(files))
-  bytes = image.write(setup, no_tolerance, files, contents, plan)
-  written = Disk {
-    given: Machine { setup, files },
-    tolerance: no_tolerance,
-    contents,
-    layout: plan,
-  }
+fn write_and_read(given: Machine, track: Track) {
+  (plan, contents) = (layout.lay_out(given, track), contents_of(given.files))
+  bytes = image.write(given, no_tolerance, contents, plan)
+  written = Disk { given, tolerance: no_tolerance, contents, layout: plan }
 
   expect read(bytes) == written
   expect read(without_checksum(bytes)) == written
 }
 
 test "all that's written reads back exactly" (job: SmallJob) {
-  for track in 1..job.tracks { write_and_read(job.setup(), job.files(), track) }
+  for track in 1..job.tracks { write_and_read(job.machine(), track) }
 }
 
 test "it reads back on any disk and drive" (job: WideJob) {
-  write_and_read(job.setup, job.files(), job.directory_track())
+  write_and_read(job.machine(), job.directory_track())
 }
 
 test "it reads back on disks of evenly drawn shapes" (seed: u64) {
   job = WideJob.drawn(seed)
-  write_and_read(job.setup, job.files(), job.directory_track())
+  write_and_read(job.machine(), job.directory_track())
 }
 
 test "it reads back from a full disk with a full directory" {
   shape = each(Shape.all)
-  write_and_read(shape.setup(), shape.files(), shape.tracks - 1)
+  write_and_read(shape.machine(), shape.tracks - 1)
 }
 
 test "every sector size, with files that end around a sector's edge" {
@@ -41,9 +36,8 @@ test "every sector size, with files that end around a sector's edge" {
     File { name: "{size}".pad_end(20, '~'), size, delay: 60_000_000 }
   })
 
-  disk = read(
-    image.write(setup, no_tolerance, files, contents_of(files), layout.lay_out(setup, files, 4))
-  )
+  given = Machine { setup, files }
+  disk = read(image.write(given, no_tolerance, contents_of(files), layout.lay_out(given, 4)))
   expect disk.given.files == files and disk.contents == contents_of(files)
 }
 
@@ -61,7 +55,7 @@ fn sample(tolerance: Tolerance = no_tolerance) -> List<u8> {
     ],
   }
 
-  image.write(setup, tolerance, files, contents_of(files), plan)
+  image.write(Machine { setup, files }, tolerance, contents_of(files), plan)
 }
 
 const first_link = 128

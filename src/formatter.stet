@@ -16,7 +16,7 @@ pub fn format(given: Machine, tolerance: Tolerance, contents: [List<u8>]) -> For
   require given.files.map(file => file.size) == contents.map(bytes => bytes.size)
 
   // Files that fit are always accepted, so the verification never finds a fault.
-  claim succeeds == given.setup.fits(given.files)
+  claim succeeds == given.fits()
   claim never panics
   claim terminates
   claim if succeeds {
@@ -29,14 +29,12 @@ pub fn format(given: Machine, tolerance: Tolerance, contents: [List<u8>]) -> For
 
   claim if succeeds { result.disk.contents == contents }
   claim if succeeds { disk.read(result.bytes) == result.disk }
-  claim if succeeds {
-    result.disk.layout == tuner.tune(tolerance.hardest(given).setup, tolerance.hardest(given).files)
-  }
+  claim if succeeds { result.disk.layout == tuner.tune(tolerance.hardest(given)) }
 
   hardest = tolerance.hardest(given)
-  plan = tuner.tune(hardest.setup, hardest.files)
+  plan = tuner.tune(hardest)
   proof layout.is_sound_on_any_machine(plan, hardest, given)
-  bytes = image.write(given.setup, tolerance, given.files, contents, plan)
+  bytes = image.write(given, tolerance, contents, plan)
   found = disk.read(bytes) catch damage { panic("a new disk is damaged: {damage.message}") }
   if found != Disk { given, tolerance, contents, layout: plan } {
     panic("a new disk doesn't read back as it was written")
@@ -47,10 +45,8 @@ pub fn format(given: Machine, tolerance: Tolerance, contents: [List<u8>]) -> For
 
 // What's written is what the reader finds, for any sound layout, and with no verification.
 pub proof fn reads_back(given: Machine, tolerance: Tolerance, contents: [List<u8>], plan: Layout) {
-  require plan.is_sound(given.setup, given.files),
-    tolerance.suits(given),
-    image.have_sizes(given.files, contents)
-  claim disk.read(image.write(given.setup, tolerance, given.files, contents, plan))
+  require plan.is_sound(given), tolerance.suits(given), image.have_sizes(given.files, contents)
+  claim disk.read(image.write(given, tolerance, contents, plan))
     == Disk { given, tolerance, contents, layout: plan }
 }
 
@@ -62,9 +58,7 @@ pub proof fn changed_byte_is_reported(
   offset: Size,
   byte: u8,
 ) {
-  require given.setup.fits(given.files),
-    tolerance.suits(given),
-    image.have_sizes(given.files, contents)
+  require given.fits(), tolerance.suits(given), image.have_sizes(given.files, contents)
 
   spec bytes = format(given, tolerance, contents).bytes
   claim if offset < bytes.size and byte != bytes[offset] {

@@ -32,7 +32,7 @@
 part proofs/image
 
 import crc
-import ./catalog { File, Setup, entry_size, label_address, link_size, max_name_size }
+import ./catalog { File, Machine, Setup, entry_size, label_address, link_size, max_name_size }
 import ./geometry { Address, Geometry }
 import ./layout { Layout }
 import ./tolerance { Tolerance, no_tolerance }
@@ -58,19 +58,14 @@ pub fn offset_of(shape: Geometry, address: Address) -> Size {
   (address.track * shape.sectors + address.sector) * shape.sector_size
 }
 
-pub fn write(
-  setup: Setup,
-  tolerance: Tolerance,
-  files: [File],
-  contents: [List<u8>],
-  plan: Layout,
-) -> List<u8> {
-  proved require plan.is_sound(setup, files) and have_sizes(files, contents)
+pub fn write(given: Machine, tolerance: Tolerance, contents: [List<u8>], plan: Layout) -> List<u8> {
+  proved require plan.is_sound(given) and have_sizes(given.files, contents)
   claim never panics
   claim terminates
-  claim holds(result, setup, tolerance, files, contents, plan)
+  claim holds(result, given, tolerance, contents, plan)
   claim result.starts_with(signature)
 
+  Machine { setup, files } = given
   shape = setup.geometry
   var image = List.filled(size_of(shape), u8(0))
   put(
@@ -226,12 +221,12 @@ fn put(edit image: [u8], shape: Geometry, address: Address, head: [u8], rest: [u
 // Whether the image has the label, the directory and the files, in the layout's sectors.
 pub spec fn holds(
   image: [u8],
-  setup: Setup,
+  given: Machine,
   tolerance: Tolerance,
-  files: [File],
   contents: [List<u8>],
   plan: Layout,
 ) -> Bool {
+  Machine { setup, files } = given
   shape = setup.geometry
   entries = entries_of(files, plan.chains, files.size)
   image.size == size_of(shape)

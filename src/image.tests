@@ -16,7 +16,8 @@ test "the format, worked by hand" {
   }
 
   contents: List<List<u8>> = [List.filled(126, u8(7)) + [9], []]
-  written = write(setup, no_tolerance, files, contents, plan)
+  given = Machine { setup, files }
+  written = write(given, no_tolerance, contents, plan)
   sectors = written.chunks(128).map(sector => copy sector)
   expect sectors.size == 6
   expect sectors[0][..25]
@@ -30,6 +31,6 @@ test "the format, worked by hand" {
   expect sectors[4] == padded([], 128) and sectors[5] == padded([], 128)
 
   // A tolerance changes only its own bytes and the checksum, which is again from zlib.
-  expect write(setup, Tolerance { drift: 258, slack: 5 }, files, contents, plan)
+  expect write(given, Tolerance { drift: 258, slack: 5 }, contents, plan)
     == written[..25] + [138, 122, 125, 173, 2, 1, 5] + written[32..]
 }

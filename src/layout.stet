@@ -1,7 +1,7 @@
 // Decides which sectors the directory and each file get.
 part proofs/layout
 
-import ./catalog { File, Machine, Setup, fits_on_any_machine, label_address }
+import ./catalog { Machine, Setup, fits_on_any_machine, label_address }
 import ./free_map { FreeMap }
 import ./geometry { Address, Track }
 import ./timing { DelayTicks, Stop, Timing }
@@ -9,21 +9,23 @@ import ./timing { DelayTicks, Stop, Timing }
 // `chains` has each file's sectors in the order that they're read, as `directory` has its own.
 pub data Layout { directory_track: Track, directory: List<Address>, chains: List<List<Address>> }
 
-// Lays out files that have passed `check_fit`, in order, around a directory on the given track.
-pub fn lay_out(setup: Setup, files: [File], directory_track: Track) -> Layout {
-  require label_address.track < directory_track < setup.geometry.tracks
-  proved require setup.fits(files)
+// Lays out files that have passed `check_fit`, in order, around a directory on the given track. The
+// layout is tuned for exactly this machine.
+pub fn lay_out(machine: Machine, directory_track: Track) -> Layout {
+  require label_address.track < directory_track < machine.setup.geometry.tracks
+  proved require machine.fits()
   claim never panics
   claim terminates
   claim result.directory_track == directory_track
-  claim result.is_sound(setup, files)
-  claim is_directory_tuned(setup, directory_track, result.directory)
+  claim result.is_sound(machine)
+  claim is_directory_tuned(machine.setup, directory_track, result.directory)
 
   // When each sector was chosen, no sector that was still unused would have arrived sooner.
-  claim every index in 0..files.size {
-    is_tuned(setup, directory_track, result.directory, files, result.chains, index)
+  claim every index in 0..machine.files.size {
+    is_tuned(machine, directory_track, result.directory, result.chains, index)
   }
 
+  Machine { setup, files } = machine
   speeds = setup.timing()
   directory = lay_out_directory(setup, files.size, directory_track)
   var free = FreeMap.for_files(setup.geometry, directory_track), chains = List<List<Address>>()
@@ -34,9 +36,7 @@ pub fn lay_out(setup: Setup, files: [File], directory_track: Track) -> Layout {
       free.is_free(address) == is_unused(setup, directory_track, chains, address)
     }
 
-    invariant every done in 0..index {
-      is_tuned(setup, directory_track, directory, files, chains, done)
-    }
+    invariant every done in 0..index { is_tuned(machine, directory_track, directory, chains, done) }
 
     // A file's first sector follows the sector of the directory that has its entry.
     entry = Stop {
@@ -114,21 +114,21 @@ fn allocate(
 
 // Whether the files fit, and the layout has enough sectors of the disk for each, and for their
 // entries. That's all that it takes to time them.
-pub spec fn Layout.can_load(self, setup: Setup, files: [File]) -> Bool {
-  setup.fits(files)
-    and is_directory(setup, files.size, @directory_track, @directory)
-    and @chains.size == files.size
+pub spec fn Layout.can_load(self, machine: Machine) -> Bool {
+  machine.fits()
+    and is_directory(machine.setup, machine.files.size, @directory_track, @directory)
+    and @chains.size == machine.files.size
     and every index, chain in @chains {
-      chain.size == setup.sectors_for(files[index].size)
-        and every address in chain { setup.geometry.has(address) }
+      chain.size == machine.setup.sectors_for(machine.files[index].size)
+        and every address in chain { machine.setup.geometry.has(address) }
     }
 }
 
 // Whether, besides that, no sector has two uses.
-pub spec fn Layout.is_sound(self, setup: Setup, files: [File]) -> Bool {
-  @can_load(setup, files)
+pub spec fn Layout.is_sound(self, machine: Machine) -> Bool {
+  @can_load(machine)
     and @directory_track != label_address.track
-    and share_nothing(setup, @directory_track, @chains)
+    and share_nothing(machine.setup, @directory_track, @chains)
 }
 
 // Whether no sector is in two chains or twice in one, and none is the label or on the directory's
@@ -203,13 +203,13 @@ spec fn is_directory_tuned(setup: Setup, track: Track, chain: [Address]) -> Bool
 
 // Whether each sector of a file is the soonest that was left on the disk.
 spec fn is_tuned(
-  setup: Setup,
+  machine: Machine,
   directory_track: Track,
   directory: [Address],
-  files: [File],
   chains: [List<Address>],
   index: Int,
 ) -> Bool {
+  Machine { setup, files } = machine
   if not 0 <= index < min(files.size, chains.size) { return false }
   speeds = setup.timing()
   searched = directory.get(setup.sectors_searched(index) - 1) else return false

@@ -1,7 +1,8 @@
-// Times the loads of files that have been laid out, by the formula and on the simulated drive.
+// Times the loads of files that have been laid out, by the formula and on the simulated drive. The
+// machine needn't be the one that they were laid out for.
 part proofs/loading
 
-import ./catalog { File, Setup }
+import ./catalog { File, Machine, Setup }
 import ./drive
 import ./geometry { Address, max_sectors }
 import ./layout { Layout }
@@ -11,26 +12,27 @@ import ./timing {
 
 // Returns the sectors that are read to load a file: the directory as far as its entry, and then its
 // own chain.
-pub fn route(plan: Layout, setup: Setup, files: [File], index: Size) -> List<Stop> {
-  require index < files.size
-  proved require plan.can_load(setup, files)
+pub fn route(plan: Layout, machine: Machine, index: Size) -> List<Stop> {
+  require index < machine.files.size
+  proved require plan.can_load(machine)
   claim never panics
 
   // The search stops at the sector that has the entry.
   spec search_size = result.size - plan.chains[index].size
-  spec per_sector = setup.entries_per_sector()
+  spec per_sector = machine.setup.entries_per_sector()
   claim (search_size - 1) * per_sector <= index < search_size * per_sector
   claim search_size <= plan.directory.size
   claim every position, stop in result {
     if position < search_size {
       stop.address == plan.directory[position]
-        and stop.delay == setup.timing().ticks(setup.directory_delay)
+        and stop.delay == machine.setup.timing().ticks(machine.setup.directory_delay)
     } else {
       stop.address == plan.chains[index][position - search_size]
-        and stop.delay == setup.timing().ticks(files[index].delay)
+        and stop.delay == machine.setup.timing().ticks(machine.files[index].delay)
     }
   }
 
+  Machine { setup, files } = machine
   speeds = setup.timing()
   searched = plan.directory[..setup.sectors_searched(index)]
   searched.map(address => Stop { address, delay: speeds.ticks(setup.directory_delay) })
@@ -38,90 +40,101 @@ pub fn route(plan: Layout, setup: Setup, files: [File], index: Size) -> List<Sto
 }
 
 // Returns the ticks that each file takes to load, by the formula.
-pub fn predict(plan: Layout, setup: Setup, files: [File]) -> List<Int> {
-  proved require plan.can_load(setup, files)
+pub fn predict(plan: Layout, machine: Machine) -> List<Int> {
+  proved require plan.can_load(machine)
   claim never panics
-  claim result.size == files.size
+  claim result.size == machine.files.size
   claim every index, ticks in result {
-    ticks == setup.timing().predict(plan.directory_track, route(plan, setup, files, index))
+    ticks == machine.setup.timing().predict(plan.directory_track, route(plan, machine, index))
   }
 
   // Even the total is far from overflowing.
   claim every ticks in result { ticks >= 0 }
-  claim result.sum() <= 1 << 62 by { total_limit(setup, files, result) }
+  claim result.sum() <= 1 << 62 by { total_limit(machine.setup, machine.files, result) }
 
-  List.filled_by(files.size, index => predict_load(plan, setup, files, index))
+  List.filled_by(machine.files.size, index => predict_load(plan, machine, index))
 }
 
-fn predict_load(plan: Layout, setup: Setup, files: [File], index: Size) -> Int {
-  require index < files.size
-  proved require plan.can_load(setup, files)
+fn predict_load(plan: Layout, machine: Machine, index: Size) -> Int {
+  require index < machine.files.size
+  proved require plan.can_load(machine)
   claim never panics
-  claim result == setup.timing().predict(plan.directory_track, route(plan, setup, files, index))
-  claim 0 <= result <= load_limit(setup, files[index])
+  claim result == machine.setup.timing().predict(plan.directory_track, route(plan, machine, index))
+  claim 0 <= result <= load_limit(machine.setup, machine.files[index])
 
-  stops = route(plan, setup, files, index)
-  prove plan.chains[index].size <= setup.sectors_needed(files)
+  stops = route(plan, machine, index)
+  prove plan.chains[index].size <= machine.setup.sectors_needed(machine.files)
   proof route_limit(
-    setup.timing(),
+    machine.setup.timing(),
     plan.directory_track,
     stops,
     stops.size - plan.chains[index].size,
   )
-  setup.timing().predict(plan.directory_track, stops)
+  machine.setup.timing().predict(plan.directory_track, stops)
 }
 
 // Returns the ticks that each file takes to load on the simulated drive.
-pub fn simulate(plan: Layout, setup: Setup, files: [File]) -> List<Int> {
-  proved require plan.can_load(setup, files)
+pub fn simulate(plan: Layout, machine: Machine) -> List<Int> {
+  proved require plan.can_load(machine)
   claim never panics
   claim terminates
-  claim result == predict(plan, setup, files)
+  claim result == predict(plan, machine)
 
-  speeds = setup.timing()
-  List.filled_by(
-    files.size,
-    index => drive.run(speeds, plan.directory_track, route(plan, setup, files, index)),
-  )
+  List.filled_by(machine.files.size, index => simulate_load(plan, machine, index))
+}
+
+fn simulate_load(plan: Layout, machine: Machine, index: Size) -> Int {
+  require index < machine.files.size
+  proved require plan.can_load(machine)
+  claim never panics
+  claim terminates
+  claim result == machine.setup.timing().predict(plan.directory_track, route(plan, machine, index))
+
+  drive.run(machine.setup.timing(), plan.directory_track, route(plan, machine, index))
 }
 
 // Returns how many sectors pass the head on the way to each one that's read to load a file.
-pub fn hops(plan: Layout, setup: Setup, files: [File], index: Size) -> List<Int> {
-  require index < files.size
-  proved require plan.can_load(setup, files)
+pub fn hops(plan: Layout, machine: Machine, index: Size) -> List<Int> {
+  require index < machine.files.size
+  proved require plan.can_load(machine)
   claim never panics
-  claim result.size == hop_count(setup, files[index], index)
+  claim result.size == hop_count(machine, index)
   claim every position, passed in result {
-    passed >= 1 and passed == hop(plan, setup, files[index], index, position)
+    passed >= 1 and passed == hop(plan, machine, index, position)
   }
 
   // They stay within the load's limit on any drive, since a promise times them at another speed.
   // That leaves room for the last sector's delay.
+  spec most_ticks = result.sum() * max_sector_ticks
   claim 0
-      <= result.sum() * max_sector_ticks
-      <= load_limit(setup, files[index]) - max_track_hop_ticks by {
-    hops_limit(plan, setup, files, index, result)
+      <= most_ticks
+      <= load_limit(machine.setup, machine.files[index]) - max_track_hop_ticks by {
+    hops_limit(plan, machine, index, result)
   }
 
   // With the last sector's delay, they make up the whole load.
-  claim predict(plan, setup, files)[index]
-    == result.sum() * setup.timing().sector_ticks
-      + setup.timing().ticks(setup.last_delay(files[index]))
+  claim predict(plan, machine)[index]
+    == result.sum() * machine.setup.timing().sector_ticks
+      + machine.setup.timing().ticks(machine.last_delay(index))
 
-  stops = route(plan, setup, files, index)
-  prove setup.timing().last_stop(plan.directory_track, stops).delay
-    == setup.timing().ticks(setup.last_delay(files[index]))
-  prove predict(plan, setup, files)[index] == setup.timing().predict(plan.directory_track, stops)
-  prove stops.size == hop_count(setup, files[index], index)
-  prove every position, stop in stops { stop.address == address_at(plan, setup, index, position) }
+  speeds = machine.setup.timing()
+  stops = route(plan, machine, index)
+  prove speeds.last_stop(plan.directory_track, stops).delay
+    == speeds.ticks(machine.last_delay(index))
+  prove predict(plan, machine)[index] == speeds.predict(plan.directory_track, stops)
+  prove stops.size == hop_count(machine, index)
+  prove every position, stop in stops {
+    stop.address == address_at(plan, machine.setup, index, position)
+  }
+
   prove every position in 0..stops.size {
-    setup.timing().last_stop(plan.directory_track, stops[..position]) == Stop {
-      address: address_at(plan, setup, index, position - 1),
-      delay: setup.timing().ticks(delay_before(setup, files[index], index, position)),
+    speeds.last_stop(plan.directory_track, stops[..position]) == Stop {
+      address: address_at(plan, machine.setup, index, position - 1),
+      delay: speeds.ticks(delay_before(machine, index, position)),
     }
   }
 
-  setup.timing().hops(plan.directory_track, stops)
+  speeds.hops(plan.directory_track, stops)
 }
 
 // The claims above are written in these terms.
@@ -139,33 +152,38 @@ pub spec fn address_at(plan: Layout, setup: Setup, index: Size, position: Int) -
 }
 
 // The time that it takes to process the sector before that one.
-pub spec fn delay_before(setup: Setup, file: File, index: Size, position: Int) -> DelayMicros {
+pub spec fn delay_before(machine: Machine, index: Size, position: Int) -> DelayMicros {
+  require index < machine.files.size
+
   if position == 0 { return 0 }
-  if position <= setup.sectors_searched(index) { setup.directory_delay } else { file.delay }
+  if position <= machine.setup.sectors_searched(index) {
+    machine.setup.directory_delay
+  } else {
+    machine.files[index].delay
+  }
 }
 
-pub spec fn hop(plan: Layout, setup: Setup, file: File, index: Size, position: Int) -> Int {
-  setup.hop(
-    delay_before(setup, file, index, position),
-    address_at(plan, setup, index, position - 1),
-    address_at(plan, setup, index, position),
+pub spec fn hop(plan: Layout, machine: Machine, index: Size, position: Int) -> Int {
+  require index < machine.files.size
+
+  machine.setup.hop(
+    delay_before(machine, index, position),
+    address_at(plan, machine.setup, index, position - 1),
+    address_at(plan, machine.setup, index, position),
   )
 }
 
-pub spec fn hop_count(setup: Setup, file: File, index: Size) -> Int {
-  setup.sectors_searched(index) + setup.sectors_for(file.size)
+pub spec fn hop_count(machine: Machine, index: Size) -> Int {
+  require index < machine.files.size
+
+  machine.setup.sectors_searched(index) + machine.setup.sectors_for(machine.files[index].size)
 }
 
-// Whether no hop of a file's load is longer on the first machine than on the other.
-pub spec fn keeps_up(
-  plan: Layout,
-  setup: Setup,
-  file: File,
-  other: Setup,
-  other_file: File,
-  index: Size,
-) -> Bool {
-  every position in 0..hop_count(setup, file, index) {
-    hop(plan, setup, file, index, position) <= hop(plan, other, other_file, index, position)
+// Whether no hop of a file's load is longer on the other machine than on the hardest.
+pub spec fn keeps_up(plan: Layout, other: Machine, hardest: Machine, index: Size) -> Bool {
+  require index < other.files.size, index < hardest.files.size
+
+  every position in 0..hop_count(other, index) {
+    hop(plan, other, index, position) <= hop(plan, hardest, index, position)
   }
 }

@@ -36,7 +36,8 @@ fn take_next(setup: Setup, edit free: List<Address>, edit head: Head, micros: In
   address
 }
 
-pub fn lay_out(setup: Setup, files: [File], directory_track: Int) -> Outcome {
+pub fn lay_out(machine: Machine, directory_track: Int) -> Outcome {
+  Machine { setup, files } = machine
   var for_directory = List<Address>(), for_files = List<Address>()
   for track in 0..setup.geometry.tracks {
     for sector in 0..setup.geometry.sectors {
@@ -74,7 +75,8 @@ pub fn lay_out(setup: Setup, files: [File], directory_track: Int) -> Outcome {
 }
 
 // Returns each file's load time if all the sectors are consecutive, from the directory's track on.
-pub fn untuned_units(setup: Setup, files: [File], directory_track: Int) -> List<Int> {
+pub fn untuned_units(machine: Machine, directory_track: Int) -> List<Int> {
+  Machine { setup, files } = machine
   (tracks, sectors) = (setup.geometry.tracks, setup.geometry.sectors)
   payload = setup.geometry.sector_size - 2
   var units = List<Int>(), next = (directory_track + 1) * sectors
@@ -102,7 +104,8 @@ pub fn untuned_units(setup: Setup, files: [File], directory_track: Int) -> List<
 pub data Load { passed: List<Int>, last_delay: Int, units: Int }
 
 // Loads each file of a disk that's already laid out, on any machine.
-pub fn load_each(laid_out: Outcome, setup: Setup, files: [File]) -> List<Load> {
+pub fn load_each(laid_out: Outcome, machine: Machine) -> List<Load> {
+  Machine { setup, files } = machine
   entries_per_sector = (setup.geometry.sector_size - 2) / 30
   List.filled_by(files.size, index => {
     searched = laid_out.directory[..index / entries_per_sector + 1]

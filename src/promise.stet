@@ -20,9 +20,8 @@ pub fn ticks(disk: Disk) -> List<Int> {
   spec speeds = disk.tolerance.slowest(disk.given.setup).timing()
   claim every index, promised in result {
     promised
-      == loading.hops(disk.layout, disk.hardest().setup, disk.hardest().files, index).sum()
-          * speeds.sector_ticks
-        + speeds.ticks(disk.hardest().setup.last_delay(disk.hardest().files[index]))
+      == loading.hops(disk.layout, disk.hardest(), index).sum() * speeds.sector_ticks
+        + speeds.ticks(disk.hardest().last_delay(index))
   }
 
   hardest = disk.hardest()
@@ -36,13 +35,12 @@ pub fn ticks(disk: Disk) -> List<Int> {
 pub proof fn is_kept(disk: Disk, other: Machine, index: Size) {
   require disk.is_sound(), disk.tolerance.covers(disk.given, other)
   require index < other.files.size
-  claim disk.layout.can_load(other.setup, other.files)
+  claim disk.layout.can_load(other)
   claim if trial.lost_revolutions(disk, other) returns lost { lost[index] == 0 }
 
   // The two drives have different ticks, so this compares microseconds, without dividing.
   spec slowest = disk.tolerance.slowest(disk.given.setup)
-  claim loading.simulate(disk.layout, other.setup, other.files)[index]
-      * slowest.timing().ticks_per_micro
+  claim loading.simulate(disk.layout, other)[index] * slowest.timing().ticks_per_micro
     <= ticks(disk)[index] * other.setup.timing().ticks_per_micro
 
   spec hardest = disk.hardest()
@@ -50,11 +48,11 @@ pub proof fn is_kept(disk: Disk, other: Machine, index: Size) {
   is_sound_on_any_machine(disk.layout, disk.given, hardest)
   no_hop_is_longer(disk.layout, other, hardest, index)
 
-  spec passed = loading.hops(disk.layout, other.setup, other.files, index).sum()
-  spec delay = other.setup.last_delay(other.files[index])
-  spec most_passed = loading.hops(disk.layout, hardest.setup, hardest.files, index).sum()
-  spec longest = hardest.setup.last_delay(hardest.files[index])
-  prove loading.simulate(disk.layout, other.setup, other.files)[index]
+  spec passed = loading.hops(disk.layout, other, index).sum()
+  spec delay = other.last_delay(index)
+  spec most_passed = loading.hops(disk.layout, hardest, index).sum()
+  spec longest = hardest.last_delay(index)
+  prove loading.simulate(disk.layout, other)[index]
     == passed * other.setup.timing().sector_ticks + other.setup.timing().ticks(delay)
   prove ticks(disk)[index]
     == most_passed * slowest.timing().sector_ticks + slowest.timing().ticks(longest)
@@ -64,10 +62,10 @@ pub proof fn is_kept(disk: Disk, other: Machine, index: Size) {
 // Returns how long a load would take if the same sectors passed the head at the slowest speed.
 fn slowed_down(plan: Layout, hardest: Machine, index: Size, slowest: Timing) -> Int {
   require index < hardest.files.size
-  proved require plan.can_load(hardest.setup, hardest.files)
+  proved require plan.can_load(hardest)
   claim never panics
   claim 0 <= result <= load_limit(hardest.setup, hardest.files[index])
 
-  passed = loading.hops(plan, hardest.setup, hardest.files, index).sum()
-  passed * slowest.sector_ticks + slowest.ticks(hardest.setup.last_delay(hardest.files[index]))
+  passed = loading.hops(plan, hardest, index).sum()
+  passed * slowest.sector_ticks + slowest.ticks(hardest.last_delay(index))
 }

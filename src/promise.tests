@@ -38,7 +38,7 @@ test "no machine within the tolerance loses a revolution, or takes longer than p
     }
 
     expect trial.lost_revolutions(formatted, other) == List.filled(other.files.size, 0)
-    for index, taken in loading.simulate(formatted.layout, other.setup, other.files) {
+    for index, taken in loading.simulate(formatted.layout, other) {
       expect taken * slowest.timing().ticks_per_micro
         <= promised[index] * other.setup.timing().ticks_per_micro
     }

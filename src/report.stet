@@ -34,7 +34,7 @@ fn summary(disk: Disk) -> Text {
   claim never panics
 
   shape = disk.given.setup.geometry
-  proof sizes_are_limited(disk.given.setup, disk.given.files, disk.layout)
+  proof sizes_are_limited(disk.given, disk.layout)
   used = disk.layout.chains.sum(chain => chain.size)
   "Disk       {shape.tracks} tracks of {shape.sectors.with_noun("sector", "sectors")} of {shape.sector_size} bytes, with {disk.given.setup.file_sectors() - used} free for files\n"
     + drive_lines(disk.given.setup, disk.layout.directory_track)
@@ -67,10 +67,10 @@ fn load_times(disk: Disk) -> Text {
   claim never panics
 
   speeds = disk.given.setup.timing()
-  predicted = loading.predict(disk.layout, disk.given.setup, disk.given.files)
-  simulated = loading.simulate(disk.layout, disk.given.setup, disk.given.files)
-  plain_layout = untuned.lay_out(disk.given.setup, disk.given.files, disk.layout.directory_track)
-  consecutive = loading.simulate(plain_layout, disk.given.setup, disk.given.files)
+  predicted = loading.predict(disk.layout, disk.given)
+  simulated = loading.simulate(disk.layout, disk.given)
+  plain_layout = untuned.lay_out(disk.given, disk.layout.directory_track)
+  consecutive = loading.simulate(plain_layout, disk.given)
   hardest = disk.hardest()
   hardest_speeds = hardest.setup.timing()
 
@@ -99,7 +99,7 @@ fn load_times(disk: Disk) -> Text {
 
   prove simulated.sum() <= 1 << 62 and every ticks in simulated { ticks >= 0 }
   prove consecutive.sum() <= 1 << 62 and every ticks in consecutive { ticks >= 0 }
-  proof sizes_are_limited(disk.given.setup, disk.given.files, disk.layout)
+  proof sizes_are_limited(disk.given, disk.layout)
   rows.push([
     "",
     "Total",
@@ -141,8 +141,8 @@ fn trial_times(disk: Disk, other: Machine) -> Text {
 
   speeds = other.setup.timing()
   proof layout.is_sound_on_any_machine(disk.layout, disk.given, other)
-  predicted = loading.predict(disk.layout, other.setup, other.files)
-  simulated = loading.simulate(disk.layout, other.setup, other.files)
+  predicted = loading.predict(disk.layout, other)
+  simulated = loading.simulate(disk.layout, other)
   lost = trial.lost_revolutions(disk, other)
 
   var rows: List<List<Text>> = [["", "File", "Delay", "Predicted", "Simulated", "Seconds", "Lost"]]

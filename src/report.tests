@@ -61,10 +61,10 @@ fn compare_with_model(job: WideJob, wanted: Tolerance = no_tolerance) {
   Machine { setup, files } = given
   tolerance = job.tolerance(wanted)
   hardest = model.hardest(given, tolerance)
-  tuned = model.lay_out(hardest.setup, hardest.files, track)
-  units = model.load_each(tuned, setup, files).map(load => load.units)
-  hardest_loads = model.load_each(tuned, hardest.setup, hardest.files)
-  consecutive = model.untuned_units(setup, files, track)
+  tuned = model.lay_out(hardest, track)
+  units = model.load_each(tuned, given).map(load => load.units)
+  hardest_loads = model.load_each(tuned, hardest)
+  consecutive = model.untuned_units(given, track)
   rows = unpadded_rows(load_times(disk_of(given, track, tolerance)))[2..]
 
   expect rows.size == files.size + 1
@@ -130,8 +130,7 @@ test "they're the model's on evenly drawn machines" (
 test "a disk with any one byte changed is refused or described" {
   shape = geometry.Geometry { tracks: 3, sectors: 4, sector_size: 512 }
   sound = disk_of(Machine { setup: Setup { ..common, geometry: shape }, files: two_files }, 1)
-  written =
-    image.write(sound.given.setup, sound.tolerance, sound.given.files, sound.contents, sound.layout)
+  written = image.write(sound.given, sound.tolerance, sound.contents, sound.layout)
   var bytes = each(written, samples.without_checksum(written))
   var described = 0
   for offset in 0..bytes.size {

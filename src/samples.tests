@@ -171,9 +171,9 @@ pub data Trial { disk: Disk, other: Machine, units: List<Int>, lost: List<Int> }
 pub fn WideJob.trial(self, pace: Pace, wanted: Tolerance = no_tolerance) -> Trial {
   (given, tolerance) = (@machine(), @tolerance(wanted))
   (hardest, other) = (model.hardest(given, tolerance), pace.machine(given))
-  tuned = model.lay_out(hardest.setup, hardest.files, @directory_track())
-  loads = model.load_each(tuned, other.setup, other.files)
-  hardest_loads = model.load_each(tuned, hardest.setup, hardest.files)
+  tuned = model.lay_out(hardest, @directory_track())
+  loads = model.load_each(tuned, other)
+  hardest_loads = model.load_each(tuned, hardest)
   Trial {
     disk: disk_of(given, @directory_track(), tolerance),
     other,
@@ -195,23 +195,18 @@ pub table Shape | tracks: Int | sectors: Int | sector_size: SectorSize | rpm: In
   eight_inch    | 77          | 8            | 1024                    | 360
 }
 
-pub fn Shape.setup(self) -> Setup {
-  Setup {
-    ..common,
-    geometry: Geometry { tracks: @tracks, sectors: @sectors, sector_size: @sector_size },
-    rpm: @rpm,
-  }
-}
-
-// Returns files that take every sector of the disk, and every entry of its directory.
-pub fn Shape.files(self) -> List<File> {
+// Its files take every sector of the disk, and every entry of its directory.
+pub fn Shape.machine(self) -> Machine {
   payload = @sector_size - 2
   count = payload / 30 * @sectors
   room = (@tracks - 1) * @sectors - 1
-  List.filled_by(count, index => {
+  files = List.filled_by(count, index => {
     sectors = (index + 1) * room / count - index * room / count
     File { name: "f{index}", size: max(sectors * payload - index % 3, 0), delay: index % 9 * 7001 }
   })
+
+  shape = Geometry { tracks: @tracks, sectors: @sectors, sector_size: @sector_size }
+  Machine { setup: Setup { ..common, geometry: shape, rpm: @rpm }, files }
 }
 
 // Returns bytes for each file that differ from file to file, and from sector to sector.
@@ -227,7 +222,7 @@ pub fn disk_of(
   tolerance: Tolerance = no_tolerance,
 ) -> Disk {
   hardest = tolerance.hardest(given)
-  plan = layout.lay_out(hardest.setup, hardest.files, directory_track)
+  plan = layout.lay_out(hardest, directory_track)
   Disk { given, tolerance, contents: contents_of(given.files), layout: plan }
 }
 

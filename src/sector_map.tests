@@ -49,7 +49,7 @@ test "only a comma or a double quote gets a name quoted" {
 
 fn agrees_with_model(given: Machine, directory_track: Int) -> Bool {
   write(disk_of(given, directory_track))
-    == model.map(given.files, model.lay_out(given.setup, given.files, directory_track))
+    == model.map(given.files, model.lay_out(given, directory_track))
 }
 
 test "a small disk's map is the slow model's" (job: SmallJob) {

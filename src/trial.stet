@@ -16,22 +16,15 @@ pub fn lost_revolutions(disk: Disk, other: Machine) -> List<Int> {
 
   // A load loses nothing exactly when none of its hops is longer than on the hardest machine.
   claim every index, lost in result {
-    (lost == 0) == loading.keeps_up(
-      disk.layout,
-      other.setup,
-      other.files[index],
-      disk.hardest().setup,
-      disk.hardest().files[index],
-      index,
-    )
+    (lost == 0) == loading.keeps_up(disk.layout, other, disk.hardest(), index)
   }
 
   hardest = disk.hardest()
   proof is_sound_on_any_machine(disk.layout, disk.given, other)
   proof is_sound_on_any_machine(disk.layout, disk.given, hardest)
   List.filled_by(other.files.size, index => {
-    hops = loading.hops(disk.layout, other.setup, other.files, index)
-    tuned_hops = loading.hops(disk.layout, hardest.setup, hardest.files, index)
+    hops = loading.hops(disk.layout, other, index)
+    tuned_hops = loading.hops(disk.layout, hardest, index)
     extra_revolutions(hops, tuned_hops, other.setup.geometry.sectors)
   })
 }

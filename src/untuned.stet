@@ -1,16 +1,17 @@
 // The layout of a formatter that ignores timing, to show what the tuning saves.
-import ./catalog { File, Setup, label_address }
+import ./catalog { Machine, label_address }
 import ./geometry { Address, Track }
 import ./layout { Layout }
 
 // Puts the files in consecutive sectors, from the track after the directory's to the last, and then
 // on from track 0. The directory's own sectors are consecutive too.
-pub fn lay_out(setup: Setup, files: [File], directory_track: Track) -> Layout {
-  require label_address.track < directory_track < setup.geometry.tracks
-  proved require setup.fits(files)
+pub fn lay_out(machine: Machine, directory_track: Track) -> Layout {
+  require label_address.track < directory_track < machine.setup.geometry.tracks
+  proved require machine.fits()
   claim never panics
-  claim result.can_load(setup, files)
+  claim result.can_load(machine)
 
+  Machine { setup, files } = machine
   shape = setup.geometry
   var order = List<Address>()
   for distance in 1..shape.tracks {

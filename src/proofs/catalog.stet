@@ -4,7 +4,8 @@ part of catalog
 pub proof fn fits_on_any_machine(machine: Machine, other: Machine) {
   require machine.has_same_disk(other)
   claim other.setup.sectors_needed(other.files) == machine.setup.sectors_needed(machine.files)
-  claim other.setup.fits(other.files) == machine.setup.fits(machine.files)
+  claim other.fits() == machine.fits()
+  decreases machine.files.size
 
   if machine.files.size > 0 {
     spec last = machine.files.size - 1

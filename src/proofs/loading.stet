@@ -19,25 +19,23 @@ pub proof fn total_limit(setup: Setup, files: [File], times: [Int]) {
 }
 
 // `hops` are the first of a load's hops.
-proof fn hops_limit(plan: Layout, setup: Setup, files: [File], index: Size, hops: [Int]) {
-  require plan.can_load(setup, files), index < files.size
-  require every position, passed in hops {
-    passed == hop(plan, setup, files[index], index, position)
-  }
+proof fn hops_limit(plan: Layout, machine: Machine, index: Size, hops: [Int]) {
+  require plan.can_load(machine), index < machine.files.size
+  require every position, passed in hops { passed == hop(plan, machine, index, position) }
 
-  spec searched = setup.sectors_searched(index)
+  spec searched = machine.setup.sectors_searched(index)
   claim 0
     <= hops.sum() * max_sector_ticks
     <= min(hops.size, searched) * max_track_hop_ticks + max(hops.size - searched, 0) * max_hop_ticks
 
   if hops.size > 0 {
     spec last = hops.size - 1
-    hops_limit(plan, setup, files, index, hops[..last])
+    hops_limit(plan, machine, index, hops[..last])
     catalog.hop_limit(
-      setup,
-      delay_before(setup, files[index], index, last),
-      address_at(plan, setup, index, last - 1),
-      address_at(plan, setup, index, last),
+      machine.setup,
+      delay_before(machine, index, last),
+      address_at(plan, machine.setup, index, last - 1),
+      address_at(plan, machine.setup, index, last),
     )
   }
 }

@@ -2,36 +2,26 @@
 part of promise
 
 proof fn no_hop_is_longer(plan: Layout, other: Machine, hardest: Machine, index: Size) {
-  require plan.can_load(other.setup, other.files),
-    plan.can_load(hardest.setup, hardest.files),
-    index < other.files.size
+  require plan.can_load(other), plan.can_load(hardest), index < other.files.size
   require other.setup.geometry == hardest.setup.geometry,
     other.setup.rpm <= hardest.setup.rpm,
     other.setup.step <= hardest.setup.step
   require other.setup.directory_delay <= hardest.setup.directory_delay
   require other.files[index].delay <= hardest.files[index].delay
 
-  spec hops = loading.hops(plan, other.setup, other.files, index)
-  spec hardest_hops = loading.hops(plan, hardest.setup, hardest.files, index)
-  claim loading.keeps_up(
-    plan,
-    other.setup,
-    other.files[index],
-    hardest.setup,
-    hardest.files[index],
-    index,
-  )
+  spec hops = loading.hops(plan, other, index)
+  spec hardest_hops = loading.hops(plan, hardest, index)
+  claim loading.keeps_up(plan, other, hardest, index)
   claim hops.sum() <= hardest_hops.sum()
 
-  prove every position in 0..loading.hop_count(other.setup, other.files[index], index) {
-    loading.hop(plan, other.setup, other.files[index], index, position)
-      <= loading.hop(plan, hardest.setup, hardest.files[index], index, position)
+  prove every position in 0..loading.hop_count(other, index) {
+    loading.hop(plan, other, index, position) <= loading.hop(plan, hardest, index, position)
   } by {
     catalog.hop_is_no_longer(
       other.setup,
-      loading.delay_before(other.setup, other.files[index], index, position),
+      loading.delay_before(other, index, position),
       hardest.setup,
-      loading.delay_before(hardest.setup, hardest.files[index], index, position),
+      loading.delay_before(hardest, index, position),
       loading.address_at(plan, other.setup, index, position - 1),
       loading.address_at(plan, other.setup, index, position),
     )
