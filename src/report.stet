@@ -1,10 +1,10 @@
 // Describes a disk in text: the drive, its tracks, and how long each file takes to load.
 import unicode
-import ./catalog { Machine, Setup }
+import ./catalog { File, Machine, Setup }
 import ./diagram
 import ./disk { Disk }
-import ./geometry { Track }
-import ./layout { sizes_are_limited }
+import ./geometry { Steps, Track }
+import ./layout { Layout, sizes_are_limited }
 import ./loading
 import ./promise
 import ./timing { Timing }
@@ -59,125 +59,129 @@ fn drive_lines(setup: Setup, directory_track: Track) -> Text {
     """
 }
 
-// A file's gap is the sectors that go by during its delay, and its offset is the same with one step
-// added. Those are its spacings on one track and from track to track, where the sectors are free.
-// So they're the hardest machine's, as the layout is.
+// A column of a table, with a cell for each file.
+data Column { heading: Text, cells: List<Text>, total: Text = "" }
+
 fn load_times(disk: Disk) -> Text {
   proved require disk.is_sound()
   claim never panics
 
-  speeds = disk.given.setup.timing()
-  predicted = loading.predict(disk.layout, disk.given)
-  simulated = loading.simulate(disk.layout, disk.given)
-  plain_layout = untuned.lay_out(disk.given, disk.layout.directory_track)
-  consecutive = loading.simulate(plain_layout, disk.given)
+  proof sizes_are_limited(disk.given, disk.layout)
   hardest = disk.hardest()
-  hardest_speeds = hardest.setup.timing()
-
-  var rows: List<List<Text>> = [
-    [
-      "", "File", "Bytes", "Sectors", "Delay", "Gap", "Offset", "Predicted", "Simulated", "Seconds",
-      "Untuned",
-    ],
+  var columns: List<Column> = [
+    count_column("Bytes", disk.given.files.map(file => file.size)),
+    count_column("Sectors", disk.layout.chains.map(chain => chain.size)),
+    delay_column(disk.given),
+    spacing_column("Gap", hardest, 0),
+    spacing_column("Offset", hardest, 1),
   ]
 
-  for index, file in disk.given.files {
-    rows.push([
-      diagram.key_of(index),
-      file.name,
-      "{file.size}",
-      "{disk.layout.chains[index].size}",
-      "{file.delay * 1us}",
-      "{hardest_speeds.missed_sectors(hardest_speeds.ticks(hardest.files[index].delay), 0)}",
-      "{hardest_speeds.missed_sectors(hardest_speeds.ticks(hardest.files[index].delay), 1)}",
-      "{predicted[index]}",
-      "{simulated[index]}",
-      seconds(speeds, simulated[index]),
-      seconds(speeds, consecutive[index]),
-    ])
-  }
-
-  prove simulated.sum() <= 1 << 62 and every ticks in simulated { ticks >= 0 }
-  prove consecutive.sum() <= 1 << 62 and every ticks in consecutive { ticks >= 0 }
-  proof sizes_are_limited(disk.given, disk.layout)
-  rows.push([
-    "",
-    "Total",
-    "{disk.given.files.sum(file => file.size)}",
-    "{disk.layout.chains.sum(chain => chain.size)}",
-    "",
-    "",
-    "",
-    "{predicted.sum()}",
-    "{simulated.sum()}",
-    seconds(speeds, simulated.sum()),
-    seconds(speeds, consecutive.sum()),
-  ])
-
-  if disk.tolerance != no_tolerance {
-    for index, cell in promised_column(disk) { rows[index].push(cell) }
-  }
+  columns.append(time_columns(disk.layout, disk.given))
+  columns.push(untuned_column(disk))
+  if disk.tolerance != no_tolerance { columns.push(promised_column(disk)) }
 
   "Load times in ticks and in seconds, and the seconds that consecutive sectors would take\n"
-    + aligned(rows)
-}
-
-// Returns the heading, a cell for each file, and the total.
-fn promised_column(disk: Disk) -> List<Text> {
-  proved require disk.is_sound()
-  claim result.size == disk.given.files.size + 2
-
-  slowest = disk.tolerance.slowest(disk.given.setup).timing()
-  promised = promise.ticks(disk)
-  var cells: List<Text> = ["Promised"]
-  for ticks in promised { cells.push(seconds_at_most(slowest, ticks)) }
-  cells.push(seconds_at_most(slowest, promised.sum()))
-  cells
+    + tabulate(disk.given.files, columns)
 }
 
 fn trial_times(disk: Disk, other: Machine) -> Text {
   proved require disk.is_sound() and disk.given.has_same_disk(other)
   claim never panics
 
-  speeds = other.setup.timing()
   proof layout.is_sound_on_any_machine(disk.layout, disk.given, other)
-  predicted = loading.predict(disk.layout, other)
-  simulated = loading.simulate(disk.layout, other)
-  lost = trial.lost_revolutions(disk, other)
-
-  var rows: List<List<Text>> = [["", "File", "Delay", "Predicted", "Simulated", "Seconds", "Lost"]]
-  for index, file in other.files {
-    rows.push([
-      diagram.key_of(index),
-      file.name,
-      "{file.delay * 1us}",
-      "{predicted[index]}",
-      "{simulated[index]}",
-      seconds(speeds, simulated[index]),
-      "{lost[index]}",
-    ])
-  }
-
-  rows.push([
-    "",
-    "Total",
-    "",
-    "{predicted.sum()}",
-    "{simulated.sum()}",
-    seconds(speeds, simulated.sum()),
-    "{lost.sum()}",
-  ])
-
-  aligned(rows)
+  var columns: List<Column> = [delay_column(other)]
+  columns.append(time_columns(disk.layout, other))
+  columns.push(count_column("Lost", trial.lost_revolutions(disk, other)))
+  tabulate(other.files, columns)
 }
 
-// Each row has a file's letters and its name on the left, and then numbers on the right.
-fn aligned(rows: [List<Text>]) -> Text {
-  require rows.size > 0
+// Each row has a file's letters and its name on the left, and then the columns on the right.
+fn tabulate(files: [File], take columns: List<Column>) -> Text {
+  proved require every column in columns { column.cells.size == files.size }
 
-  alignments =
-    List.filled_by(rows[0].size, column => if column < 2 { unicode.Align.left } else { :right })
+  var rows: List<List<Text>> = [["", "File"]]
+  for index, file in files { rows.push([diagram.key_of(index), file.name]) }
+  rows.push(["", "Total"])
+
+  var alignments: List<unicode.Align> = [:left, :left]
+  for column in take columns {
+    Column { heading, cells, total } = take column
+    rows[0].push(heading)
+    for index, cell in take cells { rows[index + 1].push(cell) }
+    rows[files.size + 1].push(total)
+    alignments.push(:right)
+  }
+
   unicode.format_table(rows, alignments)
+}
+
+fn delay_column(machine: Machine) -> Column {
+  Column { heading: "Delay", cells: machine.files.map(file => "{file.delay * 1us}") }
+}
+
+// A file's gap is the sectors that go by during its delay, and its offset is the same with one step
+// added. Those are its spacings on one track and from track to track, where the sectors are free.
+// So they're the hardest machine's, as the layout is.
+fn spacing_column(heading: Str, hardest: Machine, steps: Steps) -> Column {
+  speeds = hardest.setup.timing()
+  cells = hardest.files.map(file => "{speeds.missed_sectors(speeds.ticks(file.delay), steps)}")
+  Column { heading, cells }
+}
+
+fn time_columns(plan: Layout, machine: Machine) -> List<Column> {
+  proved require plan.can_load(machine)
+  claim never panics
+  claim every column in result { column.cells.size == machine.files.size }
+
+  simulated = loading.simulate(plan, machine)
+  [
+    count_column("Predicted", loading.predict(plan, machine)),
+    count_column("Simulated", simulated),
+    seconds_column("Seconds", machine.setup.timing(), simulated),
+  ]
+}
+
+fn untuned_column(disk: Disk) -> Column {
+  proved require disk.is_sound()
+  claim never panics
+  claim result.cells.size == disk.given.files.size
+
+  consecutive = untuned.lay_out(disk.given, disk.layout.directory_track)
+  seconds_column("Untuned", disk.given.setup.timing(), loading.simulate(consecutive, disk.given))
+}
+
+fn promised_column(disk: Disk) -> Column {
+  proved require disk.is_sound()
+  claim result.cells.size == disk.given.files.size
+
+  slowest = disk.tolerance.slowest(disk.given.setup).timing()
+  promised = promise.ticks(disk)
+  Column {
+    heading: "Promised",
+    cells: promised.map(ticks => seconds_at_most(slowest, ticks)),
+    total: seconds_at_most(slowest, promised.sum()),
+  }
+}
+
+fn count_column(heading: Str, counts: [Int]) -> Column {
+  proved require can_be_added(counts)
+
+  Column { heading, cells: counts.map(count => "{count}"), total: "{counts.sum()}" }
+}
+
+fn seconds_column(heading: Str, speeds: Timing, loads: [Int]) -> Column {
+  proved require can_be_added(loads)
+
+  Column {
+    heading,
+    cells: loads.map(ticks => seconds(speeds, ticks)),
+    total: seconds(speeds, loads.sum()),
+  }
+}
+
+// Whether the total is far from overflowing.
+spec fn can_be_added(counts: [Int]) -> Bool {
+  counts.sum() <= 1 << 62 and every count in counts { count >= 0 }
 }
 
 // Rounds to the nearest millisecond.
