@@ -33,6 +33,10 @@ pub fn route(plan: Layout, machine: Machine, index: Size) -> List<Stop> {
   }
 
   Machine { setup, files } = machine
+
+  // A route fits in memory, so proofs can rely on this call returning.
+  prove plan.chains[index].size <= setup.sectors_needed(files)
+
   speeds = setup.timing()
   searched = plan.directory[..setup.sectors_searched(index)]
   searched.map(address => Stop { address, delay: speeds.ticks(setup.directory_delay) })
