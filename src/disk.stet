@@ -58,10 +58,8 @@ pub fn read(bytes: [u8]) -> Disk fails Damage {
     if written.is_in(bytes) { succeeds and result == written }
   }
 
-  // Whatever the image holds, no disk is accepted that gives a sector two uses.
-  claim if succeeds { result.layout.is_sound(result.given) }
-
-  // Nor is one accepted that leaves out, or makes up, any of what's in its chains.
+  // Whatever the image holds, no disk is accepted that gives a sector two uses, or that leaves out
+  // or makes up any of what's in its chains.
   claim if succeeds { result.is_in(bytes) }
 
   label = read_label(bytes) catch cursor.Error(_) { fail Damage.no_label }
