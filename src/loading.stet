@@ -123,10 +123,7 @@ pub fn hops(plan: Layout, machine: Machine, index: Size) -> List<Int> {
 
   speeds = machine.setup.timing()
   stops = route(plan, machine, index)
-  prove speeds.last_stop(plan.directory_track, stops).delay
-    == speeds.ticks(machine.last_delay(index))
   prove predict(plan, machine)[index] == speeds.predict(plan.directory_track, stops)
-  prove stops.size == hop_count(machine, index)
   prove every position, stop in stops {
     stop.address == address_at(plan, machine.setup, index, position)
   }

@@ -52,8 +52,12 @@ pub proof fn is_kept(disk: Disk, other: Machine, index: Size) {
   spec delay = other.last_delay(index)
   spec most_passed = loading.hops(disk.layout, hardest, index).sum()
   spec longest = hardest.last_delay(index)
+
+  // The load's time is that of the sectors that pass, and then the last one's delay.
   prove loading.simulate(disk.layout, other)[index]
     == passed * other.setup.timing().sector_ticks + other.setup.timing().ticks(delay)
+
+  // So is the promise, with the most sectors, the slowest drive and the longest delay.
   prove ticks(disk)[index]
     == most_passed * slowest.timing().sector_ticks + slowest.timing().ticks(longest)
   takes_no_longer(other.setup, passed, delay, slowest, most_passed, longest)

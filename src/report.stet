@@ -88,7 +88,6 @@ fn trial_times(disk: Disk, other: Machine) -> Text {
   proved require disk.is_sound() and disk.given.has_same_disk(other)
   claim never panics
 
-  proof layout.is_sound_on_any_machine(disk.layout, disk.given, other)
   var columns: List<Column> = [delay_column(other)]
   columns.append(time_columns(disk.layout, other))
   columns.push(count_column("Lost", trial.lost_revolutions(disk, other)))
