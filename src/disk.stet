@@ -18,6 +18,7 @@ pub data Disk { given: Machine, tolerance: Tolerance, contents: List<List<u8>>, 
 // Returns the machine that the disk is laid out for.
 pub fn Disk.hardest(self) -> Machine {
   proved require @tolerance.suits(@given)
+  claim result == @tolerance.hardest(@given)
 
   @tolerance.hardest(@given)
 }

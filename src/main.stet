@@ -279,7 +279,7 @@ fn time(disk_path: Path, options: Time) {
 
   var names = Set<Text>()
   for done, (name, _) in options.files {
-    invariant options.files[..done].all_distinct(given => given.0)
+    invariant options.files[..done].all_distinct(((listed, _)) => listed)
 
     if names.has(name) { fail NamedTwice { name } }
     names.add(name)
