@@ -2,8 +2,8 @@
 import ./catalog { Machine }
 import ./disk { Disk }
 import ./geometry { SectorCount }
-import ./layout { is_sound_on_any_machine }
-import ./loading { total_limit }
+import ./layout { Layout, is_sound_on_any_machine }
+import ./loading { load_limit, total_limit }
 
 // Returns the revolutions that each file's load loses on the other machine. Each hop is compared
 // with the hardest machine's, so that a gain never hides a loss.
@@ -22,11 +22,19 @@ pub fn lost_revolutions(disk: Disk, other: Machine) -> List<Int> {
   hardest = disk.hardest()
   proof is_sound_on_any_machine(disk.layout, disk.given, other)
   proof is_sound_on_any_machine(disk.layout, disk.given, hardest)
-  List.filled_by(other.files.size, index => {
-    hops = loading.hops(disk.layout, other, index)
-    tuned_hops = loading.hops(disk.layout, hardest, index)
-    extra_revolutions(hops, tuned_hops, other.setup.geometry.sectors)
-  })
+  List.filled_by(other.files.size, index => lost_in_load(disk.layout, other, hardest, index))
+}
+
+fn lost_in_load(plan: Layout, other: Machine, hardest: Machine, index: Size) -> Int {
+  require index < other.files.size
+  proved require plan.can_load(other) and plan.can_load(hardest) and other.has_same_disk(hardest)
+  claim never panics
+  claim 0 <= result <= load_limit(other.setup, other.files[index])
+  claim (result == 0) == loading.keeps_up(plan, other, hardest, index)
+
+  hops = loading.hops(plan, other, index)
+  tuned_hops = loading.hops(plan, hardest, index)
+  extra_revolutions(hops, tuned_hops, other.setup.geometry.sectors)
 }
 
 // Two hops between the same sectors differ by whole revolutions.
